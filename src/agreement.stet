@@ -1,0 +1,71 @@
+// The school's side of a case: its columns, and each year's salary grid.
+import time { Date }
+import ./calendar { Span, is_day_before }
+import ./money { Amount }
+import ./problem { Problem }
+
+// An agreement as it's written down. `Agreement.new` checks it.
+pub data Terms {
+  columns: List<Column>,  // from the lowest to the highest
+  years: List<SchoolYear>,
+}
+
+pub data Column { name: Text }
+
+pub data SchoolYear {
+  from: Date,
+  to: Date,
+  // Each column's full-time annual salaries, from step 1 to its top step.
+  grid: Map<Text, List<Amount>>,
+}
+
+pub fn SchoolYear.span(self) -> Span { Span { from: @from, to: @to } }
+
+// One column of one year's grid.
+pub type Scale = List<Amount> where it.size >= 1
+
+// A checked year. It has a scale for each of the agreement's columns, in their order.
+pub data Year { span: Span, scales: List<Scale> }
+
+// A checked agreement. Its years are in order, and each starts the day after the one before.
+pub type Agreement { pub readonly columns: List<Column>, pub readonly years: List<Year> }
+
+pub fn Agreement.new(terms: Terms) -> Agreement {
+  if terms.columns.is_empty() { fail Problem.no_columns }
+  var names = Set<Text>()
+  for column in terms.columns {
+    if names.has(column.name) { fail Problem.repeated_column(column.name) }
+    names.add(column.name)
+  }
+
+  var years = List<Year>()
+  for written in terms.years.sorted_by(year => year.from) {
+    year = checked_year(written, terms.columns)
+    if years.last() is some(earlier) and not is_day_before(earlier.span.to, year.span.from) {
+      fail Problem.years_not_consecutive(earlier.span, year.span)
+    }
+
+    years.push(year)
+  }
+
+  Agreement { columns: terms.columns, years }
+}
+
+fn checked_year(year: SchoolYear, columns: [Column]) -> Year {
+  if year.span().is_backwards() { fail Problem.backwards(year.span()) }
+  for name, _ in year.grid {
+    if not columns.any(column => column.name == name) { fail Problem.unknown_column(name) }
+  }
+
+  var scales = List<Scale>()
+  for column in columns {
+    salaries = year.grid.get(column.name) else fail Problem.missing_column(year.from, column.name)
+    if salaries.is_empty() { fail Problem.missing_column(year.from, column.name) }
+
+    // Otherwise a mistyped salary would turn a recognized year of experience into a pay cut.
+    if not salaries.is_sorted() { fail Problem.falling_salary(year.from, column.name) }
+    scales.push(salaries)
+  }
+
+  Year { span: year.span(), scales }
+}

@@ -1,0 +1,25 @@
+// Runs of whole days.
+import time { Date }
+
+// The days from `from` to `to`, including both.
+pub data Span { from: Date, to: Date }
+
+pub Span is Shown {
+  fn text(self) -> Text { "{@from} to {@to}" }
+}
+
+pub fn Span.covers(self, day: Date) -> Bool { @from <= day <= @to }
+
+pub fn Span.is_backwards(self) -> Bool { @to < @from }
+
+pub fn Span.days(self) -> Int { max(time.days_between(@from, @to) + 1, 0) }
+
+// Returns the days that are in both spans, which is backwards if there are none.
+pub fn Span.overlap(self, other: Span) -> Span {
+  Span {
+    from: if @from < other.from { other.from } else { @from },
+    to: if @to < other.to { @to } else { other.to },
+  }
+}
+
+pub fn is_day_before(day: Date, next: Date) -> Bool { time.days_between(day, next) == 1 }

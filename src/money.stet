@@ -1,0 +1,7 @@
+// Exact amounts of money, in a currency with two decimal places.
+
+pub type Money = Decimal(2)
+
+// An amount that comes in. With this limit, the totals fit in a Money even if every day of the
+// calendar is a pay period.
+pub type Amount = Money where 0 <= it <= 10_000_000_000

@@ -1,0 +1,28 @@
+// The reasons for refusing a case. Nothing is guessed, since a guess would change someone's pay.
+import time { Date }
+import ./calendar { Span }
+
+pub type Problem =
+  | backwards(Span)
+  | no_columns
+  | repeated_column(Text)
+  | unknown_column(Text)
+  | years_not_consecutive(earlier: Span, later: Span)
+  | missing_column(year: Date, column: Text)
+  | falling_salary(year: Date, column: Text)
+
+pub Problem is Shown {
+  fn text(self) -> Text {
+    match self {
+      :backwards(span) => "{span} ends before it starts"
+      :no_columns => "the agreement has no columns"
+      :repeated_column(name) => "two columns are named {name}"
+      :unknown_column(name) => "the agreement has no column named {name}"
+      :years_not_consecutive(earlier, later) =>
+        "the year {later} doesn't start on the day after the year {earlier}"
+      :missing_column(year, column) => "the grid from {year} has no steps for column {column}"
+      :falling_salary(year, column) =>
+        "in the grid from {year}, a step of column {column} pays less than the one before it"
+    }
+  }
+}

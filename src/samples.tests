@@ -1,0 +1,35 @@
+// Values that the tests of several modules share.
+import time { Date }
+import ./agreement { Column, SchoolYear, Terms }
+import ./calendar { Span }
+import ./money { Amount, Money }
+
+pub fn date(text: Str) -> Date { Date.parse(text) else panic("a test has a bad date") }
+
+pub fn span(from: Str, to: Str) -> Span { Span { from: date(from), to: date(to) } }
+
+// Returns salaries that are 1,200 apart.
+pub fn scale(first: Int, steps: Int) -> List<Amount> {
+  var salaries = List<Amount>()
+  for step in 0..steps { salaries.push(Money(first + 1200 * step)) }
+  salaries
+}
+
+// Returns the school years from September 2020 to August 2026. In the first, BA has 4 steps from
+// 48,000, MA has 8 from 54,000 and Lead has 6 from 57,000. Each later grid is 600 higher.
+pub fn terms() -> Terms {
+  var years = List<SchoolYear>()
+  for index in 0..6 {
+    var grid = Map<Text, List<Amount>>()
+    grid["BA"] = scale(48_000 + 600 * index, 4)
+    grid["MA"] = scale(54_000 + 600 * index, 8)
+    grid["Lead"] = scale(57_000 + 600 * index, 6)
+    years.push(SchoolYear {
+      from: date("{2020 + index}-09-01"),
+      to: date("{2021 + index}-08-31"),
+      grid,
+    })
+  }
+
+  Terms { columns: [Column { name: "BA" }, Column { name: "MA" }, Column { name: "Lead" }], years }
+}
