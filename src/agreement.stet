@@ -8,6 +8,16 @@ import ./problem { Problem }
 pub data Terms {
   columns: List<Column>,  // from the lowest to the highest
   years: List<SchoolYear>,
+  policy: Policy,
+}
+
+pub type DaysInYear = Int where 1 <= it <= 366
+
+pub data Policy {
+  // The calendar days of employment in one school year that earn a step in the next.
+  days_for_step: DaysInYear,
+  // The most years from before the hire that count, or none if they all do.
+  max_prior_years: Size? = none,
 }
 
 pub data Column { name: Text }
@@ -28,7 +38,11 @@ pub type Scale = List<Amount> where it.size >= 1
 pub data Year { span: Span, scales: List<Scale> }
 
 // A checked agreement. Its years are in order, and each starts the day after the one before.
-pub type Agreement { pub readonly columns: List<Column>, pub readonly years: List<Year> }
+pub type Agreement {
+  pub readonly columns: List<Column>,
+  pub readonly years: List<Year>,
+  pub readonly policy: Policy,
+}
 
 pub fn Agreement.new(terms: Terms) -> Agreement {
   if terms.columns.is_empty() { fail Problem.no_columns }
@@ -48,7 +62,7 @@ pub fn Agreement.new(terms: Terms) -> Agreement {
     years.push(year)
   }
 
-  Agreement { columns: terms.columns, years }
+  Agreement { columns: terms.columns, years, policy: terms.policy }
 }
 
 fn checked_year(year: SchoolYear, columns: [Column]) -> Year {

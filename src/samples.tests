@@ -1,6 +1,6 @@
 // Values that the tests of several modules share.
 import time { Date }
-import ./agreement { Column, SchoolYear, Terms }
+import ./agreement { Column, Policy, SchoolYear, Terms }
 import ./calendar { Span }
 import ./money { Amount, Money }
 
@@ -31,5 +31,9 @@ pub fn terms() -> Terms {
     })
   }
 
-  Terms { columns: [Column { name: "BA" }, Column { name: "MA" }, Column { name: "Lead" }], years }
+  Terms {
+    columns: [Column { name: "BA" }, Column { name: "MA" }, Column { name: "Lead" }],
+    years,
+    policy: Policy { days_for_step: 180 },
+  }
 }

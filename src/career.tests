@@ -1,0 +1,84 @@
+import ./agreement { Terms }
+import ./history { Credit, Spell }
+import ./samples { date, scale, terms }
+
+fn hired_on(day: Str) -> History { History { employment: [Spell { from: date(day) }] } }
+
+// Returns the placement on a day, as in "BA 2".
+fn place(terms: Terms, history: History, day: Str) -> Text {
+  career = Career.new(Agreement.new(terms), history)
+  placement = career.placement_on(date(day)) else return "-"
+  "{placement.column} {placement.step}"
+}
+
+// Returns the placement on the first day of each of the six years.
+fn places(terms: Terms, history: History) -> Text {
+  var found = List<Text>()
+  for year in 2020..2026 { found.push(place(terms, history, "{year}-09-01")) }
+  found.join(", ")
+}
+
+test "each new year brings a step, up to the top" {
+  expect places(terms(), hired_on("2020-09-01")) == "BA 1, BA 2, BA 3, BA 4, BA 4, BA 4"
+  expect place(terms(), hired_on("2020-09-01"), "2021-08-31") == "BA 1"
+}
+
+test "the salary is from the grid of the day's own year" {
+  career = Career.new(Agreement.new(terms()), hired_on("2020-09-01"))
+  expect career.placement_on(date("2021-08-31"))?.salary == 48_000
+  expect career.placement_on(date("2021-09-01"))?.salary == 49_800
+}
+
+test "a step takes enough days in the year before" {
+  expect place(terms(), hired_on("2021-03-05"), "2021-09-01") == "BA 2"  // 180 days
+  expect place(terms(), hired_on("2021-03-06"), "2021-09-01") == "BA 1"
+}
+
+test "a teacher who comes back keeps their step, and gets none for the years away" {
+  history = History {
+    employment: [
+      Spell { from: date("2023-09-01") },
+      Spell { from: date("2020-09-01"), to: date("2021-08-31"), load: 0.5 },
+    ],
+  }
+
+  expect places(terms(), history) == "BA 1, -, -, BA 2, BA 3, BA 4"
+}
+
+test "earlier teaching adds up to whole steps, within the policy's limit" {
+  var history = hired_on("2020-09-01"), limited = terms()
+  history.prior_experience = [Credit { years: 1.5 }, Credit { years: 1.25 }]
+  expect places(terms(), history) == "BA 3, BA 4, BA 4, BA 4, BA 4, BA 4"
+
+  limited.policy.max_prior_years = 1
+  expect places(limited, history) == "BA 2, BA 3, BA 4, BA 4, BA 4, BA 4"
+}
+
+test "experience that counts from a later date leaves earlier days alone" {
+  var history = hired_on("2020-09-01")
+  history.prior_experience = [Credit { years: 2, counts_from: date("2021-01-15") }]
+  expect place(terms(), history, "2021-01-14") == "BA 1"
+  expect place(terms(), history, "2021-01-15") == "BA 3"
+}
+
+test "new top steps are climbed one a year, and a shorter column takes its own top" {
+  var changed = terms(), history = hired_on("2020-09-01")
+  history.prior_experience = [Credit { years: 20 }]
+  for year in 2..5 { changed.years[year].grid["BA"] = scale(50_000, 9) }
+  expect places(changed, history) == "BA 4, BA 4, BA 5, BA 6, BA 7, BA 4"
+}
+
+test "a day of employment with no grid is refused" {
+  expect place(terms(), hired_on("2020-08-31"), "2020-09-01") fails :no_grid(_)
+  expect place(terms(), hired_on("2020-09-01"), "2026-09-01") fails :no_grid(_)
+}
+
+test "employment that's missing, backwards or doubled is refused" {
+  expect places(terms(), History { employment: [] }) fails :no_employment
+
+  var history = hired_on("2021-09-01")
+  history.employment.push(Spell { from: date("2020-09-01"), to: date("2021-09-01") })
+  expect places(terms(), history) fails :employed_twice(_)
+  history.employment[1].to = date("2020-08-31")
+  expect places(terms(), history) fails :backwards(_)
+}
