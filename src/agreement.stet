@@ -27,6 +27,10 @@ pub data SchoolYear {
   to: Date,
   // Each column's full-time annual salaries, from step 1 to its top step.
   grid: Map<Text, List<Amount>>,
+  // A frozen year doesn't grant the step that's due on its first day.
+  is_frozen: Bool = false,
+  // The day from which a later agreement gives that step back.
+  restored_from: Date? = none,
 }
 
 pub fn SchoolYear.span(self) -> Span { Span { from: @from, to: @to } }
@@ -35,7 +39,12 @@ pub fn SchoolYear.span(self) -> Span { Span { from: @from, to: @to } }
 pub type Scale = List<Amount> where it.size >= 1
 
 // A checked year. It has a scale for each of the agreement's columns, in their order.
-pub data Year { span: Span, scales: List<Scale> }
+pub data Year { span: Span, scales: List<Scale>, is_frozen: Bool, restored_from: Date? }
+
+// Says whether this year's step is withheld from the placement on `day`.
+pub fn Year.withholds_step(self, day: Date) -> Bool {
+  @is_frozen and not (@restored_from is some(restored) and restored <= day)
+}
 
 // A checked agreement. Its years are in order, and each starts the day after the one before.
 pub type Agreement {
@@ -67,6 +76,10 @@ pub fn Agreement.new(terms: Terms) -> Agreement {
 
 fn checked_year(year: SchoolYear, columns: [Column]) -> Year {
   if year.span().is_backwards() { fail Problem.backwards(year.span()) }
+  if year.restored_from is some(restored) and (not year.is_frozen or restored < year.from) {
+    fail Problem.nothing_to_restore(year.from, restored)
+  }
+
   for name, _ in year.grid {
     if not columns.any(column => column.name == name) { fail Problem.unknown_column(name) }
   }
@@ -81,5 +94,5 @@ fn checked_year(year: SchoolYear, columns: [Column]) -> Year {
     scales.push(salaries)
   }
 
-  Year { span: year.span(), scales }
+  Year { span: year.span(), scales, is_frozen: year.is_frozen, restored_from: year.restored_from }
 }

@@ -45,3 +45,13 @@ test "a step may pay the same as the one before, but not less" {
   changed.years[0].grid["BA"] = [50_000, 49_999.99]
   expect Agreement.new(changed) fails :falling_salary(_, "BA")
 }
+
+test "only a step that has been frozen can be restored" {
+  var changed = terms()
+  changed.years[1].restored_from = date("2021-09-01")
+  expect Agreement.new(changed) fails :nothing_to_restore(_, _)
+  changed.years[1].is_frozen = true
+  expect not Agreement.new(changed).years[1].withholds_step(date("2021-09-01"))
+  changed.years[1].restored_from = date("2021-08-31")
+  expect Agreement.new(changed) fails :nothing_to_restore(_, _)
+}

@@ -37,8 +37,8 @@ pub fn Career.new(take agreement: Agreement, take history: History) -> Career {
 
 // Returns the proper placement on a day, or none if the teacher isn't employed then.
 //
-// Each call replays the career from the hire. So experience that only counts from a later date
-// leaves earlier days alone, and from that date it acts as if it had always counted.
+// Each call replays the career from the hire. So a restored step, or experience that only counts
+// from a later date, leaves earlier days alone, and then acts as if it had always counted.
 pub fn Career.placement_on(self, day: Date) -> Placement? {
   if @history.spell_on(day) is none { return none }
 
@@ -49,7 +49,8 @@ pub fn Career.placement_on(self, day: Date) -> Placement? {
   for event in @events {
     if event.on > day { break }
     year = event.year
-    standing = standing.in_new_year(years[year].scales[column], event.is_step_earned)
+    is_step_granted = event.is_step_earned and not years[year].withholds_step(day)
+    standing = standing.in_new_year(years[year].scales[column], is_step_granted)
   }
 
   if not years[year].span.covers(day) { fail Problem.no_grid(day) }

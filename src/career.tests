@@ -82,3 +82,28 @@ test "employment that's missing, backwards or doubled is refused" {
   history.employment[1].to = date("2020-08-31")
   expect places(terms(), history) fails :backwards(_)
 }
+
+// Returns the sample terms with the year from September 2021 frozen.
+fn frozen_terms(restored_from: Date? = none) -> Terms {
+  var frozen = terms()
+  frozen.years[1].is_frozen = true
+  frozen.years[1].restored_from = restored_from
+  frozen
+}
+
+test "a frozen year grants no step, and later years don't make it up" {
+  expect places(frozen_terms(), hired_on("2020-09-01")) == "BA 1, BA 1, BA 2, BA 3, BA 4, BA 4"
+}
+
+test "a restored step counts from the day that the agreement gives" {
+  restored = frozen_terms(date("2023-01-01"))
+  history = hired_on("2020-09-01")
+  expect place(restored, history, "2022-12-31") == "BA 2"
+  expect place(restored, history, "2023-01-01") == "BA 3"
+  expect places(frozen_terms(date("2021-09-01")), history) == places(terms(), history)
+}
+
+test "nothing is restored to a teacher who lost nothing" {
+  history = hired_on(each("2021-06-01", "2021-09-01", "2022-09-01"))
+  expect places(frozen_terms(date("2023-01-01")), history) == places(frozen_terms(), history)
+}

@@ -10,6 +10,7 @@ pub type Problem =
   | years_not_consecutive(earlier: Span, later: Span)
   | missing_column(year: Date, column: Text)
   | falling_salary(year: Date, column: Text)
+  | nothing_to_restore(year: Date, restored: Date)
   | no_employment
   | employed_twice(Date)
   | no_grid(Date)
@@ -26,6 +27,8 @@ pub Problem is Shown {
       :missing_column(year, column) => "the grid from {year} has no steps for column {column}"
       :falling_salary(year, column) =>
         "in the grid from {year}, a step of column {column} pays less than the one before it"
+      :nothing_to_restore(year, restored) =>
+        "the year from {year} has no frozen step to restore on {restored}"
       :no_employment => "the history has no employment"
       :employed_twice(day) => "two spells of employment cover {day}"
       :no_grid(day) => "no school year has a grid for {day}, which is a day of employment"
