@@ -20,7 +20,19 @@ pub data Policy {
   max_prior_years: Size? = none,
 }
 
-pub data Column { name: Text }
+pub data Column {
+  name: Text,
+  entry: Entry = :same_step,
+  // Whether a move into this column waits for the first day of a school year.
+  waits_for_new_year: Bool = false,
+}
+
+// How the step is chosen when a teacher moves into a column. None goes past its top step.
+pub type Entry =
+  | same_step
+  | by_experience              // as for a new hire, so years spent at a top step count
+  | steps_back(Size)           // but not below step 1
+  | raise_of_at_least(Amount)  // the lowest step that gives such a raise, as for a promotion
 
 pub data SchoolYear {
   from: Date,
@@ -72,6 +84,17 @@ pub fn Agreement.new(terms: Terms) -> Agreement {
   }
 
   Agreement { columns: terms.columns, years, policy: terms.policy }
+}
+
+// Returns a column's position, which is also its rank.
+pub fn Agreement.column_named(self, name: Str) -> Size {
+  @columns.find_where(column => column.name == name) else fail Problem.unknown_column(name)
+}
+
+// Returns the day of a move into a column, or none if it waits for a year that isn't listed yet.
+pub fn Agreement.day_of_move(self, column: Size, qualified: Date) -> Date? {
+  if not @columns[column].waits_for_new_year { return qualified }
+  @years.first_where(year => year.span.from >= qualified)?.span.from
 }
 
 fn checked_year(year: SchoolYear, columns: [Column]) -> Year {

@@ -1,5 +1,5 @@
 import ./agreement { Terms }
-import ./history { Credit, Spell }
+import ./history { Credit, Qualification, Spell }
 import ./samples { date, scale, terms }
 
 fn hired_on(day: Str) -> History { History { employment: [Spell { from: date(day) }] } }
@@ -106,4 +106,82 @@ test "a restored step counts from the day that the agreement gives" {
 test "nothing is restored to a teacher who lost nothing" {
   history = hired_on(each("2021-06-01", "2021-09-01", "2022-09-01"))
   expect places(frozen_terms(date("2023-01-01")), history) == places(frozen_terms(), history)
+}
+
+// Returns the history of a teacher who was hired in September 2020.
+fn qualified(qualifications: [(Str, Str)]) -> History {
+  History {
+    ..hired_on("2020-09-01"),
+    qualifications: qualifications.map(((column, from)) => Qualification {
+      column,
+      from: date(from),
+    }),
+  }
+}
+
+test "a teacher is hired into the highest column that they already qualify for" {
+  history = qualified([("Lead", "2020-09-01"), ("MA", "2015-06-01")])
+  expect place(terms(), history, "2020-09-01") == "Lead 1"
+}
+
+test "a move takes effect on its day, unless the column waits for a new year" {
+  history = qualified([("MA", "2022-02-01")])
+  expect place(terms(), history, "2022-01-31") == "BA 2"
+  expect place(terms(), history, "2022-02-01") == "MA 2"
+
+  var waiting = terms()
+  waiting.columns[1].waits_for_new_year = true
+  expect place(waiting, history, "2022-08-31") == "BA 2"
+  expect place(waiting, history, "2022-09-01") == "MA 3"
+  expect place(waiting, qualified([("MA", "2022-09-01")]), "2022-09-01") == "MA 3"
+  expect place(waiting, qualified([("MA", "2025-09-02")]), "2026-08-31") == "BA 4"
+}
+
+test "each column's rule chooses the step" {
+  var changed = terms()
+  history = qualified([("MA", "2025-10-01")])  // from the top of BA, with five years
+  expect place(changed, history, "2025-10-01") == "MA 4"
+  changed.columns[1].entry = :by_experience
+  expect place(changed, history, "2025-10-01") == "MA 6"
+  changed.columns[1].entry = :steps_back(1)
+  expect place(changed, history, "2025-10-01") == "MA 3"
+  changed.columns[1].entry = :steps_back(4)
+  expect place(changed, history, "2025-10-01") == "MA 1"
+}
+
+test "a promotion takes the lowest step with enough of a raise, or else the top" {
+  var changed = terms()
+  history = qualified([("MA", "2020-09-01"), ("Lead", "2023-10-01")])  // from 59,400
+  changed.columns[2].entry = :raise_of_at_least(1800)
+  expect place(changed, history, "2023-10-01") == "Lead 3"  // 61,200
+  changed.columns[2].entry = :raise_of_at_least(1800.01)
+  expect place(changed, history, "2023-10-01") == "Lead 4"
+  changed.columns[2].entry = :raise_of_at_least(50_000)
+  expect place(changed, history, "2023-10-01") == "Lead 6"
+}
+
+test "on one day, the step comes first, then the lower move, and then the higher" {
+  var changed = terms()
+  changed.columns[2].entry = :raise_of_at_least(1000)
+  history = qualified([("Lead", "2023-09-01"), ("MA", "2023-09-01")])
+  expect place(changed, history, "2023-09-01") == "Lead 3"
+}
+
+test "a move by experience doesn't get round a freeze" {
+  var frozen = frozen_terms()
+  frozen.columns[1].entry = :by_experience
+  expect place(frozen, qualified([("MA", "2021-10-01")]), "2021-10-01") == "MA 1"
+}
+
+test "a restored step doesn't put anyone ahead of where they'd be with no freeze" {
+  var history = qualified([("MA", "2022-10-01")])
+  history.prior_experience = [Credit { years: 2 }]
+  expect place(terms(), history, "2023-01-01") == "MA 4"
+  expect place(frozen_terms(date("2023-01-01")), history, "2023-01-01") == "MA 4"
+}
+
+test "a lower qualification moves nobody down, and an unknown one is refused" {
+  history = qualified([("Lead", "2021-10-01"), ("MA", "2022-10-01")])
+  expect place(terms(), history, "2022-10-01") == "Lead 3"
+  expect places(terms(), qualified([("PhD", "2030-01-01")])) fails :unknown_column("PhD")
 }

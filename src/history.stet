@@ -4,7 +4,11 @@ import ./calendar { Span }
 import ./problem { Problem }
 
 // The whole corrected history, including what was recognized all along.
-pub data History { employment: List<Spell>, prior_experience: List<Credit> = [] }
+pub data History {
+  employment: List<Spell>,
+  prior_experience: List<Credit> = [],
+  qualifications: List<Qualification> = [],
+}
 
 // The part of a full-time post that's worked and paid.
 pub type Load = Decimal(4) where 0 < it <= 1
@@ -23,6 +27,9 @@ pub data Credit {
   years: Years,
   counts_from: Date? = none,  // none if it counts from the start
 }
+
+// A degree, a certificate or a promotion that entitles the teacher to a column.
+pub data Qualification { column: Text, from: Date }
 
 fn Credit.counts_on(self, day: Date) -> Bool { (@counts_from else day) <= day }
 
