@@ -23,3 +23,13 @@ pub fn Span.overlap(self, other: Span) -> Span {
 }
 
 pub fn is_day_before(day: Date, next: Date) -> Bool { time.days_between(day, next) == 1 }
+
+// Returns the days after one date and before a later one, which is backwards if there are none.
+pub fn between(earlier: Date, later: Date) -> Span {
+  require earlier < later
+
+  Span {
+    from: earlier.plus_days(1) else panic("there's a later date"),
+    to: later.plus_days(-1) else panic("there's an earlier date"),
+  }
+}

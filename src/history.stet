@@ -13,11 +13,13 @@ pub data History {
 // The part of a full-time post that's worked and paid.
 pub type Load = Decimal(4) where 0 < it <= 1
 
+pub const full_load: Load = 1
+
 // A time in employment at one load. Unpaid leave is a gap between two spells.
 pub data Spell {
   from: Date,
   to: Date? = none,  // the last day, or none if it hasn't ended
-  load: Load = 1,
+  load: Load = full_load,
 }
 
 pub type Years = Decimal(2) where 0 <= it <= 100

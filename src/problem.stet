@@ -14,6 +14,10 @@ pub type Problem =
   | no_employment
   | employed_twice(Date)
   | no_grid(Date)
+  | no_periods
+  | paid_twice(Date)
+  | missing_period(Span)
+  | period_not_over(Span)
 
 pub Problem is Shown {
   fn text(self) -> Text {
@@ -32,6 +36,10 @@ pub Problem is Shown {
       :no_employment => "the history has no employment"
       :employed_twice(day) => "two spells of employment cover {day}"
       :no_grid(day) => "no school year has a grid for {day}, which is a day of employment"
+      :no_periods => "the payroll has no pay periods"
+      :paid_twice(day) => "two pay periods cover {day}"
+      :missing_period(gap) => "no pay period covers {gap}, which has days of employment"
+      :period_not_over(span) => "the pay period {span} ends after today"
     }
   }
 }

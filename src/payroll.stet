@@ -1,0 +1,59 @@
+// The pay periods: what was paid in each, and what should have been.
+import time { Date }
+import ./calendar { Span }
+import ./history { History, full_load }
+import ./money { Amount, Money }
+import ./problem { Problem }
+import ./timeline { Stretch }
+
+pub type PeriodsPerYear = Int where 1 <= it <= 366
+
+pub data Payroll {
+  // A whole period pays the annual salary divided by this, such as 12 or 26.
+  periods_per_year: PeriodsPerYear,
+  periods: List<Period>,
+}
+
+pub data Period {
+  from: Date,
+  to: Date,
+  paid: Amount,  // the gross salary that was paid at the time
+  periods_per_year: PeriodsPerYear? = none,  // if it isn't the payroll's usual number
+  is_recess: Bool = false,  // no salary is due, as in the summer of a ten-month payroll
+}
+
+pub fn Period.span(self) -> Span { Span { from: @from, to: @to } }
+
+// Returns the periods in order. Fails if a day would be paid twice, or passed over.
+pub fn Payroll.checked_periods(self, history: History, today: Date) -> List<Period> {
+  periods = @periods.sorted_by(period => period.from)
+  last = periods.last() else fail Problem.no_periods
+  for index, period in periods {
+    if period.span().is_backwards() { fail Problem.backwards(period.span()) }
+    if index == 0 { continue }
+
+    earlier = periods[index - 1]
+    if period.from <= earlier.to { fail Problem.paid_twice(period.from) }
+    gap = calendar.between(earlier.to, period.from)
+    if history.days_employed(gap) > 0 { fail Problem.missing_period(gap) }
+  }
+
+  if last.to > today { fail Problem.period_not_over(last.span()) }
+  periods
+}
+
+// Returns the period's share of the annual salary, averaged over its calendar days and rounded
+// once. A day outside employment counts as 0.
+pub fn Payroll.proper_pay(self, period: Period, stretches: [Stretch]) -> Amount {
+  if period.is_recess { return 0 }
+
+  var total: i128 = 0
+  for stretch in stretches {
+    days = stretch.span().overlap(period.span()).days()
+    total += i128(stretch.placement.salary.units) * stretch.load.units * days
+  }
+
+  periods_per_year = period.periods_per_year else @periods_per_year
+  divisor = i128(full_load.units * period.span().days() * periods_per_year)
+  Money.units(Int((2 * total + divisor) / (2 * divisor)))  // Half a cent rounds up.
+}

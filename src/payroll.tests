@@ -1,0 +1,74 @@
+import ./career { Placement }
+import ./history { Load, Spell }
+import ./samples { date }
+
+fn period(from: Str, to: Str) -> Period { Period { from: date(from), to: date(to), paid: 0 } }
+
+fn stretch(from: Str, to: Str, salary: Amount, load: Load = 1) -> Stretch {
+  Stretch {
+    from: date(from),
+    to: date(to),
+    placement: Placement { column: "BA", step: 1, salary },
+    load,
+  }
+}
+
+fn monthly(take periods: List<Period> = []) -> Payroll { Payroll { periods_per_year: 12, periods } }
+
+test "a whole period pays its share of the year, however long it is" {
+  year = [stretch("2023-09-01", "2024-08-31", 50_000)]
+  expect monthly().proper_pay(period("2024-02-01", "2024-02-29"), year) == 4166.67
+  expect monthly().proper_pay(period("2024-03-01", "2024-03-31"), year) == 4166.67
+}
+
+test "each day of a period is paid at its own salary and load" {
+  stretches = [
+    stretch("2024-04-06", "2024-04-10", 36_000),
+    stretch("2024-04-11", "2024-04-20", 72_000),
+    stretch("2024-04-26", "2024-08-31", 72_000, 0.5),
+  ]
+  expect monthly().proper_pay(period("2024-04-01", "2024-04-30"), stretches) == 3000
+  expect monthly().proper_pay(period("2024-03-01", "2024-03-31"), stretches) == 0
+}
+
+test "a period may have its own share of the year, or none" {
+  year = [stretch("2023-09-01", "2024-08-31", 50_000.05)]
+  july = period("2024-07-01", "2024-07-31")
+  expect monthly().proper_pay(Period { ..july, periods_per_year: 10 }, year) == 5000.01
+  expect monthly().proper_pay(Period { ..july, is_recess: true }, year) == 0
+}
+
+test "the largest salary over the whole calendar doesn't overflow" {
+  always = [stretch("0000-01-01", "9999-12-31", 10_000_000_000)]
+  whole = Period { ..period("0000-01-01", "9999-12-31"), periods_per_year: 1 }
+  expect monthly().proper_pay(whole, always) == 10_000_000_000
+}
+
+// Checks the periods of a teacher who was on leave in May.
+fn checked(take periods: List<Period>) -> List<Period> {
+  history = History {
+    employment: [
+      Spell { from: date("2024-01-01"), to: date("2024-04-30") },
+      Spell { from: date("2024-06-01") },
+    ],
+  }
+
+  monthly(periods).checked_periods(history, date("2024-06-30"))
+}
+
+test "periods are put in order, and may skip only days that weren't worked" {
+  april = period("2024-04-01", "2024-04-30")
+  june = period("2024-06-01", "2024-06-30")
+  expect checked([june, april]) == [april, june]
+  expect checked([april, period("2024-06-02", "2024-06-30")]) fails :missing_period(_)
+  expect checked([period("2024-04-01", "2024-04-29"), june]) fails :missing_period(_)
+}
+
+test "periods that are missing, backwards, doubled or unfinished are refused" {
+  april = period("2024-04-01", "2024-04-30")
+  expect checked([]) fails :no_periods
+  expect checked([period("2024-04-02", "2024-04-01")]) fails :backwards(_)
+  expect checked([april, april]) fails :paid_twice(_)
+  expect checked([april, period("2024-04-30", "2024-05-31")]) fails :paid_twice(_)
+  expect checked([period("2024-06-01", "2024-07-01")]) fails :period_not_over(_)
+}
