@@ -5,3 +5,6 @@ pub type Money = Decimal(2)
 // An amount that comes in. With this limit, the totals fit in a Money even if every day of the
 // calendar is a pay period.
 pub type Amount = Money where 0 <= it <= 10_000_000_000
+
+// An amount that was paid, or below 0, taken back.
+pub type Adjustment = Money where -10_000_000_000 <= it <= 10_000_000_000
