@@ -18,6 +18,8 @@ pub type Problem =
   | paid_twice(Date)
   | missing_period(Span)
   | period_not_over(Span)
+  | repeated_rates(Date)
+  | no_rates(Date)
 
 pub Problem is Shown {
   fn text(self) -> Text {
@@ -40,6 +42,8 @@ pub Problem is Shown {
       :paid_twice(day) => "two pay periods cover {day}"
       :missing_period(gap) => "no pay period covers {gap}, which has days of employment"
       :period_not_over(span) => "the pay period {span} ends after today"
+      :repeated_rates(day) => "two sets of retirement rates begin on {day}"
+      :no_rates(day) => "no retirement rates are in force on {day}"
     }
   }
 }
