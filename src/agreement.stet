@@ -14,6 +14,8 @@ pub data Terms {
 pub type DaysInYear = Int where 1 <= it <= 366
 
 pub data Policy {
+  // Whether pay that has been received, and the current salary, stand even if they're too high.
+  protects_pay: Bool,
   // The calendar days of employment in one school year that earn a step in the next.
   days_for_step: DaysInYear,
   // The most years from before the hire that count, or none if they all do.

@@ -2,7 +2,7 @@
 import time { Date }
 import ./calendar { Span }
 import ./history { History, full_load }
-import ./money { Amount, Money }
+import ./money { Adjustment, Amount, Money }
 import ./problem { Problem }
 import ./timeline { Stretch }
 
@@ -12,12 +12,17 @@ pub data Payroll {
   // A whole period pays the annual salary divided by this, such as 12 or 26.
   periods_per_year: PeriodsPerYear,
   periods: List<Period>,
+  // The full-time annual salary that's being paid today, before the correction.
+  current_salary: Amount,
+  // The total of the back pay that has been issued for no period in particular.
+  lump_sums_issued: Amount = 0,
 }
 
 pub data Period {
   from: Date,
   to: Date,
   paid: Amount,  // the gross salary that was paid at the time
+  back_pay_issued: Adjustment = 0,  // by earlier corrections, for this period
   periods_per_year: PeriodsPerYear? = none,  // if it isn't the payroll's usual number
   is_recess: Bool = false,  // no salary is due, as in the summer of a ten-month payroll
 }

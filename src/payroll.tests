@@ -13,7 +13,9 @@ fn stretch(from: Str, to: Str, salary: Amount, load: Load = 1) -> Stretch {
   }
 }
 
-fn monthly(take periods: List<Period> = []) -> Payroll { Payroll { periods_per_year: 12, periods } }
+fn monthly(take periods: List<Period> = []) -> Payroll {
+  Payroll { periods_per_year: 12, periods, current_salary: 0 }
+}
 
 test "a whole period pays its share of the year, however long it is" {
   year = [stretch("2023-09-01", "2024-08-31", 50_000)]

@@ -34,6 +34,6 @@ pub fn terms() -> Terms {
   Terms {
     columns: [Column { name: "BA" }, Column { name: "MA" }, Column { name: "Lead" }],
     years,
-    policy: Policy { days_for_step: 180 },
+    policy: Policy { protects_pay: true, days_for_step: 180 },
   }
 }

@@ -61,7 +61,11 @@ fn World.career(self) -> Career {
   var written = Terms {
     columns: [],
     years: [],
-    policy: Policy { days_for_step: @days_for_step + 1, max_prior_years: @max_prior_years },
+    policy: Policy {
+      protects_pay: true,
+      days_for_step: @days_for_step + 1,
+      max_prior_years: @max_prior_years,
+    },
   }
 
   for column, (rule, waits_for_new_year) in @rules {
