@@ -1,4 +1,5 @@
 // The library's front door. `correct` takes a whole case, and returns its statement.
+import json { Json }
 import time { Date }
 import ./agreement { Agreement, Terms }
 import ./calendar { Span }
@@ -11,6 +12,8 @@ import ./settlement { Account, corrected_pay }
 import ./timeline { Stretch }
 
 pub data Case { agreement: Terms, retirement: List<Rates>, history: History, payroll: Payroll }
+
+pub Case is Json
 
 pub data Statement {
   as_of: Date,
@@ -25,6 +28,8 @@ pub data Statement {
   // Days of employment before the first pay period or after the last, which have no back pay here.
   days_outside_periods: Int,
 }
+
+pub Statement is Json { writes_null = true }
 
 pub data Today {
   placement: Placement,

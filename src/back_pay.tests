@@ -1,4 +1,3 @@
-import time
 import ./history { Credit, Qualification, Spell }
 import ./samples { date, terms }
 

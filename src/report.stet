@@ -1,0 +1,81 @@
+// Writes a statement for a person to read.
+import unicode { Align }
+import ./back_pay { Line, Statement }
+import ./money { Money }
+import ./timeline { Stretch }
+
+pub fn text(statement: Statement) -> Text {
+  [placements(statement.placements), periods(statement.periods), summary(statement)].join("\n")
+}
+
+fn placements(stretches: [Stretch]) -> Text {
+  var rows: List<List<Text>> = [["From", "To", "Column", "Step", "Salary", "Load"]]
+  for stretch in stretches {
+    placement = stretch.placement
+    rows.push([
+      "{stretch.from}",
+      "{stretch.to}",
+      placement.column,
+      "{placement.step}",
+      amount(placement.salary),
+      stretch.load.text().without_trailing_zeros(),
+    ])
+  }
+
+  unicode.format_table(rows, [:left, :left, :left, :right, :right, :right])
+}
+
+fn periods(lines: [Line]) -> Text {
+  var rows: List<List<Text>> = [
+    ["From", "To", "By grid", "Corrected", "Paid", "Issued", "Back pay", "Employee", "Employer"],
+  ]
+  for line in lines {
+    rows.push([
+      "{line.from}",
+      "{line.to}",
+      amount(line.proper),
+      amount(line.corrected),
+      amount(line.paid),
+      amount(line.already_issued),
+      amount(line.back_pay),
+      amount(line.contributions.employee),
+      amount(line.contributions.employer),
+    ])
+  }
+
+  unicode.format_table(rows, [Align.left, Align.left] + List.filled(7, Align.right))
+}
+
+fn summary(statement: Statement) -> Text {
+  var rows = List<List<Text>>()
+  if statement.back_pay < 0 {
+    rows.push(["Overpaid, to recover", amount(-statement.back_pay)])
+  } else {
+    rows.push(["Back pay owed", amount(statement.back_pay)])
+  }
+
+  rows.push(["Employee's retirement contributions", amount(statement.contributions.employee)])
+  rows.push(["Employer's retirement contributions", amount(statement.contributions.employer)])
+  if statement.excess_kept > 0 {
+    rows.push(["Excess back pay, not recovered", amount(statement.excess_kept)])
+  }
+
+  if statement.days_outside_periods > 0 {
+    rows.push(["Days employed outside these periods", "{statement.days_outside_periods}"])
+  }
+
+  if statement.today is some(today) {
+    placement = today.placement
+    rows.push(["Placement on {statement.as_of}", "{placement.column}, step {placement.step}"])
+    rows.push(["Full-time salary", amount(placement.salary)])
+    if today.salary > placement.salary {
+      rows.push(["Protected salary, to pay", amount(today.salary)])
+    }
+  } else {
+    rows.push(["Placement on {statement.as_of}", "not employed"])
+  }
+
+  unicode.format_table(rows, [:left, :right])
+}
+
+fn amount(money: Money) -> Text { money.text().with_commas() }
