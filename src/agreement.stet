@@ -88,6 +88,11 @@ pub fn Agreement.new(terms: Terms) -> Agreement {
   Agreement { columns: terms.columns, years, policy: terms.policy }
 }
 
+// Returns the position of the school year that a day of employment is in.
+pub fn Agreement.year_of(self, day: Date) -> Size {
+  @years.find_where(year => year.span.covers(day)) else fail Problem.no_grid(day)
+}
+
 // Returns a column's position, which is also its rank.
 pub fn Agreement.column_named(self, name: Str) -> Size {
   @columns.find_where(column => column.name == name) else fail Problem.unknown_column(name)

@@ -1,17 +1,14 @@
 // Replays a history against an agreement, to find the proper placement on any day.
 import time { Date }
-import ./agreement { Agreement }
+import ./agreement { Agreement, Year }
 import ./history { History }
 import ./money { Amount }
-import ./problem { Problem }
-import ./standing { Step, by_experience }
+import ./standing { Standing, Step, by_experience }
 
 // A place on a year's grid, and its full-time annual salary.
 pub data Placement { column: Text, step: Step, salary: Amount }
 
-data Event { on: Date, change: Change }
-
-type Change = new_year(year: Size, is_step_earned: Bool) | qualified(column: Size)
+data Move { on: Date, column: Size }
 
 pub type Career {
   pub readonly agreement: Agreement,
@@ -19,81 +16,70 @@ pub type Career {
   pub readonly hired: Date,
   first_year: Size,
   first_column: Size,
-  events: List<Event>,  // all that follows the hire, in order
+  earned_step: List<Bool>,  // for each school year, whether it earned a step in the next
+  moves: List<Move>,        // those that follow the hire, in order
 }
 
 pub fn Career.new(take agreement: Agreement, take history: History) -> Career {
   hired = history.checked_hire_date()
-  first_year =
-    agreement.years.find_where(year => year.span.covers(hired)) else fail Problem.no_grid(hired)
+  first_year = agreement.year_of(hired)
+  earned_step =
+    agreement.years.map(year => history.days_employed(year.span) >= agreement.policy.days_for_step)
 
-  var events = List<Event>()
-  for year in first_year + 1..agreement.years.size {
-    days_employed = history.days_employed(agreement.years[year - 1].span)
-    is_step_earned = days_employed >= agreement.policy.days_for_step
-    events.push(Event {
-      on: agreement.years[year].span.from,
-      change: :new_year(year, is_step_earned),
-    })
-  }
-
-  var first_column = 0
+  var first_column = 0, moves = List<Move>()
   for qualification in history.qualifications {
     column = agreement.column_named(qualification.column)
     if qualification.from <= hired {
       first_column = max(first_column, column)
     } else if agreement.day_of_move(column, qualification.from) is some(on) {
-      events.push(Event { on, change: :qualified(column) })
+      moves.push(Move { on, column })
     }
   }
 
-  events.sort_by(event => (event.on, event.change.order_in_day()))
-  Career { agreement, history, hired, first_year, first_column, events }
-}
-
-// On one day, the new year comes first, and then moves from the lowest column up. So a promotion's
-// raise is measured from the salary that everything else that day has given.
-fn Change.order_in_day(self) -> Int {
-  match self {
-    :new_year(_, _) => -1
-    :qualified(column) => column
-  }
+  // Moves on one day go from the lowest column up, so that a promotion's raise comes on top.
+  moves.sort_by(move => (move.on, move.column))
+  Career { agreement, history, hired, first_year, first_column, earned_step, moves }
 }
 
 // Returns the proper placement on a day, or none if the teacher isn't employed then.
-//
-// Each call replays the career from the hire. So a restored step, or experience that only counts
-// from a later date, leaves earlier days alone, and then acts as if it had always counted.
 pub fn Career.placement_on(self, day: Date) -> Placement? {
   if @history.spell_on(day) is none { return none }
 
+  year = @agreement.year_of(day)
+  standing = @standing_on(day, year)
+  Placement {
+    column: @agreement.columns[standing.column].name,
+    step: standing.step,
+    salary: standing.salary(@agreement.years[year]),
+  }
+}
+
+// Each call replays the career from the hire. So a restored step, or experience that only counts
+// from a later date, leaves earlier days alone, and then acts as if it had always counted.
+fn Career.standing_on(self, day: Date, current_year: Size) -> Standing {
   years = @agreement.years
-  var year = @first_year, column = @first_column
-  var standing = by_experience(@credited_years(day), years[year].scales[column])
-  for event in @events {
-    if event.on > day { break }
-    match event.change {
-      :new_year(next, is_step_earned) => {
-        is_step_granted = is_step_earned and not years[next].withholds_step(day)
-        standing = standing.in_new_year(years[next].scales[column], is_step_granted)
-        year = next
-      }
-      // A lower qualification that's earned later doesn't move anyone down.
-      :qualified(next) => if next > column {
-        scales = years[year].scales
-        standing =
-          standing.in_new_column(scales[column], scales[next], @agreement.columns[next].entry)
-        column = next
-      }
+  at_hire = by_experience(years[@first_year], @first_column, @credited_years(day))
+  var standing = @after_moves(at_hire, years[@first_year], day)
+  for index in @first_year + 1..current_year + 1 {
+    year = years[index]
+    is_step_granted = @earned_step[index - 1] and not year.withholds_step(day)
+    standing = @after_moves(standing.in_new_year(year, is_step_granted), year, day)
+  }
+
+  standing
+}
+
+// Makes the moves that fall in a school year, as far as `day`.
+fn Career.after_moves(self, start: Standing, year: Year, day: Date) -> Standing {
+  var standing = start
+  for move in @moves {
+    // A lower qualification that's earned later doesn't move anyone down.
+    if move.column > standing.column and year.span.covers(move.on) and move.on <= day {
+      standing = standing.in_new_column(year, move.column, @agreement.columns[move.column].entry)
     }
   }
 
-  if not years[year].span.covers(day) { fail Problem.no_grid(day) }
-  Placement {
-    column: @agreement.columns[column].name,
-    step: standing.step,
-    salary: years[year].scales[column][standing.step - 1],
-  }
+  standing
 }
 
 fn Career.credited_years(self, day: Date) -> Size {

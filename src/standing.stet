@@ -1,37 +1,45 @@
 // The rules that move a teacher on the grid, one change at a time.
-import ./agreement { Entry, Scale }
-import ./money { Money }
+import ./agreement { Entry, Scale, Year }
+import ./money { Amount, Money }
 
 pub type Step = Int where it >= 1
 
-// Where a teacher stands within their column.
+// Where a teacher stands on a year's grid.
 pub data Standing {
+  column: Size,
   step: Step,
   // The years that count, which go on adding up at the top step.
   experience: Size,
 }
 
+pub fn Standing.salary(self, year: Year) -> Amount { year.scales[@column][@step - 1] }
+
 // A new teacher starts at step 1, and a step higher for each year of experience.
-pub fn by_experience(experience: Size, scale: Scale) -> Standing {
-  Standing { step: min(experience + 1, scale.size), experience }
+pub fn by_experience(year: Year, column: Size, experience: Size) -> Standing {
+  Standing { column, step: min(experience + 1, year.scales[column].size), experience }
 }
 
-// Carries a teacher onto the next year's scale for their column, which may have a new top step.
-pub fn Standing.in_new_year(self, scale: Scale, is_step_granted: Bool) -> Standing {
+// Carries a teacher onto the next year's grid, where their column may have a new top step.
+pub fn Standing.in_new_year(self, year: Year, is_step_granted: Bool) -> Standing {
   gain = if is_step_granted { 1 } else { 0 }
-  Standing { step: min(@step + gain, scale.size), experience: @experience + gain }
+  Standing {
+    column: @column,
+    step: min(@step + gain, year.scales[@column].size),
+    experience: @experience + gain,
+  }
 }
 
-// Moves a teacher between two columns of the same year's grid.
-pub fn Standing.in_new_column(self, from: Scale, to: Scale, entry: Entry) -> Standing {
+// Moves a teacher to another column of the same year's grid.
+pub fn Standing.in_new_column(self, year: Year, column: Size, entry: Entry) -> Standing {
+  scale = year.scales[column]
   step = match entry {
-    :same_step => min(@step, to.size)
-    :by_experience => by_experience(@experience, to).step
-    :steps_back(steps) => (@step - steps).clamp(1, to.size)
-    :raise_of_at_least(raise) => lowest_step_paying(from[@step - 1] + raise, to)
+    :same_step => min(@step, scale.size)
+    :by_experience => by_experience(year, column, @experience).step
+    :steps_back(steps) => (@step - steps).clamp(1, scale.size)
+    :raise_of_at_least(raise) => lowest_step_paying(@salary(year) + raise, scale)
   }
 
-  Standing { step, experience: @experience }
+  Standing { column, step, experience: @experience }
 }
 
 // Returns the top step if none pays that much.
