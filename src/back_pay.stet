@@ -51,25 +51,44 @@ pub data Line {
 
 // Replays a teacher's placements up to `today`, and works out what they're owed.
 pub fn correct(case: Case, today: Date) -> Statement {
+  spec protects = case.agreement.policy.protects_pay
+
+  // Each day of employment so far has exactly one placement, and no other day has any.
+  claim if succeeds {
+    every day: Date {
+      timeline.covering(result.placements, day)
+        == if day <= today and case.history.is_employed(day) { 1 } else { 0 }
+    }
+  }
+
+  // All the back pay that was issued is subtracted.
+  claim if succeeds {
+    result.back_pay - result.excess_kept
+      == result.periods.sum(line => line.corrected)
+        - case.payroll.periods.sum(period => period.paid + period.back_pay_issued)
+        - case.payroll.lump_sums_issued
+  }
+
+  claim if succeeds and result.excess_kept != 0 {
+    protects and result.excess_kept > 0 and result.back_pay == 0
+  }
+
+  // Protected pay is never lowered, in any period or today.
+  claim if succeeds and protects {
+    every line in result.periods { line.corrected >= line.paid and line.back_pay >= 0 }
+  }
+
+  claim if succeeds and protects and result.today is some(now) {
+    now.salary >= case.payroll.current_salary
+  }
+
   career = Career.new(Agreement.new(case.agreement), case.history)
   placements = timeline.replay(career, today)
   periods = case.payroll.checked_periods(case.history, today)
   retirement.check_plan(case.retirement)
 
   protects_pay = case.agreement.policy.protects_pay
-  accounts = periods.map(period => Account {
-    proper: case.payroll.proper_pay(period, placements),
-    paid: period.paid,
-    issued: period.back_pay_issued,
-  })
-
-  settled = settlement.settle(accounts, case.payroll.lump_sums_issued, protects_pay)
-
-  var lines = List<Line>()
-  for index, period in periods {
-    lines.push(line_for(case, period, accounts[index].proper, settled.back_pay[index]))
-  }
-
+  (lines, excess_kept) = settled_lines(case, periods, placements)
   Statement {
     as_of: today,
     today: career.placement_on(today).map(placement => Today {
@@ -83,10 +102,52 @@ pub fn correct(case: Case, today: Date) -> Statement {
       employee: lines.sum(line => line.contributions.employee),
       employer: lines.sum(line => line.contributions.employer),
     },
-    excess_kept: settled.excess_kept,
+    excess_kept,
     days_outside_periods: case.history.days_employed(Span { from: career.hired, to: today })
       - periods.sum(period => case.history.days_employed(period.span())),
   }
+}
+
+// Returns a line for each period, and any excess of issued back pay that the teacher keeps.
+fn settled_lines(case: Case, periods: [Period], placements: [Stretch]) -> (List<Line>, Money) {
+  spec protects = case.agreement.policy.protects_pay
+  claim if succeeds {
+    result.0.sum(line => line.back_pay) - result.1
+      == result.0.sum(line => line.corrected)
+        - periods.sum(period => period.paid + period.back_pay_issued)
+        - case.payroll.lump_sums_issued
+  }
+
+  claim if succeeds and result.1 != 0 {
+    protects and result.1 > 0 and every line in result.0 { line.back_pay == 0 }
+  }
+
+  claim if succeeds and protects {
+    every line in result.0 { line.corrected >= line.paid and line.back_pay >= 0 }
+  }
+
+  accounts = periods.map(period => Account {
+    proper: case.payroll.proper_pay(period, placements),
+    paid: period.paid,
+    issued: period.back_pay_issued,
+  })
+
+  protects_pay = case.agreement.policy.protects_pay
+  settled = settlement.settle(accounts, case.payroll.lump_sums_issued, protects_pay)
+
+  var lines = List<Line>()
+  for index, period in periods {
+    invariant lines.size == index
+    invariant every done, line in lines { line.back_pay == settled.back_pay[done] }
+    invariant lines.sum(line => line.back_pay) == settled.back_pay[..index].sum()
+    invariant lines.sum(line => line.corrected)
+        - periods[..index].sum(done => done.paid + done.back_pay_issued)
+      == accounts[..index].sum(done => settlement.difference(done, protects_pay) - done.issued)
+
+    lines.push(line_for(case, period, accounts[index].proper, settled.back_pay[index]))
+  }
+
+  (lines, settled.excess_kept)
 }
 
 fn line_for(case: Case, period: Period, proper: Amount, back_pay: Money) -> Line {

@@ -43,6 +43,13 @@ pub fn Career.new(take agreement: Agreement, take history: History) -> Career {
 
 // Returns the proper placement on a day, or none if the teacher isn't employed then.
 pub fn Career.placement_on(self, day: Date) -> Placement? {
+  claim if succeeds { (result is not none) == @history.is_employed(day) }
+
+  // The column, the step and the salary are on the grid of the day's own school year.
+  claim if succeeds and result is some(placement) {
+    any year in @agreement.years { year.span.covers(day) and @is_on_grid(placement, year) }
+  }
+
   if @history.spell_on(day) is none { return none }
 
   year = @agreement.year_of(day)
@@ -54,13 +61,29 @@ pub fn Career.placement_on(self, day: Date) -> Placement? {
   }
 }
 
+spec fn Career.is_on_grid(self, placement: Placement, year: Year) -> Bool {
+  any index, column in @agreement.columns {
+    column.name == placement.column
+      and year.scales.get(index) is some(scale)
+      and scale.get(placement.step - 1) == placement.salary
+  }
+}
+
 // Each call replays the career from the hire. So a restored step, or experience that only counts
 // from a later date, leaves earlier days alone, and then acts as if it had always counted.
 fn Career.standing_on(self, day: Date, current_year: Size) -> Standing {
+  // Experience grows by just the years that were earned, and that aren't frozen or are restored.
+  claim result.experience == @credited_years(day) + @steps_granted(day, current_year)
+
+  // Only a promotion's raise can put a step ahead of that, so no other move gets round a freeze.
+  claim if not @has_promotions() { result.step <= result.experience + 1 }
+
   years = @agreement.years
   at_hire = by_experience(years[@first_year], @first_column, @credited_years(day))
   var standing = @after_moves(at_hire, years[@first_year], day)
   for index in @first_year + 1..current_year + 1 {
+    invariant standing.experience == @credited_years(day) + @steps_granted(day, index - 1)
+
     year = years[index]
     is_step_granted = @earned_step[index - 1] and not year.withholds_step(day)
     standing = @after_moves(standing.in_new_year(year, is_step_granted), year, day)
@@ -69,8 +92,25 @@ fn Career.standing_on(self, day: Date, current_year: Size) -> Standing {
   standing
 }
 
+spec fn Career.steps_granted(self, day: Date, last_year: Int) -> Int {
+  range_list(@first_year + 1, last_year + 1).count(
+    index => @earned_step.get(index - 1) == true
+      and @agreement.years.get(index) is some(year)
+      and (not year.is_frozen or (year.restored_from is some(restored) and restored <= day))
+  )
+}
+
+spec fn Career.has_promotions(self) -> Bool {
+  any column in @agreement.columns { column.entry is :raise_of_at_least(_) }
+}
+
 // Makes the moves that fall in a school year, as far as `day`.
 fn Career.after_moves(self, start: Standing, year: Year, day: Date) -> Standing {
+  claim result.experience == start.experience
+  claim if not @has_promotions() and start.step <= start.experience + 1 {
+    result.step <= result.experience + 1
+  }
+
   var standing = start
   for move in @moves {
     // A lower qualification that's earned later doesn't move anyone down.

@@ -41,6 +41,10 @@ pub fn Spell.span(self) -> Span { Span { from: @from, to: @to else end_of_calend
 
 // Returns the day of the hire. Fails if there's none, or if a day would be worked twice.
 pub fn History.checked_hire_date(self) -> Date {
+  claim if succeeds {
+    every spell in @employment { result <= spell.from }
+  }
+
   spans = @employment.map(spell => spell.span()).sorted_by(span => span.from)
   for index, span in spans {
     if span.is_backwards() { fail Problem.backwards(span) }
@@ -48,6 +52,10 @@ pub fn History.checked_hire_date(self) -> Date {
   }
 
   spans.first()?.from else fail Problem.no_employment
+}
+
+pub spec fn History.is_employed(self, day: Date) -> Bool {
+  any spell in @employment { spell.from <= day and day <= (spell.to else day) }
 }
 
 pub fn History.spell_on(self, day: Date) -> read Spell? {

@@ -31,6 +31,8 @@ pub fn Period.span(self) -> Span { Span { from: @from, to: @to } }
 
 // Returns the periods in order. Fails if a day would be paid twice, or passed over.
 pub fn Payroll.checked_periods(self, history: History, today: Date) -> List<Period> {
+  claim if succeeds { is_permutation(result, @periods) }
+
   periods = @periods.sorted_by(period => period.from)
   last = periods.last() else fail Problem.no_periods
   for index, period in periods {

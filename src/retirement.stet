@@ -21,6 +21,13 @@ pub fn check_plan(plan: [Rates]) {
 
 // Returns the rates that are in force on a day. The plan may be in any order.
 pub fn rates_on(plan: [Rates], day: Date) -> Rates {
+  claim fails == every rates in plan { rates.from > day }
+  claim if succeeds {
+    plan.has(result)
+      and result.from <= day
+      and every rates in plan { not (result.from < rates.from <= day) }
+  }
+
   plan.filter(rates => rates.from <= day).max_by(rates => rates.from)
     else fail Problem.no_rates(day)
 }

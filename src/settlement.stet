@@ -17,13 +17,37 @@ pub fn corrected_pay(proper: Amount, existing: Amount, protects_pay: Bool) -> Am
   if protects_pay { max(proper, existing) } else { proper }
 }
 
+// What a correction adds to a period's pay.
+pub spec fn difference(account: Account, protects_pay: Bool) -> Money {
+  if protects_pay and account.proper < account.paid { 0 } else { account.proper - account.paid }
+}
+
 // The accounts are in order of date. `lump_sums` is back pay that was issued for no one period.
 pub fn settle(accounts: [Account], lump_sums: Amount, protects_pay: Bool) -> Settlement {
   require not accounts.is_empty()
+  claim result.back_pay.size == accounts.size
+
+  // Every cent that was issued is subtracted, and only once.
+  claim result.back_pay.sum() - result.excess_kept
+    == accounts.sum(account => difference(account, protects_pay) - account.issued) - lump_sums
+
+  // Nobody keeps an excess and is paid more as well.
+  claim result.excess_kept >= 0
+  claim if result.excess_kept > 0 {
+    protects_pay and every owed in result.back_pay { owed == 0 }
+  }
+
+  // Protected pay is never taken back.
+  claim if protects_pay {
+    every owed in result.back_pay { owed >= 0 }
+  }
 
   var back_pay = List<Money>()
   var credit: Money = lump_sums  // issued, and not yet subtracted from any period
-  for account in accounts {
+  for at, account in accounts {
+    invariant back_pay.sum() - credit
+      == accounts[..at].sum(done => difference(done, protects_pay) - done.issued) - lump_sums
+
     owed = corrected_pay(account.proper, account.paid, protects_pay) - account.paid - account.issued
     if protects_pay and owed < 0 {
       credit -= owed
@@ -34,7 +58,13 @@ pub fn settle(accounts: [Account], lump_sums: Amount, protects_pay: Bool) -> Set
   }
 
   // The oldest debts are the first that count as paid.
-  for edit owed in back_pay {
+  spec balance = back_pay.sum() - credit
+  for at, edit owed in back_pay {
+    invariant back_pay.sum() - credit == balance
+    invariant if credit > 0 {
+      every done in 0..at { back_pay[done] <= 0 }
+    }
+
     covered = min(max(owed, 0), credit)
     owed -= covered
     credit -= covered

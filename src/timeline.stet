@@ -11,8 +11,40 @@ pub fn Stretch.span(self) -> Span { Span { from: @from, to: @to } }
 // Returns the stretches from the hire to `today`, in order. It asks about every day, so that no
 // kind of change can be overlooked.
 pub fn replay(career: Career, today: Date) -> List<Stretch> {
+  // Each day of employment is in exactly one stretch, and no other day is in any.
+  claim if succeeds {
+    every day: Date {
+      covering(result, day)
+        == one_if(career.hired <= day <= today and career.history.is_employed(day))
+    }
+  }
+
+  // A stretch has the proper placement for each of its days.
+  claim if succeeds {
+    every stretch in result {
+      every day: Date {
+        if stretch.span().covers(day) { career.placement_on(day) == stretch.placement }
+      }
+    }
+  }
+
   var stretches = List<Stretch>()
-  for day in career.hired.through(today) {
+  for at, day in career.hired.through(today) {
+    invariant every other: Date {
+      covering(stretches, other) == one_if(
+        0 <= time.days_between(career.hired, other) < at and career.history.is_employed(other)
+      )
+    }
+
+    invariant every stretch in stretches { stretch.from <= stretch.to }
+    invariant every stretch in stretches {
+      every other: Date {
+        if stretch.span().covers(other) {
+          career.placement_on(other) succeeds and career.placement_on(other) == stretch.placement
+        }
+      }
+    }
+
     spell = career.history.spell_on(day) else continue
     placement = career.placement_on(day) else panic("a day of employment has a placement")
     add_day(edit stretches, day, placement, spell.load)
@@ -21,7 +53,32 @@ pub fn replay(career: Career, today: Date) -> List<Stretch> {
   stretches
 }
 
+// Counts the stretches that a day is in.
+pub spec fn covering(stretches: [Stretch], day: Date) -> Int {
+  stretches.count(stretch => stretch.from <= day <= stretch.to)
+}
+
+pub spec fn one_if(holds: Bool) -> Int {
+  if holds { 1 } else { 0 }
+}
+
 fn add_day(edit stretches: List<Stretch>, day: Date, placement: Placement, load: Load) {
+  proved require every stretch in stretches { stretch.from <= stretch.to }
+  claim every stretch in stretches { stretch.from <= stretch.to }
+  claim every other: Date {
+    covering(stretches, other) == covering(old stretches, other) + one_if(other == day)
+  }
+
+  claim every stretch in stretches {
+    every other: Date {
+      if stretch.span().covers(other) {
+        (other == day and stretch.placement == placement) or any earlier in old stretches {
+          earlier.span().covers(other) and earlier.placement == stretch.placement
+        }
+      }
+    }
+  }
+
   if stretches.last() is some(last)
       and is_day_before(last.to, day)
       and last.placement == placement
