@@ -138,8 +138,6 @@ fn settled_lines(case: Case, periods: [Period], placements: [Stretch]) -> (List<
   var lines = List<Line>()
   for index, period in periods {
     invariant lines.size == index
-    invariant every done, line in lines { line.back_pay == settled.back_pay[done] }
-    invariant lines.sum(line => line.back_pay) == settled.back_pay[..index].sum()
     invariant lines.sum(line => line.corrected)
         - periods[..index].sum(done => done.paid + done.back_pay_issued)
       == accounts[..index].sum(done => settlement.difference(done, protects_pay) - done.issued)

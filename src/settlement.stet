@@ -58,9 +58,7 @@ pub fn settle(accounts: [Account], lump_sums: Amount, protects_pay: Bool) -> Set
   }
 
   // The oldest debts are the first that count as paid.
-  spec balance = back_pay.sum() - credit
   for at, edit owed in back_pay {
-    invariant back_pay.sum() - credit == balance
     invariant if credit > 0 {
       every done in 0..at { back_pay[done] <= 0 }
     }

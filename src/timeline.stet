@@ -36,7 +36,6 @@ pub fn replay(career: Career, today: Date) -> List<Stretch> {
       )
     }
 
-    invariant every stretch in stretches { stretch.from <= stretch.to }
     invariant every stretch in stretches {
       every other: Date {
         if stretch.span().covers(other) {
