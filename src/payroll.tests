@@ -74,3 +74,33 @@ test "periods that are missing, backwards, doubled or unfinished are refused" {
   expect checked([april, period("2024-04-30", "2024-05-31")]) fails :paid_twice(_)
   expect checked([period("2024-06-01", "2024-07-01")]) fails :period_not_over(_)
 }
+
+type Day = Int where 0 <= it < 20
+
+// None is a day that wasn't worked.
+type Days = [(Amount, Load)?; 20]
+
+test "a period's pay is the sum of its days' pay, to the nearest cent" (
+  days: Days,
+  one_end: Day,
+  other_end: Day,
+  periods_per_year: PeriodsPerYear,
+) {
+  first = min(one_end, other_end)
+  last = max(one_end, other_end)
+  var stretches = List<Stretch>(), exact: i128 = 0
+  for index, day in days {
+    (salary, load) = day else continue
+    stretches.push(stretch(january(index), january(index), salary, load))
+    if first <= index <= last { exact += salary.units * load.units }
+  }
+
+  pay = Payroll { ..monthly(), periods_per_year }.proper_pay(
+    period(january(first), january(last)),
+    stretches,
+  )
+  per_cent = i128(10_000 * (last - first + 1) * periods_per_year)
+  expect -per_cent < 2 * (pay.units * per_cent - exact) <= per_cent
+}
+
+fn january(index: Int) -> Text { "2024-01-{(index + 1).zero_pad(2)}" }

@@ -177,3 +177,19 @@ test "each day has the placement that a day-by-day model gives" (world: World) {
     expect found.map(stretch => stretch.placement) == expected
   }
 }
+
+test "more experience, or a freeze that's lifted, never lowers any day's salary" (
+  world: World,
+  credit: (Few, Day?),
+  lifted: Few,
+) {
+  var better = copy world
+  better.credits.push(credit)
+  better.years[lifted + 1].restored_after = 0
+  before = world.career()
+  after = better.career()
+  for day in 0..24 {
+    placement = before.placement_on(on(day)) else continue
+    expect after.placement_on(on(day)) is some(improved) and improved.salary >= placement.salary
+  }
+}
