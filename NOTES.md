@@ -19,3 +19,38 @@ SPEC.md is a brief, so these were decided here. The owner should confirm them.
 4. Back pay that I've already had is always subtracted, so nobody is paid twice.
 5. Each pay period pays me for exactly the days that I worked in it, at each day's proper salary.
 6. Retirement contributions follow the back pay, at the rates of the period that it's for.
+
+## Other rules
+Placement
+- A new hire starts in the highest column that they already qualify for, at step 1 plus their whole
+  years of earlier teaching. Parts of years are added up, and what's left over is dropped.
+- Steps come on a school year's first day. Part-time days count in full toward one.
+- A teacher who returns from a break keeps their place. Unpaid leave is entered as a break.
+- If a column gains steps, a teacher at its old top climbs one a year. If it loses theirs, they take
+  its new top.
+- A freeze doesn't stop a move between columns, or a rise in the grid's own salaries. A frozen year
+  doesn't count as experience until it's restored.
+- Experience with `counts_from` leaves earlier days alone, and then acts as if it had always counted.
+- Moves only go up, so a demotion can't be entered. On one day, the yearly step comes first, and
+  then moves from the lowest column up.
+
+Pay
+- A period pays the annual salary, times the load, divided by the periods in a year. If any of that
+  changes within it, its calendar days are averaged. It's rounded once, and half a cent goes up.
+- Only the listed periods get back pay. Days of employment before or after them are counted in the
+  statement.
+- A lump sum is subtracted from the oldest periods first. Without protection, what's left of it is
+  recovered in the last period, and overpaid periods are set against underpaid ones.
+- Contributions are on the back pay that's still owed, since issued back pay is taken to have had
+  its own. They use the rates on the period's last day, are rounded in each period, have no yearly
+  ceiling, and are negative on a recovery. Back pay is gross, with no interest or tax.
+
+A case is refused if
+- it has a field that isn't known, an amount over 10 billion, or one credit of over 100 years
+- school years overlap or leave a gap, or a day of employment up to today is in none of them
+- a grid lacks a column, or a step pays less than the one before it. For a column that was
+  introduced later, give earlier grids any salary, and date the qualification from its introduction.
+- a restoration is for a year that isn't frozen, or is dated before that year
+- spells of employment overlap
+- there's no pay period, or periods overlap, skip a day of employment or end after today
+- a period has no retirement rates, or two sets of rates begin on one day
