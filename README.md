@@ -70,4 +70,6 @@ These are proved for every case that gets a statement:
 - Where pay is protected, no period's back pay is negative, and today's salary is at least the current one.
 - The back pay is the periods' corrected pay, less all that was paid and all the back pay that was issued. The one exception is when that's below 0 and pay is protected: then nothing is owed, and the excess is reported. The corrected pay itself is only tested.
 
+The first two are about the agreement's years as they were read in and checked. That reading is only tested.
+
 Placements are tested against a separate day-by-day model, and a period's pay against a sum of its days, both on generated cases. Examples test the contributions, the refusals and the command. Indexes and overflow are checked at run time wherever the compiler doesn't rule them out.
