@@ -1,8 +1,7 @@
-import time
-import ./agreement { Agreement, Column, Entry, Policy, SchoolYear, Terms }
-import ./history { Credit, History, Qualification, Spell, Years }
-import ./money { Amount }
-import ./samples { date, scale, terms }
+import ./agreement { Agreement }
+import ./history { History, Spell }
+import ./samples { date, terms }
+import ./worlds { Day, Few, World, on }
 
 test "a stretch ends where the salary, the load or the employment does" {
   history = History {
@@ -27,141 +26,6 @@ test "a stretch ends where the salary, the load or the employment does" {
 test "a teacher who has left needs no later grids" {
   history = History { employment: [Spell { from: date("2025-09-01"), to: date("2026-08-31") }] }
   expect replay(Career.new(Agreement.new(terms()), history), date("2040-01-01")).size == 1
-}
-
-// The generated world has six school years of four days, so that changes often share a day.
-type Day = Int where 0 <= it < 24
-type Few = Int where 0 <= it <= 3
-type Rank = Int where 0 <= it <= 2
-type Rule = same | experience | back(Few) | raise(Few)
-
-data DrawnYear { extra_steps: [Few; 3], is_frozen: Bool, restored_after: Day? }
-
-data World {
-  years: [DrawnYear; 6],
-  rules: [(Rule, Bool); 3],
-  days_for_step: Few,
-  max_prior_years: Few?,
-  days_off: [Day; 8],
-  credits: List<(Few, Day?)>,  // in half years
-  qualifications: List<(Rank, Day)>,
-}
-
-const names: List<Text> = ["A", "B", "C"]
-
-fn on(day: Int) -> Date {
-  date("2020-02-20").plus_days(day) else panic("that's in 2020")
-}
-
-fn World.salaries(self, year: Int, column: Int) -> List<Amount> {
-  scale(40_000 + 1500 * column + 100 * year, 1 + 2 * @years[year].extra_steps[column])
-}
-
-fn World.career(self) -> Career {
-  var written = Terms {
-    columns: [],
-    years: [],
-    policy: Policy {
-      protects_pay: true,
-      days_for_step: @days_for_step + 1,
-      max_prior_years: @max_prior_years,
-    },
-  }
-
-  for column, (rule, waits_for_new_year) in @rules {
-    entry: Entry = match rule {
-      :same => :same_step
-      :experience => :by_experience
-      :back(steps) => :steps_back(steps)
-      :raise(size) => :raise_of_at_least(Amount(900 * size))
-    }
-
-    written.columns.push(Column { name: names[column], entry, waits_for_new_year })
-  }
-
-  for index, drawn in @years {
-    var year = SchoolYear { from: on(4 * index), to: on(4 * index + 3), grid: Map() }
-    for column, name in names { year.grid[name] = @salaries(index, column) }
-    year.is_frozen = drawn.is_frozen
-    if drawn.is_frozen {
-      year.restored_from = drawn.restored_after.map(days => on(4 * index + days))
-    }
-
-    written.years.push(year)
-  }
-
-  var history = History { employment: [] }
-  for day in reverse 0..24 {
-    if not @days_off.has(day) {
-      history.employment.push(Spell { from: on(day), to: on(day) })
-    }
-  }
-
-  for (halves, from) in @credits {
-    history.prior_experience.push(Credit {
-      years: Years.units(50 * halves),
-      counts_from: from.map(day => on(day)),
-    })
-  }
-
-  for (column, day) in @qualifications {
-    history.qualifications.push(Qualification { column: names[column], from: on(day) })
-  }
-
-  Career.new(Agreement.new(written), history)
-}
-
-// The model lives through the career a day at a time, knowing what counts on the day `asked`.
-fn World.model_placement(self, asked: Int) -> Placement {
-  var hired = 0
-  while @days_off.has(hired) { hired += 1 }
-
-  var experience =
-    @credits.sum(((halves, from)) => if (from else 0) <= asked { halves } else { 0 }) / 2
-  if @max_prior_years is some(most) and experience > most { experience = most }
-
-  var column = 0
-  for (held, day) in @qualifications {
-    if day <= hired and held > column { column = held }
-  }
-
-  var step = min(1 + experience, @salaries(hired / 4, column).size)
-  for day in hired + 1..asked + 1 {
-    year = day / 4
-    if day % 4 == 0 {
-      var worked = 0
-      for earlier in day - 4..day {
-        if not @days_off.has(earlier) { worked += 1 }
-      }
-
-      is_restored = @years[year].restored_after is some(days) and day + days <= asked
-      if worked > @days_for_step and (is_restored or not @years[year].is_frozen) {
-        step += 1
-        experience += 1
-      }
-
-      step = min(step, @salaries(year, column).size)
-    }
-
-    for higher in 1..3 {
-      (rule, waits) = @rules[higher]
-      is_qualified = @qualifications.any(((held, from)) => held == higher and from <= day)
-      if higher <= column or not is_qualified or (waits and day % 4 != 0) { continue }
-      pay = @salaries(year, column)[step - 1]
-      column = higher
-      step = match rule {
-        :same => step
-        :experience => experience + 1
-        :back(steps) => max(step - steps, 1)
-        :raise(size) =>
-          1 + @salaries(year, column).count(salary => salary < pay + Amount(900 * size))
-      }
-
-      step = min(step, @salaries(year, column).size)
-    }
-  }
-
-  Placement { column: names[column], step, salary: @salaries(asked / 4, column)[step - 1] }
 }
 
 test "each day has the placement that a day-by-day model gives" (world: World) {
