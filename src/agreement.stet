@@ -1,4 +1,6 @@
 // The school's side of a case: its columns, and each year's salary grid.
+part proofs/agreement
+
 import time { Date }
 import ./calendar { Span, is_day_before }
 import ./money { Amount }
@@ -60,32 +62,132 @@ pub fn Year.withholds_step(self, day: Date) -> Bool {
   @is_frozen and not (@restored_from is some(restored) and restored <= day)
 }
 
-// A checked agreement. Its years are in order, and each starts the day after the one before.
+// A checked agreement.
 pub type Agreement {
   pub readonly columns: List<Column>,
   pub readonly years: List<Year>,
   pub readonly policy: Policy,
 }
+  claim @columns.size > 0 and has_distinct_names(@columns)
+  claim are_consecutive(@years)
+  claim every year in @years { year.scales.size == @columns.size }
+
+// Each year starts the day after the one before, so no day is in two.
+pub spec fn are_consecutive(years: [Year]) -> Bool {
+  (every year in years { year.span.from <= year.span.to })
+    and (every index in 1..years.size {
+      time.days_between(years[index - 1].span.to, years[index].span.from) == 1
+    })
+    and every later in 0..years.size {
+      every earlier in 0..later { years[earlier].span.to < years[later].span.from }
+    }
+}
+
+pub spec fn has_distinct_names(columns: [Column]) -> Bool {
+  every later in 0..columns.size {
+    every earlier in 0..later { columns[earlier].name != columns[later].name }
+  }
+}
+
+pub spec fn Terms.is_valid(self) -> Bool {
+  opaque
+  @columns.size > 0
+    and has_distinct_names(@columns)
+    and (every year in @years { year.is_valid(@columns) })
+    and are_apart(@years)
+    and have_no_gap(@years)
+}
+
+// No day is in two years.
+pub spec fn are_apart(years: [SchoolYear]) -> Bool {
+  every index, one in years {
+    every other_index, other in years {
+      index == other_index or one.to < other.from or other.to < one.from
+    }
+  }
+}
+
+// Each year but the last has one that starts the day after it.
+pub spec fn have_no_gap(years: [SchoolYear]) -> Bool {
+  every year in years {
+    if any later in years { year.from < later.from } {
+      any next in years { time.days_between(year.to, next.from) == 1 }
+    }
+  }
+}
+
+// The same, for years that are in order.
+spec fn are_valid_years(years: [SchoolYear], columns: [Column]) -> Bool {
+  (every year in years { year.is_valid(columns) }) and every index in 1..years.size {
+    time.days_between(years[index - 1].to, years[index].from) == 1
+  }
+}
+
+pub spec fn SchoolYear.is_valid(self, columns: [Column]) -> Bool {
+  opaque
+  @from <= @to
+    and (if @restored_from is some(restored) { @is_frozen and @from <= restored })
+    and (every name, _ in @grid {
+      any column in columns { column.name == name }
+    })
+    and every column in columns {
+      @grid.get(column.name) is some(salaries) and salaries.size > 0 and salaries.is_sorted()
+    }
+}
+
+// Says that nothing was lost, added or changed in reading the terms, apart from the years' order.
+pub spec fn Agreement.is_read_from(self, terms: Terms) -> Bool {
+  opaque
+  @columns == terms.columns
+    and @policy == terms.policy
+    and @years.size == terms.years.size
+    and (every year in @years {
+      any written in terms.years { year.is_read_from(written, terms.columns) }
+    })
+    and every written in terms.years {
+      any year in @years { year.is_read_from(written, terms.columns) }
+    }
+}
+
+pub spec fn Year.is_read_from(self, written: SchoolYear, columns: [Column]) -> Bool {
+  opaque
+  @span.from == written.from
+    and @span.to == written.to
+    and @is_frozen == written.is_frozen
+    and @restored_from == written.restored_from
+    and @scales.size == columns.size
+    and every index, column in columns {
+      written.grid.get(column.name) is some(salaries) and @scales[index] == salaries
+    }
+}
 
 pub fn Agreement.new(terms: Terms) -> Agreement {
-  if terms.columns.is_empty() { fail Problem.no_columns }
-  var names = Set<Text>()
-  for column in terms.columns {
-    if names.has(column.name) { fail Problem.repeated_column(column.name) }
-    names.add(column.name)
+  claim succeeds == terms.is_valid()
+  claim if succeeds { result.is_read_from(terms) }
+
+  check_columns(terms.columns)
+  written = terms.years.sorted_by(year => year.from)
+  prove is_permutation(written, terms.years)
+  prove every year in written {
+    any other in terms.years { identical(year, other) }
   }
 
-  var years = List<Year>()
-  for written in terms.years.sorted_by(year => year.from) {
-    year = checked_year(written, terms.columns)
-    if years.last() is some(earlier) and not is_day_before(earlier.span.to, year.span.from) {
-      fail Problem.years_not_consecutive(earlier.span, year.span)
-    }
-
-    years.push(year)
+  prove every year in terms.years {
+    any other in written { identical(year, other) }
   }
 
-  Agreement { columns: terms.columns, years, policy: terms.policy }
+  prove every later in 0..written.size {
+    every earlier in 0..later { written[earlier].from <= written[later].from }
+  }
+
+  proof sorted_years_are_valid(written, terms.columns)
+  prove are_apart(written) == are_apart(terms.years)
+  prove have_no_gap(written) == have_no_gap(terms.years)
+  Agreement {
+    columns: terms.columns,
+    years: checked_years(written, terms.columns),
+    policy: terms.policy,
+  }
 }
 
 // Returns the position of the school year that a day of employment is in.
@@ -104,7 +206,58 @@ pub fn Agreement.day_of_move(self, column: Size, qualified: Date) -> Date? {
   @years.first_where(year => year.span.from >= qualified)?.span.from
 }
 
+fn check_columns(columns: [Column]) {
+  claim succeeds == (columns.size > 0 and has_distinct_names(columns))
+
+  if columns.is_empty() { fail Problem.no_columns }
+  var names = Set<Text>()
+  for at, column in columns {
+    invariant every name: Text {
+      names.has(name) == any done in 0..at { columns[done].name == name }
+    }
+
+    invariant has_distinct_names(columns[..at])
+
+    if names.has(column.name) { fail Problem.repeated_column(column.name) }
+    names.add(column.name)
+  }
+}
+
+fn checked_years(written: [SchoolYear], columns: [Column]) -> List<Year> {
+  claim succeeds == are_valid_years(written, columns)
+  claim if succeeds {
+    result.size == written.size
+      and every index, year in result { year.is_read_from(written[index], columns) }
+  }
+
+  claim if succeeds { are_consecutive(result) }
+
+  var years = List<Year>()
+  for at, each_written in written {
+    invariant years.size == at
+    invariant every done in 0..at { written[done].is_valid(columns) }
+    invariant every done in 0..at { years[done].is_read_from(written[done], columns) }
+    invariant every done in 0..at {
+      years[done].span.from == written[done].from and years[done].span.to == written[done].to
+    }
+
+    invariant are_consecutive(years)
+
+    year = checked_year(each_written, columns)
+    if years.last() is some(earlier) and not is_day_before(earlier.span.to, year.span.from) {
+      fail Problem.years_not_consecutive(earlier.span, year.span)
+    }
+
+    years.push(year)
+  }
+
+  years
+}
+
 fn checked_year(year: SchoolYear, columns: [Column]) -> Year {
+  claim succeeds == year.is_valid(columns)
+  claim if succeeds { result.is_read_from(year, columns) }
+
   if year.span().is_backwards() { fail Problem.backwards(year.span()) }
   if year.restored_from is some(restored) and (not year.is_frozen or restored < year.from) {
     fail Problem.nothing_to_restore(year.from, restored)

@@ -1,4 +1,6 @@
 // The library's front door. `correct` takes a whole case, and returns its statement.
+part promises, proofs/back_pay
+
 import json { Json }
 import time { Date }
 import ./agreement { Agreement, Terms }
@@ -61,6 +63,10 @@ pub fn correct(case: Case, today: Date) -> Statement {
     }
   }
 
+  // It's on the grid that the case gives for that day's school year, and there's only one.
+  claim if succeeds { case.agreement.is_valid() }
+  claim if succeeds { are_on_grid(result.placements, case.agreement) }
+
   // All the back pay that was issued is subtracted.
   claim if succeeds {
     result.back_pay - result.excess_kept
@@ -84,6 +90,7 @@ pub fn correct(case: Case, today: Date) -> Statement {
 
   career = Career.new(Agreement.new(case.agreement), case.history)
   placements = timeline.replay(career, today)
+  proof placements_are_on_grid(career, case.agreement, placements)
   periods = case.payroll.checked_periods(case.history, today)
   retirement.check_plan(case.retirement)
 

@@ -21,6 +21,8 @@ pub type Career {
 }
 
 pub fn Career.new(take agreement: Agreement, take history: History) -> Career {
+  claim if succeeds { result.agreement == agreement and result.history == history }
+
   hired = history.checked_hire_date()
   first_year = agreement.year_of(hired)
   earned_step =
@@ -45,10 +47,7 @@ pub fn Career.new(take agreement: Agreement, take history: History) -> Career {
 pub fn Career.placement_on(self, day: Date) -> Placement? {
   claim if succeeds { (result is not none) == @history.is_employed(day) }
 
-  // The column, the step and the salary are on the grid of the day's own school year.
-  claim if succeeds and result is some(placement) {
-    any year in @agreement.years { year.span.covers(day) and @is_on_grid(placement, year) }
-  }
+  claim if succeeds and result is some(placement) { @is_proper(placement, day) }
 
   if @history.spell_on(day) is none { return none }
 
@@ -61,7 +60,13 @@ pub fn Career.placement_on(self, day: Date) -> Placement? {
   }
 }
 
-spec fn Career.is_on_grid(self, placement: Placement, year: Year) -> Bool {
+// The column, the step and the salary are on the grid of the day's own school year.
+pub spec fn Career.is_proper(self, placement: Placement, day: Date) -> Bool {
+  opaque
+  any year in @agreement.years { year.span.covers(day) and @is_on_grid(placement, year) }
+}
+
+pub spec fn Career.is_on_grid(self, placement: Placement, year: Year) -> Bool {
   any index, column in @agreement.columns {
     column.name == placement.column
       and year.scales.get(index) is some(scale)

@@ -28,6 +28,8 @@ pub fn replay(career: Career, today: Date) -> List<Stretch> {
     }
   }
 
+  claim if succeeds { are_proper(result, career) }
+
   var stretches = List<Stretch>()
   for at, day in career.hired.through(today) {
     invariant every other: Date {
@@ -44,12 +46,22 @@ pub fn replay(career: Career, today: Date) -> List<Stretch> {
       }
     }
 
+    invariant are_proper(stretches, career)
+
     spell = career.history.spell_on(day) else continue
     placement = career.placement_on(day) else panic("a day of employment has a placement")
     add_day(edit stretches, day, placement, spell.load)
   }
 
   stretches
+}
+
+pub spec fn are_proper(stretches: [Stretch], career: Career) -> Bool {
+  every stretch in stretches {
+    every day: Date {
+      if stretch.span().covers(day) { career.is_proper(stretch.placement, day) }
+    }
+  }
 }
 
 // Counts the stretches that a day is in.

@@ -1,0 +1,43 @@
+// Lemmas for the proofs in agreement.stet.
+part of agreement
+
+// Once the years are in order, it's enough to compare each with the next.
+proof fn sorted_years_are_valid(years: [SchoolYear], columns: [Column]) {
+  require every later in 0..years.size {
+    every earlier in 0..later { years[earlier].from <= years[later].from }
+  }
+
+  claim are_valid_years(years, columns)
+    == ((every year in years { year.is_valid(columns) })
+      and are_apart(years)
+      and have_no_gap(years))
+
+  if every year in years { year.is_valid(columns) } {
+    prove every year in years { year.from <= year.to }
+    if are_valid_years(years, columns) {
+      prove every later in 0..years.size {
+        every earlier in 0..later { years[earlier].to < years[later].from }
+      }
+
+      prove are_apart(years)
+      prove every index, year in years {
+        if index + 1 < years.size { time.days_between(year.to, years[index + 1].from) == 1 }
+      }
+
+      prove have_no_gap(years)
+    }
+
+    if are_apart(years) and have_no_gap(years) {
+      prove every later in 0..years.size {
+        every earlier in 0..later { years[earlier].to < years[later].from }
+      }
+
+      prove every index in 1..years.size {
+        time.days_between(years[index - 1].to, years[index].from) == 1
+      } by {
+        prove years[index - 1].from < years[index].from
+        prove any next in years { time.days_between(years[index - 1].to, next.from) == 1 }
+      }
+    }
+  }
+}
