@@ -54,6 +54,7 @@ pub data Line {
 // Replays a teacher's placements up to `today`, and works out what they're owed.
 pub fn correct(case: Case, today: Date) -> Statement {
   spec protects = case.agreement.policy.protects_pay
+  spec periods_in_order = case.payroll.periods_in_order()
 
   // Each day of employment so far has exactly one placement, and no other day has any.
   claim if succeeds {
@@ -66,6 +67,35 @@ pub fn correct(case: Case, today: Date) -> Statement {
   // It's on the grid that the case gives for that day's school year, and there's only one.
   claim if succeeds { case.agreement.is_valid() }
   claim if succeeds { are_on_grid(result.placements, case.agreement) }
+
+  // Today's placement is the one in `placements`, and it's paid by the grid unless that's a cut.
+  claim if succeeds {
+    result.as_of == today and (result.today is not none) == case.history.is_employed(today)
+  }
+
+  claim if succeeds and result.today is some(now) {
+    every stretch in result.placements {
+      if stretch.from <= today <= stretch.to { stretch.placement == now.placement }
+    }
+  }
+
+  claim if succeeds and result.today is some(now) {
+    now.salary
+      == if protects {
+        max(now.placement.salary, case.payroll.current_salary)
+      } else {
+        now.placement.salary
+      }
+  }
+
+  // Each pay period has its own line, and no day is in two.
+  claim if succeeds { payroll.are_in_order(periods_in_order, today) }
+  claim if succeeds { are_lines_for(result.periods, periods_in_order, protects) }
+  claim if succeeds {
+    are_settled_in_order(result.periods, periods_in_order, protects)
+  }
+
+  claim if succeeds { result.back_pay == result.periods.sum(line => line.back_pay) }
 
   // All the back pay that was issued is subtracted.
   claim if succeeds {
@@ -133,6 +163,9 @@ fn settled_lines(case: Case, periods: [Period], placements: [Stretch]) -> (List<
     every line in result.0 { line.corrected >= line.paid and line.back_pay >= 0 }
   }
 
+  claim if succeeds { are_lines_for(result.0, periods, protects) }
+  claim if succeeds { are_settled_in_order(result.0, periods, protects) }
+
   accounts = periods.map(period => Account {
     proper: case.payroll.proper_pay(period, placements),
     paid: period.paid,
@@ -145,6 +178,12 @@ fn settled_lines(case: Case, periods: [Period], placements: [Stretch]) -> (List<
   var lines = List<Line>()
   for index, period in periods {
     invariant lines.size == index
+    invariant every done in 0..index {
+      lines[done].is_for(periods[done], protects_pay)
+        and lines[done].proper == accounts[done].proper
+        and lines[done].back_pay == settled.back_pay[done]
+    }
+
     invariant lines.sum(line => line.corrected)
         - periods[..index].sum(done => done.paid + done.back_pay_issued)
       == accounts[..index].sum(done => settlement.difference(done, protects_pay) - done.issued)

@@ -29,13 +29,31 @@ pub data Period {
 
 pub fn Period.span(self) -> Span { Span { from: @from, to: @to } }
 
+// No day is in two periods, and none ends after today.
+pub spec fn are_in_order(periods: [Period], today: Date) -> Bool {
+  (every period in periods { period.from <= period.to <= today })
+    and every later in 0..periods.size {
+      every earlier in 0..later { periods[earlier].to < periods[later].from }
+    }
+}
+
+pub spec fn Payroll.periods_in_order(self) -> [Period] { @periods.sorted_by(period => period.from) }
+
 // Returns the periods in order. Fails if a day would be paid twice, or passed over.
 pub fn Payroll.checked_periods(self, history: History, today: Date) -> List<Period> {
   claim if succeeds { is_permutation(result, @periods) }
+  claim if succeeds {
+    result == @periods_in_order() and are_in_order(result, today)
+  }
 
   periods = @periods.sorted_by(period => period.from)
   last = periods.last() else fail Problem.no_periods
   for index, period in periods {
+    invariant every done in 0..index { periods[done].from <= periods[done].to }
+    invariant every later in 0..index {
+      every earlier in 0..later { periods[earlier].to < periods[later].from }
+    }
+
     if period.span().is_backwards() { fail Problem.backwards(period.span()) }
     if index == 0 { continue }
 

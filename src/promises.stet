@@ -17,3 +17,36 @@ pub spec fn are_on_grid(placements: [Stretch], terms: Terms) -> Bool {
     }
   }
 }
+
+// There's one line for each period, in order, with that period's dates and pay.
+pub spec fn are_lines_for(lines: [Line], periods: [Period], protects_pay: Bool) -> Bool {
+  opaque
+  lines.size == periods.size
+    and every index, line in lines { line.is_for(periods[index], protects_pay) }
+}
+
+// Pay is corrected to just what the grid gives, unless it was more and is protected.
+pub spec fn Line.is_for(self, period: Period, protects_pay: Bool) -> Bool {
+  @from == period.from
+    and @to == period.to
+    and @paid == period.paid
+    and @corrected == (if protects_pay and period.paid > @proper { period.paid } else { @proper })
+    and @paid + @already_issued + @back_pay == @corrected
+}
+
+// No period is paid more than it's still owed by its own figures. It's paid less only when the
+// earlier ones are owed nothing, and only the last is charged for back pay that wasn't its own.
+pub spec fn are_settled_in_order(lines: [Line], periods: [Period], protects_pay: Bool) -> Bool {
+  opaque
+  lines.size == periods.size and every index, line in lines {
+    (line.back_pay <= line.balance(periods[index]) or (protects_pay and line.back_pay == 0))
+      and if line.back_pay < line.balance(periods[index]) {
+        (line.back_pay >= 0 or index == lines.size - 1)
+          and every earlier in 0..index { lines[earlier].back_pay <= 0 }
+      }
+  }
+}
+
+pub spec fn Line.balance(self, period: Period) -> Money {
+  @corrected - period.paid - period.back_pay_issued
+}

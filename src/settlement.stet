@@ -22,6 +22,11 @@ pub spec fn difference(account: Account, protects_pay: Bool) -> Money {
   if protects_pay and account.proper < account.paid { 0 } else { account.proper - account.paid }
 }
 
+// What's owed for a period by its own figures. It's below 0 if the period has had too much.
+pub spec fn balance(account: Account, protects_pay: Bool) -> Money {
+  difference(account, protects_pay) - account.issued
+}
+
 // The accounts are in order of date. `lump_sums` is back pay that was issued for no one period.
 pub fn settle(accounts: [Account], lump_sums: Amount, protects_pay: Bool) -> Settlement {
   require not accounts.is_empty()
@@ -42,11 +47,34 @@ pub fn settle(accounts: [Account], lump_sums: Amount, protects_pay: Bool) -> Set
     every owed in result.back_pay { owed >= 0 }
   }
 
+  // No period is paid more than it's owed.
+  claim every index, owed in result.back_pay {
+    owed <= balance(accounts[index], protects_pay) or (protects_pay and owed == 0)
+  }
+
+  // One is paid less only once nothing is owed for an earlier one, and only the last is charged.
+  claim every index, owed in result.back_pay {
+    if owed < balance(accounts[index], protects_pay) {
+      (owed >= 0 or index == accounts.size - 1)
+        and every earlier in 0..index { result.back_pay[earlier] <= 0 }
+    }
+  }
+
   var back_pay = List<Money>()
   var credit: Money = lump_sums  // issued, and not yet subtracted from any period
   for at, account in accounts {
     invariant back_pay.sum() - credit
       == accounts[..at].sum(done => difference(done, protects_pay) - done.issued) - lump_sums
+
+    invariant back_pay.size == at
+    invariant every done in 0..at {
+      back_pay[done]
+        == if protects_pay {
+          max(balance(accounts[done], protects_pay), 0)
+        } else {
+          balance(accounts[done], protects_pay)
+        }
+    }
 
     owed = corrected_pay(account.proper, account.paid, protects_pay) - account.paid - account.issued
     if protects_pay and owed < 0 {
@@ -58,7 +86,16 @@ pub fn settle(accounts: [Account], lump_sums: Amount, protects_pay: Bool) -> Set
   }
 
   // The oldest debts are the first that count as paid.
+  spec debts = back_pay
   for at, edit owed in back_pay {
+    invariant every later in at..back_pay.size { back_pay[later] == debts[later] }
+    invariant every done in 0..at { back_pay[done] <= debts[done] }
+    invariant every done in 0..at {
+      if back_pay[done] < debts[done] {
+        back_pay[done] >= 0 and every earlier in 0..done { back_pay[earlier] <= 0 }
+      }
+    }
+
     invariant if credit > 0 {
       every done in 0..at { back_pay[done] <= 0 }
     }
