@@ -118,6 +118,17 @@ pub fn correct(case: Case, today: Date) -> Statement {
     now.salary >= case.payroll.current_salary
   }
 
+  // Contributions follow each period's back pay, at that period's one set of rates.
+  claim if succeeds { retirement.has_distinct_days(case.retirement) }
+  claim if succeeds {
+    every line in result.periods { line.contributes_by(case.retirement) }
+  }
+
+  claim if succeeds {
+    result.contributions.employee == result.periods.sum(line => line.contributions.employee)
+      and result.contributions.employer == result.periods.sum(line => line.contributions.employer)
+  }
+
   career = Career.new(Agreement.new(case.agreement), case.history)
   placements = timeline.replay(career, today)
   proof placements_are_on_grid(career, case.agreement, placements)
@@ -165,6 +176,9 @@ fn settled_lines(case: Case, periods: [Period], placements: [Stretch]) -> (List<
 
   claim if succeeds { are_lines_for(result.0, periods, protects) }
   claim if succeeds { are_settled_in_order(result.0, periods, protects) }
+  claim if succeeds {
+    every line in result.0 { line.contributes_by(case.retirement) }
+  }
 
   accounts = periods.map(period => Account {
     proper: case.payroll.proper_pay(period, placements),
@@ -178,6 +192,7 @@ fn settled_lines(case: Case, periods: [Period], placements: [Stretch]) -> (List<
   var lines = List<Line>()
   for index, period in periods {
     invariant lines.size == index
+    invariant every line in lines { line.contributes_by(case.retirement) }
     invariant every done in 0..index {
       lines[done].is_for(periods[done], protects_pay)
         and lines[done].proper == accounts[done].proper
@@ -195,6 +210,8 @@ fn settled_lines(case: Case, periods: [Period], placements: [Stretch]) -> (List<
 }
 
 fn line_for(case: Case, period: Period, proper: Amount, back_pay: Money) -> Line {
+  claim if succeeds { result.contributes_by(case.retirement) }
+
   corrected = corrected_pay(proper, period.paid, case.agreement.policy.protects_pay)
   Line {
     from: period.from,

@@ -50,3 +50,14 @@ pub spec fn are_settled_in_order(lines: [Line], periods: [Period], protects_pay:
 pub spec fn Line.balance(self, period: Period) -> Money {
   @corrected - period.paid - period.back_pay_issued
 }
+
+// The contributions are the back pay at the latest rates that had begun by the period's last day.
+pub spec fn Line.contributes_by(self, plan: [Rates]) -> Bool {
+  opaque
+  any rates in plan {
+    rates.from <= @to
+      and (every other in plan { not (rates.from < other.from <= @to) })
+      and retirement.is_share(@contributions.employee, @back_pay, rates.employee)
+      and retirement.is_share(@contributions.employer, @back_pay, rates.employer)
+  }
+}

@@ -11,9 +11,23 @@ pub data Rates { from: Date, employee: Rate, employer: Rate }
 
 pub data Contributions { employee: Money, employer: Money }
 
+pub spec fn has_distinct_days(plan: [Rates]) -> Bool {
+  every later in 0..plan.size {
+    every earlier in 0..later { plan[earlier].from != plan[later].from }
+  }
+}
+
 pub fn check_plan(plan: [Rates]) {
+  claim succeeds == has_distinct_days(plan)
+
   var days = Set<Date>()
-  for rates in plan {
+  for at, rates in plan {
+    invariant every day: Date {
+      days.has(day) == any done in 0..at { plan[done].from == day }
+    }
+
+    invariant has_distinct_days(plan[..at])
+
     if days.has(rates.from) { fail Problem.repeated_rates(rates.from) }
     days.add(rates.from)
   }
@@ -32,8 +46,20 @@ pub fn rates_on(plan: [Rates], day: Date) -> Rates {
     else fail Problem.no_rates(day)
 }
 
+// Says that `share` is `amount` times `rate`, to the nearest cent, with halves away from 0.
+pub spec fn is_share(share: Money, amount: Money, rate: Rate) -> Bool {
+  error = share.units * 1_000_000 - amount.units * rate.units  // in millionths of a cent
+  if amount >= 0 { -500_000 < error <= 500_000 } else { -500_000 <= error < 500_000 }
+}
+
 // Halves round away from 0, so recovering an amount exactly reverses its contributions.
 pub fn Rates.contributions(self, back_pay: Money) -> Contributions {
+  claim is_share(result.employee, back_pay, @employee)
+  claim is_share(result.employer, back_pay, @employer)
+
+  // What's withheld is never more than the back pay, and nothing is withheld from a recovery.
+  claim min(back_pay, 0) <= result.employee <= max(back_pay, 0)
+
   Contributions {
     employee: back_pay.mul(@employee, :half_up) else panic("a rate is at most 1"),
     employer: back_pay.mul(@employer, :half_up) else panic("a rate is at most 1"),
