@@ -97,6 +97,12 @@ pub fn correct(case: Case, today: Date) -> Statement {
 
   claim if succeeds { result.back_pay == result.periods.sum(line => line.back_pay) }
 
+  // By the grid, it pays for just the days that were worked in it, at each one's salary and load.
+  claim if succeeds { timeline.have_loads_of(result.placements, case.history) }
+  claim if succeeds {
+    are_paid_by(result.periods, periods_in_order, case.payroll, result.placements)
+  }
+
   // All the back pay that was issued is subtracted.
   claim if succeeds {
     result.back_pay - result.excess_kept
@@ -131,6 +137,13 @@ pub fn correct(case: Case, today: Date) -> Statement {
 
   career = Career.new(Agreement.new(case.agreement), case.history)
   placements = timeline.replay(career, today)
+
+  // This keeps the first claim's proof short.
+  prove every day: Date {
+    timeline.covering(placements, day)
+      == if day <= today and case.history.is_employed(day) { 1 } else { 0 }
+  }
+
   proof placements_are_on_grid(career, case.agreement, placements)
   periods = case.payroll.checked_periods(case.history, today)
   retirement.check_plan(case.retirement)
@@ -180,11 +193,17 @@ fn settled_lines(case: Case, periods: [Period], placements: [Stretch]) -> (List<
     every line in result.0 { line.contributes_by(case.retirement) }
   }
 
+  claim if succeeds { are_paid_by(result.0, periods, case.payroll, placements) }
+
   accounts = periods.map(period => Account {
     proper: case.payroll.proper_pay(period, placements),
     paid: period.paid,
     issued: period.back_pay_issued,
   })
+
+  prove every index, account in accounts {
+    case.payroll.is_proper_pay(account.proper, periods[index], placements)
+  }
 
   protects_pay = case.agreement.policy.protects_pay
   settled = settlement.settle(accounts, case.payroll.lump_sums_issued, protects_pay)

@@ -22,6 +22,9 @@ pub type Career {
 
 pub fn Career.new(take agreement: Agreement, take history: History) -> Career {
   claim if succeeds { result.agreement == agreement and result.history == history }
+  claim if succeeds {
+    every spell in history.employment { result.hired <= spell.from }
+  }
 
   hired = history.checked_hire_date()
   first_year = agreement.year_of(hired)

@@ -58,7 +58,16 @@ pub spec fn History.is_employed(self, day: Date) -> Bool {
   any spell in @employment { spell.from <= day and day <= (spell.to else day) }
 }
 
+pub spec fn History.has_load(self, load: Load, day: Date) -> Bool {
+  opaque
+  any spell in @employment {
+    spell.from <= day and day <= (spell.to else day) and spell.load == load
+  }
+}
+
 pub fn History.spell_on(self, day: Date) -> read Spell? {
+  claim if result is some(spell) { @has_load(spell.load, day) }
+
   @employment.first_where(spell => spell.span().covers(day))
 }
 

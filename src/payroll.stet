@@ -1,5 +1,7 @@
 // The pay periods: what was paid in each, and what should have been.
-import time { Date }
+part proofs/payroll
+
+import time { Date, epoch_day }
 import ./calendar { Span }
 import ./history { History, full_load }
 import ./money { Adjustment, Amount, Money }
@@ -31,6 +33,7 @@ pub fn Period.span(self) -> Span { Span { from: @from, to: @to } }
 
 // No day is in two periods, and none ends after today.
 pub spec fn are_in_order(periods: [Period], today: Date) -> Bool {
+  opaque
   (every period in periods { period.from <= period.to <= today })
     and every later in 0..periods.size {
       every earlier in 0..later { periods[earlier].to < periods[later].from }
@@ -67,17 +70,47 @@ pub fn Payroll.checked_periods(self, history: History, today: Date) -> List<Peri
   periods
 }
 
+// The annual salary times the load on a day, which is given by its number, or 0 if it has no
+// stretch.
+pub spec fn annual_pay_on(day: Int, stretches: [Stretch]) -> Int {
+  stretches.sum(stretch => stretch_pay_on(day, stretch))
+}
+
+pub spec fn stretch_pay_on(day: Int, stretch: Stretch) -> Int {
+  if epoch_day(stretch.from) <= day <= epoch_day(stretch.to) {
+    stretch.placement.salary.units * stretch.load.units
+  } else {
+    0
+  }
+}
+
+// Says that `pay` is the period's share of its days' average annual pay, to the nearest cent.
+pub spec fn Payroll.is_proper_pay(self, pay: Amount, period: Period, stretches: [Stretch]) -> Bool {
+  opaque
+  if period.is_recess { return pay == 0 }
+
+  days = range_list(epoch_day(period.from), epoch_day(period.to) + 1)
+  exact = days.sum(day => annual_pay_on(day, stretches))
+  per_cent = 10_000 * days.size * (period.periods_per_year else @periods_per_year)
+  -per_cent < 2 * (pay.units * per_cent - exact) <= per_cent
+}
+
 // Returns the period's share of the annual salary, averaged over its calendar days and rounded
 // once. A day outside employment counts as 0.
 pub fn Payroll.proper_pay(self, period: Period, stretches: [Stretch]) -> Amount {
+  claim @is_proper_pay(result, period, stretches)
+
   if period.is_recess { return 0 }
 
   var total: i128 = 0
-  for stretch in stretches {
+  for at, stretch in stretches {
+    invariant total == stretches[..at].sum(done => stretch_pay_in(period, done))
+
     days = stretch.span().overlap(period.span()).days()
     total += i128(stretch.placement.salary.units) * stretch.load.units * days
   }
 
+  proof stretches_add_up_to_days(period, stretches)
   periods_per_year = period.periods_per_year else @periods_per_year
   divisor = i128(full_load.units * period.span().days() * periods_per_year)
   Money.units(Int((2 * total + divisor) / (2 * divisor)))  // Half a cent rounds up.

@@ -34,6 +34,18 @@ pub spec fn Line.is_for(self, period: Period, protects_pay: Bool) -> Bool {
     and @paid + @already_issued + @back_pay == @corrected
 }
 
+pub spec fn are_paid_by(
+  lines: [Line],
+  periods: [Period],
+  payroll: Payroll,
+  placements: [Stretch],
+) -> Bool {
+  opaque
+  lines.size == periods.size and every index, line in lines {
+    payroll.is_proper_pay(line.proper, periods[index], placements)
+  }
+}
+
 // No period is paid more than it's still owed by its own figures. It's paid less only when the
 // earlier ones are owed nothing, and only the last is charged for back pay that wasn't its own.
 pub spec fn are_settled_in_order(lines: [Line], periods: [Period], protects_pay: Bool) -> Bool {

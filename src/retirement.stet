@@ -12,6 +12,7 @@ pub data Rates { from: Date, employee: Rate, employer: Rate }
 pub data Contributions { employee: Money, employer: Money }
 
 pub spec fn has_distinct_days(plan: [Rates]) -> Bool {
+  opaque
   every later in 0..plan.size {
     every earlier in 0..later { plan[earlier].from != plan[later].from }
   }

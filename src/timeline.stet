@@ -2,7 +2,7 @@
 import time { Date }
 import ./calendar { Span, is_day_before }
 import ./career { Career, Placement }
-import ./history { Load }
+import ./history { History, Load }
 
 pub data Stretch { from: Date, to: Date, placement: Placement, load: Load }
 
@@ -28,7 +28,9 @@ pub fn replay(career: Career, today: Date) -> List<Stretch> {
     }
   }
 
-  claim if succeeds { are_proper(result, career) }
+  claim if succeeds {
+    are_proper(result, career) and have_loads_of(result, career.history)
+  }
 
   var stretches = List<Stretch>()
   for at, day in career.hired.through(today) {
@@ -47,6 +49,7 @@ pub fn replay(career: Career, today: Date) -> List<Stretch> {
     }
 
     invariant are_proper(stretches, career)
+    invariant have_loads_of(stretches, career.history)
 
     spell = career.history.spell_on(day) else continue
     placement = career.placement_on(day) else panic("a day of employment has a placement")
@@ -57,9 +60,20 @@ pub fn replay(career: Career, today: Date) -> List<Stretch> {
 }
 
 pub spec fn are_proper(stretches: [Stretch], career: Career) -> Bool {
+  opaque
   every stretch in stretches {
     every day: Date {
       if stretch.span().covers(day) { career.is_proper(stretch.placement, day) }
+    }
+  }
+}
+
+// Each day has the load of the spell that it's in.
+pub spec fn have_loads_of(stretches: [Stretch], history: History) -> Bool {
+  opaque
+  every stretch in stretches {
+    every day: Date {
+      if stretch.span().covers(day) { history.has_load(stretch.load, day) }
     }
   }
 }
@@ -83,9 +97,12 @@ fn add_day(edit stretches: List<Stretch>, day: Date, placement: Placement, load:
   claim every stretch in stretches {
     every other: Date {
       if stretch.span().covers(other) {
-        (other == day and stretch.placement == placement) or any earlier in old stretches {
-          earlier.span().covers(other) and earlier.placement == stretch.placement
-        }
+        (other == day and stretch.placement == placement and stretch.load == load)
+          or any earlier in old stretches {
+            earlier.span().covers(other)
+              and earlier.placement == stretch.placement
+              and earlier.load == stretch.load
+          }
       }
     }
   }
