@@ -1,5 +1,7 @@
 // The teacher's side of a case: when they worked, and what should have been recognized.
-import time { Date }
+part proofs/history
+
+import time { Date, epoch_day }
 import ./calendar { Span }
 import ./problem { Problem }
 
@@ -39,14 +41,45 @@ const end_of_calendar = Date { year: 9999, month: 12, day: 31 }
 
 pub fn Spell.span(self) -> Span { Span { from: @from, to: @to else end_of_calendar } }
 
+// There's some employment, and no day is worked twice.
+pub spec fn History.is_valid(self) -> Bool {
+  opaque
+  @employment.size > 0
+    and (every spell in @employment { spell.from <= (spell.to else spell.from) })
+    and every index, one in @employment {
+      every other_index, other in @employment {
+        index == other_index or one.ends_before(other) or other.ends_before(one)
+      }
+    }
+}
+
+pub spec fn Spell.ends_before(self, other: Spell) -> Bool {
+  @to is some(last) and last < other.from
+}
+
 // Returns the day of the hire. Fails if there's none, or if a day would be worked twice.
 pub fn History.checked_hire_date(self) -> Date {
+  claim succeeds == @is_valid()
   claim if succeeds {
-    every spell in @employment { result <= spell.from }
+    (any spell in @employment { result == spell.from })
+      and every spell in @employment { result <= spell.from }
   }
 
   spans = @employment.map(spell => spell.span()).sorted_by(span => span.from)
+  spec unsorted = @employment.map(spell => spell.span())
+  prove are_apart(spans) == are_apart(unsorted)
+  prove (every span in spans { span.from <= span.to })
+    == (every span in unsorted { span.from <= span.to })
+  prove @is_valid()
+    == (unsorted.size > 0
+      and are_apart(unsorted)
+      and every span in unsorted { span.from <= span.to })
   for index, span in spans {
+    invariant every done in 0..index { spans[done].from <= spans[done].to }
+    invariant every later in 0..index {
+      every earlier in 0..later { spans[earlier].to < spans[later].from }
+    }
+
     if span.is_backwards() { fail Problem.backwards(span) }
     if index > 0 and span.from <= spans[index - 1].to { fail Problem.employed_twice(span.from) }
   }
@@ -71,7 +104,26 @@ pub fn History.spell_on(self, day: Date) -> read Spell? {
   @employment.first_where(spell => spell.span().covers(day))
 }
 
+// The same as `is_employed`, for a day that's given by its number.
+pub spec fn History.works_on(self, day: Int) -> Bool {
+  any spell in @employment {
+    epoch_day(spell.from) <= day and day <= epoch_day(spell.to else end_of_calendar)
+  }
+}
+
+pub spec fn History.days_worked(self, from: Date, to: Date) -> Int {
+  range_list(epoch_day(from), epoch_day(to) + 1).count(day => @works_on(day))
+}
+
 pub fn History.days_employed(self, during: Span) -> Int {
+  claim if @is_valid() { result == @days_worked(during.from, during.to) }
+
+  proof spells_add_up_to_days(self, epoch_day(during.from), epoch_day(during.to) + 1)
+  prove every spell in @employment {
+    spell.span().overlap(during).days()
+      == days_of(spell, epoch_day(during.from), epoch_day(during.to) + 1)
+  }
+
   @employment.sum(spell => spell.span().overlap(during).days())
 }
 
