@@ -89,13 +89,21 @@ pub fn correct(case: Case, today: Date) -> Statement {
   }
 
   // Each pay period has its own line, and no day is in two.
-  claim if succeeds { payroll.are_in_order(periods_in_order, today) }
+  claim if succeeds {
+    case.history.is_valid() and case.payroll.is_valid(case.history, today)
+  }
+
   claim if succeeds { are_lines_for(result.periods, periods_in_order, protects) }
   claim if succeeds {
     are_settled_in_order(result.periods, periods_in_order, protects)
   }
 
   claim if succeeds { result.back_pay == result.periods.sum(line => line.back_pay) }
+
+  // A day of employment that has no period is counted, so none is left out unnoticed.
+  claim if succeeds {
+    counts_days_outside(result.days_outside_periods, periods_in_order, case.history, today)
+  }
 
   // By the grid, it pays for just the days that were worked in it, at each one's salary and load.
   claim if succeeds { timeline.have_loads_of(result.placements, case.history) }
@@ -164,9 +172,18 @@ pub fn correct(case: Case, today: Date) -> Statement {
       employer: lines.sum(line => line.contributions.employer),
     },
     excess_kept,
-    days_outside_periods: case.history.days_employed(Span { from: career.hired, to: today })
-      - periods.sum(period => case.history.days_employed(period.span())),
+    days_outside_periods: days_outside(periods, career, today),
   }
+}
+
+fn days_outside(periods: [Period], career: Career, today: Date) -> Int {
+  proved require payroll.are_in_order(periods, today)
+  claim counts_days_outside(result, periods, career.history, today)
+
+  history = career.history
+  proof payroll.periods_add_up_to_days(periods, history, time.epoch_day(career.hired), today)
+  history.days_employed(Span { from: career.hired, to: today })
+    - periods.sum(period => history.days_employed(period.span()))
 }
 
 // Returns a line for each period, and any excess of issued back pay that the teacher keeps.

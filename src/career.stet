@@ -19,12 +19,12 @@ pub type Career {
   earned_step: List<Bool>,  // for each school year, whether it earned a step in the next
   moves: List<Move>,        // those that follow the hire, in order
 }
+  claim @history.is_valid()
+  claim any spell in @history.employment { spell.from == @hired }
+  claim every spell in @history.employment { @hired <= spell.from }
 
 pub fn Career.new(take agreement: Agreement, take history: History) -> Career {
   claim if succeeds { result.agreement == agreement and result.history == history }
-  claim if succeeds {
-    every spell in history.employment { result.hired <= spell.from }
-  }
 
   hired = history.checked_hire_date()
   first_year = agreement.year_of(hired)

@@ -42,6 +42,23 @@ pub spec fn are_in_order(periods: [Period], today: Date) -> Bool {
 
 pub spec fn Payroll.periods_in_order(self) -> [Period] { @periods.sorted_by(period => period.from) }
 
+pub spec fn has_day(periods: [Period], day: Int) -> Bool {
+  any period in periods { epoch_day(period.from) <= day <= epoch_day(period.to) }
+}
+
+// From the first period to the last, each day of employment is in one.
+pub spec fn skip_no_work(periods: [Period], history: History) -> Bool {
+  opaque
+  periods.size > 0
+    and every day in epoch_day(periods[0].from)..epoch_day(periods[periods.size - 1].to) + 1 {
+      if history.works_on(day) { has_day(periods, day) }
+    }
+}
+
+pub spec fn Payroll.is_valid(self, history: History, today: Date) -> Bool {
+  are_in_order(@periods_in_order(), today) and skip_no_work(@periods_in_order(), history)
+}
+
 // Returns the periods in order. Fails if a day would be paid twice, or passed over.
 pub fn Payroll.checked_periods(self, history: History, today: Date) -> List<Period> {
   claim if succeeds { is_permutation(result, @periods) }
@@ -49,12 +66,21 @@ pub fn Payroll.checked_periods(self, history: History, today: Date) -> List<Peri
     result == @periods_in_order() and are_in_order(result, today)
   }
 
+  claim if history.is_valid() { succeeds == @is_valid(history, today) }
+
   periods = @periods.sorted_by(period => period.from)
+  prove periods == @periods_in_order()
   last = periods.last() else fail Problem.no_periods
   for index, period in periods {
     invariant every done in 0..index { periods[done].from <= periods[done].to }
     invariant every later in 0..index {
       every earlier in 0..later { periods[earlier].to < periods[later].from }
+    }
+
+    invariant if history.is_valid() and index > 0 {
+      every day in epoch_day(periods[0].from)..epoch_day(periods[index - 1].to) + 1 {
+        if history.works_on(day) { has_day(periods, day) }
+      }
     }
 
     if period.span().is_backwards() { fail Problem.backwards(period.span()) }
@@ -63,6 +89,9 @@ pub fn Payroll.checked_periods(self, history: History, today: Date) -> List<Peri
     earlier = periods[index - 1]
     if period.from <= earlier.to { fail Problem.paid_twice(period.from) }
     gap = calendar.between(earlier.to, period.from)
+    prove epoch_day(gap.from) == epoch_day(earlier.to) + 1
+      and epoch_day(gap.to) == epoch_day(period.from) - 1
+    proof gap_is_unworked(periods, index, history, today)
     if history.days_employed(gap) > 0 { fail Problem.missing_period(gap) }
   }
 

@@ -73,3 +73,18 @@ pub spec fn Line.contributes_by(self, plan: [Rates]) -> Bool {
       and retirement.is_share(@contributions.employer, @back_pay, rates.employer)
   }
 }
+
+// It may be counted from any day that isn't after the hire.
+pub spec fn counts_days_outside(
+  count: Int,
+  periods: [Period],
+  history: History,
+  today: Date,
+) -> Bool {
+  opaque
+  any start: Date {
+    (every spell in history.employment { start <= spell.from })
+      and count == range_list(time.epoch_day(start), time.epoch_day(today) + 1)
+        .count(day => history.works_on(day) and not payroll.has_day(periods, day))
+  }
+}
