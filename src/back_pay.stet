@@ -68,6 +68,9 @@ pub fn correct(case: Case, today: Date) -> Statement {
   claim if succeeds { case.agreement.is_valid() }
   claim if succeeds { are_on_grid(result.placements, case.agreement) }
 
+  // It's just where the rules put it.
+  claim if succeeds { follow_the_rules(result.placements, case) }
+
   // Today's placement is the one in `placements`, and it's paid by the grid unless that's a cut.
   claim if succeeds {
     result.as_of == today and (result.today is not none) == case.history.is_employed(today)

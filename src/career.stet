@@ -1,8 +1,11 @@
 // Replays a history against an agreement, to find the proper placement on any day.
+part career_rules
+
 import time { Date }
-import ./agreement { Agreement, Year }
-import ./history { History }
+import ./agreement { Agreement, Column, Year }
+import ./history { History, Qualification }
 import ./money { Amount }
+import ./places { Place }
 import ./standing { Standing, Step, by_experience }
 
 // A place on a year's grid, and its full-time annual salary.
@@ -22,6 +25,13 @@ pub type Career {
   claim @history.is_valid()
   claim any spell in @history.employment { spell.from == @hired }
   claim every spell in @history.employment { @hired <= spell.from }
+  claim @agreement.years.get(@first_year) is some(year) and year.span.covers(@hired)
+  claim is_first_column(@first_column, @history.qualifications, @hired, @agreement.columns)
+  claim are_moves_for(@moves, @history.qualifications, @hired, @agreement) and are_in_order(@moves)
+  claim @earned_step.size == @agreement.years.size and every index, year in @agreement.years {
+    @earned_step[index]
+      == (@history.days_worked(year.span.from, year.span.to) >= @agreement.policy.days_for_step)
+  }
 
 pub fn Career.new(take agreement: Agreement, take history: History) -> Career {
   claim if succeeds { result.agreement == agreement and result.history == history }
@@ -32,8 +42,20 @@ pub fn Career.new(take agreement: Agreement, take history: History) -> Career {
     agreement.years.map(year => history.days_employed(year.span) >= agreement.policy.days_for_step)
 
   var first_column = 0, moves = List<Move>()
-  for qualification in history.qualifications {
+  for at, qualification in history.qualifications {
+    invariant is_first_column(first_column, history.qualifications[..at], hired, agreement.columns)
+    invariant are_moves_for(moves, history.qualifications[..at], hired, agreement)
+
     column = agreement.column_named(qualification.column)
+    prove every other, each in agreement.columns {
+      (each.name == qualification.column) == (other == column)
+    }
+
+    prove every move: Move {
+      is_move_for(move, qualification, agreement)
+        == (move.column == column and agreement.day_of_move(column, qualification.from) == move.on)
+    }
+
     if qualification.from <= hired {
       first_column = max(first_column, column)
     } else if agreement.day_of_move(column, qualification.from) is some(on) {
@@ -63,23 +85,12 @@ pub fn Career.placement_on(self, day: Date) -> Placement? {
   }
 }
 
-// The column, the step and the salary are on the grid of the day's own school year.
-pub spec fn Career.is_proper(self, placement: Placement, day: Date) -> Bool {
-  opaque
-  any year in @agreement.years { year.span.covers(day) and @is_on_grid(placement, year) }
-}
-
-pub spec fn Career.is_on_grid(self, placement: Placement, year: Year) -> Bool {
-  any index, column in @agreement.columns {
-    column.name == placement.column
-      and year.scales.get(index) is some(scale)
-      and scale.get(placement.step - 1) == placement.salary
-  }
-}
-
 // Each call replays the career from the hire. So a restored step, or experience that only counts
 // from a later date, leaves earlier days alone, and then acts as if it had always counted.
 fn Career.standing_on(self, day: Date, current_year: Size) -> Standing {
+  proved require @first_year <= current_year
+  claim result.place() == @place_in(current_year, day)
+
   // Experience grows by just the years that were earned, and that aren't frozen or are restored.
   claim result.experience == @credited_years(day) + @steps_granted(day, current_year)
 
@@ -91,6 +102,7 @@ fn Career.standing_on(self, day: Date, current_year: Size) -> Standing {
   var standing = @after_moves(at_hire, years[@first_year], day)
   for index in @first_year + 1..current_year + 1 {
     invariant standing.experience == @credited_years(day) + @steps_granted(day, index - 1)
+    invariant standing.place() == @place_in(index - 1, day)
 
     year = years[index]
     is_step_granted = @earned_step[index - 1] and not year.withholds_step(day)
@@ -114,13 +126,16 @@ spec fn Career.has_promotions(self) -> Bool {
 
 // Makes the moves that fall in a school year, as far as `day`.
 fn Career.after_moves(self, start: Standing, year: Year, day: Date) -> Standing {
+  claim result.place() == @place_after(@moves.size, start.place(), year, day)
   claim result.experience == start.experience
   claim if not @has_promotions() and start.step <= start.experience + 1 {
     result.step <= result.experience + 1
   }
 
   var standing = start
-  for move in @moves {
+  for at, move in @moves {
+    invariant standing.place() == @place_after(at, start.place(), year, day)
+
     // A lower qualification that's earned later doesn't move anyone down.
     if move.column > standing.column and year.span.covers(move.on) and move.on <= day {
       standing = standing.in_new_column(year, move.column, @agreement.columns[move.column].entry)
@@ -131,6 +146,8 @@ fn Career.after_moves(self, start: Standing, year: Year, day: Date) -> Standing 
 }
 
 fn Career.credited_years(self, day: Date) -> Size {
+  claim result == @history.years_credited(@agreement.policy.max_prior_years, day)
+
   prior_years = @history.prior_years(day)
   min(prior_years, @agreement.policy.max_prior_years else prior_years)
 }

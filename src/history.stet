@@ -127,6 +127,17 @@ pub fn History.days_employed(self, during: Span) -> Int {
   @employment.sum(spell => spell.span().overlap(during).days())
 }
 
+// The whole years of earlier teaching that count on a day, up to any limit.
+pub spec fn History.years_credited(self, most: Size?, day: Date) -> Int {
+  whole = @prior_experience.sum(credit => if credit.counts_from is some(from) and day < from {
+    0
+  } else {
+    credit.years.units
+  }) / 100
+
+  if most is some(limit) and limit < whole { limit } else { whole }
+}
+
 // Returns the whole years that count on this day. Parts of years are added up first.
 pub fn History.prior_years(self, day: Date) -> Int {
   hundredths =

@@ -18,6 +18,16 @@ pub spec fn are_on_grid(placements: [Stretch], terms: Terms) -> Bool {
   }
 }
 
+// The claims on Career say what each of its fields is, for a given agreement and history.
+pub spec fn follow_the_rules(placements: [Stretch], case: Case) -> Bool {
+  opaque
+  any career: Career {
+    career.agreement.is_read_from(case.agreement)
+      and career.history == case.history
+      and timeline.are_proper(placements, career)
+  }
+}
+
 // There's one line for each period, in order, with that period's dates and pay.
 pub spec fn are_lines_for(lines: [Line], periods: [Period], protects_pay: Bool) -> Bool {
   opaque

@@ -1,6 +1,7 @@
 // The rules that move a teacher on the grid, one change at a time.
 import ./agreement { Entry, Scale, Year }
 import ./money { Amount, Money }
+import ./places { Place }
 
 pub type Step = Int where it >= 1
 
@@ -12,15 +13,23 @@ pub data Standing {
   experience: Size,
 }
 
+pub spec fn Standing.place(self) -> Place {
+  Place { column: @column, step: @step, experience: @experience }
+}
+
 pub fn Standing.salary(self, year: Year) -> Amount { year.scales[@column][@step - 1] }
 
 // A new teacher starts at step 1, and a step higher for each year of experience.
 pub fn by_experience(year: Year, column: Size, experience: Size) -> Standing {
+  claim result.place() == places.at_hire(year, column, experience)
+
   Standing { column, step: min(experience + 1, year.scales[column].size), experience }
 }
 
 // Carries a teacher onto the next year's grid, where their column may have a new top step.
 pub fn Standing.in_new_year(self, year: Year, is_step_granted: Bool) -> Standing {
+  claim result.place() == places.carried(@place(), year, if is_step_granted { 1 } else { 0 })
+
   gain = if is_step_granted { 1 } else { 0 }
   Standing {
     column: @column,
@@ -31,6 +40,8 @@ pub fn Standing.in_new_year(self, year: Year, is_step_granted: Bool) -> Standing
 
 // Moves a teacher to another column of the same year's grid.
 pub fn Standing.in_new_column(self, year: Year, column: Size, entry: Entry) -> Standing {
+  claim result.place() == places.moved(@place(), year, column, entry)
+
   scale = year.scales[column]
   step = match entry {
     :same_step => min(@step, scale.size)
@@ -44,6 +55,9 @@ pub fn Standing.in_new_column(self, year: Year, column: Size, entry: Entry) -> S
 
 // Returns the top step if none pays that much.
 fn lowest_step_paying(least: Money, scale: Scale) -> Step {
+  claim result == scale.size or scale[result - 1] >= least
+  claim every lower in 1..result { scale[lower - 1] < least }
+
   index = scale.find_where(salary => salary >= least) else return scale.size
   index + 1
 }

@@ -1,0 +1,110 @@
+// What a proper placement is. None of this runs.
+part of career
+
+// The placement is on the grid of the day's own school year, just where the rules put it.
+pub spec fn Career.is_proper(self, placement: Placement, day: Date) -> Bool {
+  opaque
+  any index, year in @agreement.years {
+    year.span.covers(day) and @is_at(placement, @place_in(index, day), year)
+  }
+}
+
+pub spec fn Career.is_at(self, placement: Placement, place: Place, year: Year) -> Bool {
+  @agreement.columns.get(place.column) is some(column)
+    and column.name == placement.column
+    and place.step == placement.step
+    and year.scales.get(place.column) is some(scale)
+    and scale.get(placement.step - 1) == placement.salary
+}
+
+// The place at the end of a school year, or on `day` if that's sooner, by what counts on `day`.
+pub spec fn Career.place_in(self, index: Int, day: Date) -> Place {
+  decreases index
+
+  year = @agreement.years.get(index) else return Place { column: 0, step: 1, experience: 0 }
+  start = if index <= @first_year {
+    places.at_hire(
+      year,
+      @first_column,
+      @history.years_credited(@agreement.policy.max_prior_years, day),
+    )
+  } else {
+    places.carried(@place_in(index - 1, day), year, @gain_in(index, day))
+  }
+
+  @place_after(@moves.size, start, year, day)
+}
+
+// A year gives one step if the one before was worked for long enough, unless it's still frozen.
+pub spec fn Career.gain_in(self, index: Int, day: Date) -> Int {
+  year = @agreement.years.get(index) else return 0
+  is_open = not year.is_frozen or (year.restored_from is some(restored) and restored <= day)
+  if is_open and @earned_step.get(index - 1) == true { 1 } else { 0 }
+}
+
+// The place after those of the first `count` moves that go up, and fall in the year by `day`.
+pub spec fn Career.place_after(self, count: Int, start: Place, year: Year, day: Date) -> Place {
+  decreases count
+
+  move = @moves.get(count - 1) else return start
+  before = @place_after(count - 1, start, year, day)
+  column = @agreement.columns.get(move.column) else return before
+  is_due = year.span.from <= move.on <= year.span.to and move.on <= day
+  if is_due and move.column > before.column {
+    places.moved(before, year, move.column, column.entry)
+  } else {
+    before
+  }
+}
+
+// The highest column that the teacher qualifies for when hired, or else the lowest of all.
+spec fn is_first_column(
+  column: Int,
+  held: [Qualification],
+  hired: Date,
+  columns: [Column],
+) -> Bool {
+  opaque
+  0 <= column < columns.size
+    and (column == 0
+      or any each in held { each.from <= hired and each.column == columns[column].name })
+    and every each in held {
+      every higher in column + 1..columns.size {
+        each.from > hired or each.column != columns[higher].name
+      }
+    }
+}
+
+// There's a move for each later qualification whose day is known, and no other.
+spec fn are_moves_for(
+  moves: [Move],
+  held: [Qualification],
+  hired: Date,
+  agreement: Agreement,
+) -> Bool {
+  opaque
+  every move: Move {
+    moves.has(move) == any each in held { each.from > hired and is_move_for(move, each, agreement) }
+  }
+}
+
+spec fn is_move_for(move: Move, held: Qualification, agreement: Agreement) -> Bool {
+  opaque
+  column = agreement.columns.get(move.column) else return false
+  if column.name != held.column { return false }
+  if not column.waits_for_new_year { return move.on == held.from }
+  held.from <= move.on
+    and (any year in agreement.years { year.span.from == move.on })
+    and every year in agreement.years { not (held.from <= year.span.from < move.on) }
+}
+
+// By day, and on one day from the lowest column up.
+spec fn are_in_order(moves: [Move]) -> Bool {
+  opaque
+  every later in 0..moves.size {
+    every earlier in 0..later {
+      moves[earlier].on < moves[later].on
+        or (moves[earlier].on == moves[later].on and moves[earlier].column <= moves[later].column)
+    }
+  }
+}

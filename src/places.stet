@@ -1,0 +1,50 @@
+// The rules of placement, as claims state them. None of this runs, and it calls none of the code
+// that it checks. A lookup that's off the grid gives an arbitrary answer, since the code panics
+// there.
+import ./agreement { Entry, Year }
+
+// A standing, with no limits on its numbers.
+pub spec data Place { column: Int, step: Int, experience: Int }
+
+pub spec fn top_step(year: Year, column: Int) -> Int {
+  if year.scales.get(column) is some(scale) { scale.size } else { 1 }
+}
+
+pub spec fn at_hire(year: Year, column: Int, experience: Int) -> Place {
+  Place { column, step: min(experience + 1, top_step(year, column)), experience }
+}
+
+pub spec fn carried(place: Place, year: Year, gain: Int) -> Place {
+  Place {
+    column: place.column,
+    step: min(place.step + gain, top_step(year, place.column)),
+    experience: place.experience + gain,
+  }
+}
+
+pub spec fn moved(place: Place, year: Year, column: Int, entry: Entry) -> Place {
+  step = match entry {
+    :same_step => place.step
+    :by_experience => place.experience + 1
+    :steps_back(steps) => max(place.step - steps, 1)
+    :raise_of_at_least(raise) => step_paying(cents_paid(place, year) + raise.units, year, column)
+  }
+
+  Place { column, step: min(step, top_step(year, column)), experience: place.experience }
+}
+
+pub spec fn cents_paid(place: Place, year: Year) -> Int {
+  scale = year.scales.get(place.column) else return 0
+  salary = scale.get(place.step - 1) else return 0
+  salary.units
+}
+
+// The lowest step that pays that much, or else the top one.
+pub spec fn step_paying(cents: Int, year: Year, column: Int) -> Int {
+  scale = year.scales.get(column) else return 1
+  if scale.find_where(salary => salary.units >= cents) is some(index) {
+    index + 1
+  } else {
+    scale.size
+  }
+}
