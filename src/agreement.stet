@@ -51,6 +51,12 @@ pub data SchoolYear {
 
 pub fn SchoolYear.span(self) -> Span { Span { from: @from, to: @to } }
 
+// Says that the year begins after one day and by another, and isn't still frozen then.
+pub spec fn SchoolYear.offers_step(self, after: Date, until: Date) -> Bool {
+  after < @from <= until
+    and (not @is_frozen or (@restored_from is some(restored) and restored <= until))
+}
+
 // One column of one year's grid.
 pub type Scale = List<Amount> where it.size >= 1
 
@@ -60,6 +66,11 @@ pub data Year { span: Span, scales: List<Scale>, is_frozen: Bool, restored_from:
 // Says whether this year's step is withheld from the placement on `day`.
 pub fn Year.withholds_step(self, day: Date) -> Bool {
   @is_frozen and not (@restored_from is some(restored) and restored <= day)
+}
+
+pub spec fn Year.offers_step(self, after: Date, until: Date) -> Bool {
+  after < @span.from <= until
+    and (not @is_frozen or (@restored_from is some(restored) and restored <= until))
 }
 
 // A checked agreement.
@@ -149,6 +160,16 @@ pub spec fn Agreement.is_read_from(self, terms: Terms) -> Bool {
     }
 }
 
+pub spec fn Agreement.offers_steps_of(self, terms: Terms) -> Bool {
+  opaque
+  every after: Date {
+    every until: Date {
+      @years.count(year => year.offers_step(after, until))
+        == terms.years.count(year => year.offers_step(after, until))
+    }
+  }
+}
+
 pub spec fn Year.is_read_from(self, written: SchoolYear, columns: [Column]) -> Bool {
   opaque
   @span.from == written.from
@@ -163,7 +184,7 @@ pub spec fn Year.is_read_from(self, written: SchoolYear, columns: [Column]) -> B
 
 pub fn Agreement.new(terms: Terms) -> Agreement {
   claim succeeds == terms.is_valid()
-  claim if succeeds { result.is_read_from(terms) }
+  claim if succeeds { result.is_read_from(terms) and result.offers_steps_of(terms) }
 
   check_columns(terms.columns)
   written = terms.years.sorted_by(year => year.from)
@@ -183,11 +204,19 @@ pub fn Agreement.new(terms: Terms) -> Agreement {
   proof sorted_years_are_valid(written, terms.columns)
   prove are_apart(written) == are_apart(terms.years)
   prove have_no_gap(written) == have_no_gap(terms.years)
-  Agreement {
-    columns: terms.columns,
-    years: checked_years(written, terms.columns),
-    policy: terms.policy,
+  years = checked_years(written, terms.columns)
+  prove every after: Date {
+    every until: Date {
+      years.count(year => year.offers_step(after, until))
+        == terms.years.count(year => year.offers_step(after, until))
+    }
+  } by {
+    reading_keeps_offers(years, written, terms.columns, after, until)
+    prove written.count(year => year.offers_step(after, until))
+      == terms.years.count(year => year.offers_step(after, until))
   }
+
+  Agreement { columns: terms.columns, years, policy: terms.policy }
 }
 
 // Returns the position of the school year that a day of employment is in.

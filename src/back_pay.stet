@@ -5,7 +5,7 @@ import json { Json }
 import time { Date }
 import ./agreement { Agreement, Terms }
 import ./calendar { Span }
-import ./career { Career, Placement }
+import ./career { Career, Placement, steps_come_yearly, steps_keep_to_experience }
 import ./history { History }
 import ./money { Amount, Money }
 import ./payroll { Payroll, Period }
@@ -70,6 +70,10 @@ pub fn correct(case: Case, today: Date) -> Statement {
 
   // It's just where the rules put it.
   claim if succeeds { follow_the_rules(result.placements, case) }
+
+  // A frozen year gives no step unless it's restored, whatever the columns' rules are.
+  claim if succeeds { keep_freezes(result.placements, case) }
+  claim if succeeds { keep_to_experience(result.placements, case) }
 
   // Today's placement is the one in `placements`, and it's paid by the grid unless that's a cut.
   claim if succeeds {
@@ -156,6 +160,7 @@ pub fn correct(case: Case, today: Date) -> Statement {
   }
 
   proof placements_are_on_grid(career, case.agreement, placements)
+  proof placements_keep_freezes(career, case, placements)
   periods = case.payroll.checked_periods(case.history, today)
   retirement.check_plan(case.retirement)
 

@@ -1,5 +1,5 @@
 // Replays a history against an agreement, to find the proper placement on any day.
-part career_rules
+part career_rules, proofs/career
 
 import time { Date }
 import ./agreement { Agreement, Column, Year }
@@ -17,7 +17,7 @@ pub type Career {
   pub readonly agreement: Agreement,
   pub readonly history: History,
   pub readonly hired: Date,
-  first_year: Size,
+  pub readonly first_year: Size,
   first_column: Size,
   earned_step: List<Bool>,  // for each school year, whether it earned a step in the next
   moves: List<Move>,        // those that follow the hire, in order
@@ -94,9 +94,6 @@ fn Career.standing_on(self, day: Date, current_year: Size) -> Standing {
   // Experience grows by just the years that were earned, and that aren't frozen or are restored.
   claim result.experience == @credited_years(day) + @steps_granted(day, current_year)
 
-  // Only a promotion's raise can put a step ahead of that, so no other move gets round a freeze.
-  claim if not @has_promotions() { result.step <= result.experience + 1 }
-
   years = @agreement.years
   at_hire = by_experience(years[@first_year], @first_column, @credited_years(day))
   var standing = @after_moves(at_hire, years[@first_year], day)
@@ -120,17 +117,10 @@ spec fn Career.steps_granted(self, day: Date, last_year: Int) -> Int {
   )
 }
 
-spec fn Career.has_promotions(self) -> Bool {
-  any column in @agreement.columns { column.entry is :raise_of_at_least(_) }
-}
-
 // Makes the moves that fall in a school year, as far as `day`.
 fn Career.after_moves(self, start: Standing, year: Year, day: Date) -> Standing {
   claim result.place() == @place_after(@moves.size, start.place(), year, day)
   claim result.experience == start.experience
-  claim if not @has_promotions() and start.step <= start.experience + 1 {
-    result.step <= result.experience + 1
-  }
 
   var standing = start
   for at, move in @moves {

@@ -4,7 +4,7 @@ part of career
 // The placement is on the grid of the day's own school year, just where the rules put it.
 pub spec fn Career.is_proper(self, placement: Placement, day: Date) -> Bool {
   opaque
-  any index, year in @agreement.years {
+  @hired <= day and any index, year in @agreement.years {
     year.span.covers(day) and @is_at(placement, @place_in(index, day), year)
   }
 }

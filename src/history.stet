@@ -2,6 +2,7 @@
 part proofs/history
 
 import time { Date, epoch_day }
+import ./agreement { Column }
 import ./calendar { Span }
 import ./problem { Problem }
 
@@ -125,6 +126,15 @@ pub fn History.days_employed(self, during: Span) -> Int {
   }
 
   @employment.sum(spell => spell.span().overlap(during).days())
+}
+
+// Says whether the teacher has qualified by then for a column that guarantees a raise.
+pub spec fn History.is_promoted(self, columns: [Column], day: Date) -> Bool {
+  any held in @qualifications {
+    held.from <= day and any column in columns {
+      column.name == held.column and column.entry is :raise_of_at_least(_)
+    }
+  }
 }
 
 // The whole years of earlier teaching that count on a day, up to any limit.

@@ -28,6 +28,87 @@ pub spec fn follow_the_rules(placements: [Stretch], case: Case) -> Bool {
   }
 }
 
+// Compares each day's placement with that of every later day in the same column.
+pub spec fn keep_freezes(placements: [Stretch], case: Case) -> Bool {
+  opaque
+  every before in placements {
+    every after in placements {
+      every early: Date {
+        every late: Date {
+          if before.span().covers(early)
+              and after.span().covers(late)
+              and early <= late
+              and before.placement.column == after.placement.column
+              and not backdates(case, early, late) {
+            is_yearly_rise(before.placement, early, after.placement, late, case)
+          }
+        }
+      }
+    }
+  }
+}
+
+// Says whether earlier teaching, or the step of a year that had already begun, starts to count
+// after one day and by another. Only those change the years that are past.
+pub spec fn backdates(case: Case, early: Date, late: Date) -> Bool {
+  (any credit in case.history.prior_experience {
+    credit.counts_from is some(from) and early < from <= late
+  })
+    or any year in case.agreement.years {
+      year.from <= early and year.restored_from is some(from) and early < from <= late
+    }
+}
+
+// The step rises by at most one for each year that isn't frozen, so never in a frozen one. It holds
+// still within a year, and a step that's been earned is never lost, short of the top.
+pub spec fn is_yearly_rise(
+  before: Placement,
+  early: Date,
+  after: Placement,
+  late: Date,
+  case: Case,
+) -> Bool {
+  opaque
+  years = case.agreement.years
+  after.step <= before.step + years.count(year => year.offers_step(early, late))
+    and every year in years {
+      every next in years {
+        if year.span().covers(early) and next.span().covers(late) {
+          (if year.from == next.from { after.step == before.step })
+            and if time.days_between(year.to, next.from) == 1 {
+              is_earned =
+                case.history.days_worked(year.from, year.to) >= case.agreement.policy.days_for_step
+              gain = if is_earned and next.offers_step(early, late) { 1 } else { 0 }
+              next.grid.get(after.column) is some(salaries)
+                and after.step == min(before.step + gain, salaries.size)
+            }
+        }
+      }
+    }
+}
+
+// Until a promotion, no move gets round a freeze: each step past the first is for a year of earlier
+// teaching, or for a year since the hire that isn't frozen.
+pub spec fn keep_to_experience(placements: [Stretch], case: Case) -> Bool {
+  opaque
+  every stretch in placements {
+    every day: Date {
+      if stretch.span().covers(day) { is_within_experience(stretch.placement, day, case) }
+    }
+  }
+}
+
+pub spec fn is_within_experience(placement: Placement, day: Date, case: Case) -> Bool {
+  opaque
+  terms = case.agreement
+  case.history.is_promoted(terms.columns, day) or any spell in case.history.employment {
+    placement.step
+      <= 1
+        + case.history.years_credited(terms.policy.max_prior_years, day)
+        + terms.years.count(year => year.offers_step(spell.from, day))
+  }
+}
+
 // There's one line for each period, in order, with that period's dates and pay.
 pub spec fn are_lines_for(lines: [Line], periods: [Period], protects_pay: Bool) -> Bool {
   opaque

@@ -41,3 +41,23 @@ proof fn sorted_years_are_valid(years: [SchoolYear], columns: [Column]) {
     }
   }
 }
+
+proof fn reading_keeps_offers(
+  years: [Year],
+  written: [SchoolYear],
+  columns: [Column],
+  after: Date,
+  until: Date,
+) {
+  require years.size == written.size,
+    every index, year in years { year.is_read_from(written[index], columns) }
+  decreases years.size
+  claim years.count(year => year.offers_step(after, until))
+    == written.count(year => year.offers_step(after, until))
+
+  last = years.size - 1
+  if last >= 0 {
+    reading_keeps_offers(years[..last], written[..last], columns, after, until)
+    prove years[last].offers_step(after, until) == written[last].offers_step(after, until)
+  }
+}

@@ -28,3 +28,151 @@ proof fn placement_is_on_grid(career: Career, terms: Terms, placement: Placement
       and salaries.get(placement.step - 1) == placement.salary
   }
 }
+
+spec fn is_career_of(career: Career, case: Case) -> Bool {
+  career.agreement.is_read_from(case.agreement)
+    and career.agreement.offers_steps_of(case.agreement)
+    and career.history == case.history
+}
+
+proof fn placements_keep_freezes(career: Career, case: Case, placements: [Stretch]) {
+  require is_career_of(career, case), timeline.are_proper(placements, career)
+  claim keep_freezes(placements, case)
+  claim keep_to_experience(placements, case)
+
+  prove every before in placements {
+    every after in placements {
+      every early: Date {
+        every late: Date {
+          if before.span().covers(early)
+              and after.span().covers(late)
+              and early <= late
+              and before.placement.column == after.placement.column
+              and not backdates(case, early, late) {
+            is_yearly_rise(before.placement, early, after.placement, late, case)
+          }
+        }
+      }
+    }
+  } by {
+    rise_is_yearly(career, case, before.placement, early, after.placement, late)
+  }
+
+  prove every stretch in placements {
+    every day: Date {
+      if stretch.span().covers(day) { is_within_experience(stretch.placement, day, case) }
+    }
+  } by {
+    step_is_within_experience(career, case, stretch.placement, day)
+  }
+}
+
+// The position of the school year that a day is in.
+spec fn year_index(career: Career, day: Date) -> Int {
+  career.agreement.years.find_where(year => year.span.covers(day)) else -1
+}
+
+proof fn proper_in_own_year(career: Career, placement: Placement, day: Date) {
+  require career.is_proper(placement, day)
+
+  spec index = year_index(career, day)
+  spec years = career.agreement.years
+  claim career.first_year <= index < years.size
+  claim years[index].span.covers(day)
+    and career.is_at(placement, career.place_in(index, day), years[index])
+  claim every other, year in years {
+    if year.span.covers(day) { other == index }
+  }
+}
+
+proof fn nothing_backdated(career: Career, case: Case, early: Date, late: Date, last: Int) {
+  require is_career_of(career, case), early <= late, not backdates(case, early, late)
+  require 0 <= last < career.agreement.years.size, career.agreement.years[last].span.from <= early
+  claim career.counts_the_same(early, late, last)
+
+  most = career.agreement.policy.max_prior_years
+  prove career.history.years_credited(most, early) == career.history.years_credited(most, late)
+  prove every index in 0..last + 1 {
+    career.gain_in(index, early) == career.gain_in(index, late)
+  } by {
+    year = career.agreement.years[index]
+    prove year.span.from <= early
+    prove any written in case.agreement.years { year.is_read_from(written, case.agreement.columns) }
+    prove not (year.restored_from is some(from) and early < from <= late)
+  }
+}
+
+proof fn rise_is_yearly(
+  career: Career,
+  case: Case,
+  before: Placement,
+  early: Date,
+  after: Placement,
+  late: Date,
+) {
+  require is_career_of(career, case), career.is_proper(before, early), career.is_proper(after, late)
+  require early <= late, before.column == after.column, not backdates(case, early, late)
+  claim is_yearly_rise(before, early, after, late, case)
+
+  years = career.agreement.years
+  first = year_index(career, early)
+  last = year_index(career, late)
+  proper_in_own_year(career, before, early)
+  proper_in_own_year(career, after, late)
+  prove first <= last
+  nothing_backdated(career, case, early, late, first)
+  steps_come_yearly(career, first, last, early, late)
+  column = career.place_in(first, early).column
+  prove career.place_in(last, late).column == column
+  prove years[..last + 1].count(year => year.offers_step(early, late))
+    <= years.count(year => year.offers_step(early, late))
+  prove after.step
+    <= before.step + case.agreement.years.count(year => year.offers_step(early, late))
+  prove every year in case.agreement.years {
+    if year.span().covers(early) { years[first].is_read_from(year, case.agreement.columns) }
+  }
+
+  prove every year in case.agreement.years {
+    if year.span().covers(late) { years[last].is_read_from(year, case.agreement.columns) }
+  }
+
+  prove if years[first].span.from == years[last].span.from { first == last }
+  prove if time.days_between(years[first].span.to, years[last].span.from) == 1 {
+    last == first + 1
+  } by {
+    prove if first + 1 < last {
+      years[first].span.to
+        < years[first + 1].span.from
+        <= years[first + 1].span.to
+        < years[last].span.from
+    }
+  }
+
+  prove if last == first + 1 {
+    career.gain_in(last, late)
+      == if career.history.days_worked(years[first].span.from, years[first].span.to)
+            >= case.agreement.policy.days_for_step
+          and years[last].offers_step(early, late) {
+            1
+          } else {
+            0
+          }
+  }
+}
+
+proof fn step_is_within_experience(career: Career, case: Case, placement: Placement, day: Date) {
+  require is_career_of(career, case), career.is_proper(placement, day)
+  claim is_within_experience(placement, day, case)
+
+  if case.history.is_promoted(case.agreement.columns, day) { return }
+  years = career.agreement.years
+  index = year_index(career, day)
+  proper_in_own_year(career, placement, day)
+  steps_keep_to_experience(career, index, day)
+  prove years[..index + 1].count(year => year.offers_step(career.hired, day))
+    <= years.count(year => year.offers_step(career.hired, day))
+  prove placement.step
+    <= 1
+      + case.history.years_credited(case.agreement.policy.max_prior_years, day)
+      + case.agreement.years.count(year => year.offers_step(career.hired, day))
+}

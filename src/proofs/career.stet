@@ -1,0 +1,160 @@
+// Lemmas about `Career.place_in`, which show that the rules of placement keep a freeze.
+part of career
+
+// Says that the same experience and the same years' steps count on both days, up to a year.
+pub spec fn Career.counts_the_same(self, one_day: Date, other_day: Date, last_year: Int) -> Bool {
+  most = @agreement.policy.max_prior_years
+  @history.years_credited(most, one_day) == @history.years_credited(most, other_day)
+    and every index in 0..last_year + 1 { @gain_in(index, one_day) == @gain_in(index, other_day) }
+}
+
+// Moves leave a place alone unless they raise its column.
+proof fn moves_only_go_up(career: Career, count: Int, start: Place, year: Year, day: Date) {
+  spec end = career.place_after(count, start, year, day)
+
+  decreases count
+
+  claim end.column > start.column or end == start
+  claim end.experience == start.experience
+
+  if 0 < count <= career.moves.size { moves_only_go_up(career, count - 1, start, year, day) }
+}
+
+// The moves that are due by a later day come after those that are due by an earlier one.
+proof fn later_moves_only_go_up(
+  career: Career,
+  count: Int,
+  start: Place,
+  year: Year,
+  early: Date,
+  late: Date,
+) {
+  require early <= late
+
+  spec before = career.place_after(count, start, year, early)
+  spec after = career.place_after(count, start, year, late)
+
+  decreases count
+
+  claim after.column > before.column or after == before
+  claim if year.span.to <= early
+      or (career.moves.get(count - 1) is some(move) and move.on <= early) {
+    after == before
+  }
+
+  if 0 < count <= career.moves.size {
+    later_moves_only_go_up(career, count - 1, start, year, early, late)
+    prove if count > 1 { career.moves[count - 2].on <= career.moves[count - 1].on }
+  }
+}
+
+// A later day's replay passes through the place that an earlier day's ended at.
+proof fn past_years_stand(career: Career, index: Int, early: Date, late: Date) {
+  require career.first_year <= index < career.agreement.years.size
+  require early <= late, career.agreement.years[index].span.from <= early
+  require career.counts_the_same(early, late, index)
+
+  spec before = career.place_in(index, early)
+  spec after = career.place_in(index, late)
+
+  decreases index
+
+  claim after.column > before.column or after == before
+  claim if career.agreement.years[index].span.to <= early { after == before }
+
+  year = career.agreement.years[index]
+  if index == career.first_year {
+    credited = career.history.years_credited(career.agreement.policy.max_prior_years, early)
+    start = places.at_hire(year, career.first_column, credited)
+    later_moves_only_go_up(career, career.moves.size, start, year, early, late)
+  } else {
+    prove career.agreement.years[index - 1].span.to < year.span.from
+    past_years_stand(career, index - 1, early, late)
+    start = places.carried(career.place_in(index - 1, early), year, career.gain_in(index, early))
+    later_moves_only_go_up(career, career.moves.size, start, year, early, late)
+  }
+}
+
+// In one column, a step only comes with a year that offers one.
+pub proof fn steps_come_yearly(career: Career, first: Int, last: Int, early: Date, late: Date) {
+  spec years = career.agreement.years
+
+  require career.first_year <= first <= last < career.agreement.years.size
+  require early <= late,
+    career.agreement.years[first].span.covers(early),
+    career.agreement.years[last].span.from <= late
+  require career.counts_the_same(early, late, first)
+
+  spec before = career.place_in(first, early)
+  spec after = career.place_in(last, late)
+
+  decreases last
+
+  claim after.column >= before.column
+  claim if after.column == before.column {
+    after.step <= before.step + years[..last + 1].count(year => year.offers_step(early, late))
+  }
+
+  claim if after.column == before.column and last == first { after.step == before.step }
+  claim if after.column == before.column and last == first + 1 {
+    after.step
+      == min(before.step + career.gain_in(last, late), places.top_step(years[last], before.column))
+  }
+
+  if last == first {
+    past_years_stand(career, first, early, late)
+  } else {
+    prove years[first].span.to < years[last].span.from
+      and years[last - 1].span.to < years[last].span.from
+    steps_come_yearly(career, first, last - 1, early, late)
+    start = places.carried(career.place_in(last - 1, late), years[last], career.gain_in(last, late))
+    moves_only_go_up(career, career.moves.size, start, years[last], late)
+  }
+}
+
+proof fn moves_keep_to_experience(career: Career, count: Int, start: Place, year: Year, day: Date) {
+  require not career.history.is_promoted(career.agreement.columns, day),
+    0 <= start.experience,
+    start.step <= start.experience + 1
+  decreases count
+  claim career.place_after(count, start, year, day).step <= start.experience + 1
+
+  move = career.moves.get(count - 1) else return
+  moves_keep_to_experience(career, count - 1, start, year, day)
+  moves_only_go_up(career, count - 1, start, year, day)
+  prove career.moves.has(move)
+  prove any held in career.history.qualifications { is_move_for(move, held, career.agreement) }
+}
+
+// Short of a promotion, no move takes a step past the years that count.
+pub proof fn steps_keep_to_experience(career: Career, index: Int, day: Date) {
+  spec years = career.agreement.years
+
+  require career.first_year <= index < career.agreement.years.size,
+    career.agreement.years[index].span.from <= day
+  require not career.history.is_promoted(career.agreement.columns, day)
+
+  spec place = career.place_in(index, day)
+  spec credited = career.history.years_credited(career.agreement.policy.max_prior_years, day)
+
+  decreases index
+
+  claim place.step <= place.experience + 1
+  claim 0
+    <= place.experience
+    <= credited + years[..index + 1].count(year => year.offers_step(career.hired, day))
+
+  year = years[index]
+  if index == career.first_year {
+    start = places.at_hire(year, career.first_column, credited)
+    moves_only_go_up(career, career.moves.size, start, year, day)
+    moves_keep_to_experience(career, career.moves.size, start, year, day)
+  } else {
+    prove years[career.first_year].span.to < year.span.from
+      and years[index - 1].span.to < year.span.from
+    steps_keep_to_experience(career, index - 1, day)
+    start = places.carried(career.place_in(index - 1, day), year, career.gain_in(index, day))
+    moves_only_go_up(career, career.moves.size, start, year, day)
+    moves_keep_to_experience(career, career.moves.size, start, year, day)
+  }
+}
