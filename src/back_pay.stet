@@ -3,9 +3,11 @@ part promises, proofs/back_pay
 
 import json { Json }
 import time { Date }
-import ./agreement { Agreement, Terms }
+import ./agreement { Agreement, Column, Terms }
 import ./calendar { Span }
-import ./career { Career, Placement, steps_come_yearly, steps_keep_to_experience }
+import ./career {
+  Career, Placement, column_is_highest, steps_come_yearly, steps_keep_to_experience,
+}
 import ./history { History }
 import ./money { Amount, Money }
 import ./payroll { Payroll, Period }
@@ -70,6 +72,7 @@ pub fn correct(case: Case, today: Date) -> Statement {
 
   // It's just where the rules put it.
   claim if succeeds { follow_the_rules(result.placements, case) }
+  claim if succeeds { are_in_highest_column(result.placements, case) }
 
   // A frozen year gives no step unless it's restored, whatever the columns' rules are.
   claim if succeeds { keep_freezes(result.placements, case) }
@@ -160,6 +163,7 @@ pub fn correct(case: Case, today: Date) -> Statement {
   }
 
   proof placements_are_on_grid(career, case.agreement, placements)
+  proof placements_are_in_highest_column(career, case, placements)
   proof placements_keep_freezes(career, case, placements)
   periods = case.payroll.checked_periods(case.history, today)
   retirement.check_plan(case.retirement)

@@ -28,6 +28,38 @@ pub spec fn follow_the_rules(placements: [Stretch], case: Case) -> Bool {
   }
 }
 
+// Each day's column is the highest that the teacher is entitled to by then, or else the lowest.
+pub spec fn are_in_highest_column(placements: [Stretch], case: Case) -> Bool {
+  opaque
+  every stretch in placements {
+    every day: Date {
+      if stretch.span().covers(day) { is_highest_column(stretch.placement.column, day, case) }
+    }
+  }
+}
+
+pub spec fn is_highest_column(name: Text, day: Date, case: Case) -> Bool {
+  opaque
+  columns = case.agreement.columns
+  any rank, column in columns {
+    column.name == name
+      and (rank == 0 or is_entitled(column, day, case))
+      and every higher in rank + 1..columns.size { not is_entitled(columns[higher], day, case) }
+  }
+}
+
+// If a column waits, the qualification has to be held at the hire or at the start of a school year.
+pub spec fn is_entitled(column: Column, day: Date, case: Case) -> Bool {
+  opaque
+  any held in case.history.qualifications {
+    held.column == column.name
+      and held.from <= day
+      and (not column.waits_for_new_year
+        or (every spell in case.history.employment { held.from <= spell.from })
+        or any year in case.agreement.years { held.from <= year.from <= day })
+  }
+}
+
 // Compares each day's placement with that of every later day in the same column.
 pub spec fn keep_freezes(placements: [Stretch], case: Case) -> Bool {
   opaque

@@ -176,3 +176,53 @@ proof fn step_is_within_experience(career: Career, case: Case, placement: Placem
       + case.history.years_credited(case.agreement.policy.max_prior_years, day)
       + case.agreement.years.count(year => year.offers_step(career.hired, day))
 }
+
+proof fn placements_are_in_highest_column(career: Career, case: Case, placements: [Stretch]) {
+  require is_career_of(career, case), timeline.are_proper(placements, career)
+  claim are_in_highest_column(placements, case)
+
+  prove every stretch in placements {
+    every day: Date {
+      if stretch.span().covers(day) { is_highest_column(stretch.placement.column, day, case) }
+    }
+  } by {
+    placement_is_in_highest_column(career, case, stretch.placement, day)
+  }
+}
+
+proof fn placement_is_in_highest_column(
+  career: Career,
+  case: Case,
+  placement: Placement,
+  day: Date,
+) {
+  require is_career_of(career, case), career.is_proper(placement, day)
+  claim is_highest_column(placement.column, day, case)
+
+  proper_in_own_year(career, placement, day)
+  column_is_highest(career, year_index(career, day), day)
+  prove career.agreement.columns == case.agreement.columns
+  prove every column in case.agreement.columns {
+    career.is_entitled(column, day) == is_entitled(column, day, case)
+  } by {
+    entitlement_is_as_written(career, case, column, day)
+  }
+}
+
+proof fn entitlement_is_as_written(career: Career, case: Case, column: Column, day: Date) {
+  require is_career_of(career, case)
+  claim career.is_entitled(column, day) == is_entitled(column, day, case)
+
+  prove every year in career.agreement.years {
+    any written in case.agreement.years { written.from == year.span.from }
+  }
+
+  prove every written in case.agreement.years {
+    any year in career.agreement.years { written.from == year.span.from }
+  }
+
+  prove every held in case.history.qualifications {
+    (held.from <= career.hired)
+      == every spell in case.history.employment { held.from <= spell.from }
+  }
+}

@@ -158,3 +158,131 @@ pub proof fn steps_keep_to_experience(career: Career, index: Int, day: Date) {
     moves_keep_to_experience(career, career.moves.size, start, year, day)
   }
 }
+
+// The same as `is_entitled` in promises.stet, for a checked agreement.
+pub spec fn Career.is_entitled(self, column: Column, day: Date) -> Bool {
+  opaque
+  any held in @history.qualifications {
+    held.column == column.name
+      and held.from <= day
+      and (not column.waits_for_new_year
+        or held.from <= @hired
+        or any year in @agreement.years { held.from <= year.span.from <= day })
+  }
+}
+
+proof fn moves_reach_highest(career: Career, count: Int, start: Place, year: Year, day: Date) {
+  require 0 <= count <= career.moves.size
+
+  spec column = career.place_after(count, start, year, day).column
+
+  decreases count
+
+  claim column >= start.column
+  claim column == start.column
+    or any move in career.moves { move.on <= day and move.column == column }
+  claim every at in 0..count {
+    move = career.moves[at]
+    if year.span.covers(move.on) and move.on <= day { move.column <= column }
+  }
+
+  if count > 0 {
+    moves_reach_highest(career, count - 1, start, year, day)
+    move_is_later(career, career.moves[count - 1])
+  }
+}
+
+proof fn move_is_later(career: Career, move: Move) {
+  require career.moves.has(move)
+  claim move.on > career.hired and move.column < career.agreement.columns.size
+  claim every day: Date {
+    if move.on <= day {
+      career.is_entitled(career.agreement.columns[move.column], day)
+    }
+  }
+
+  prove any held in career.history.qualifications {
+    held.from > career.hired and is_move_for(move, held, career.agreement)
+  }
+}
+
+proof fn years_reach_highest(career: Career, index: Int, day: Date) {
+  require career.first_year <= index < career.agreement.years.size
+
+  spec column = career.place_in(index, day).column
+
+  decreases index
+
+  claim column >= career.first_column
+  claim column == career.first_column
+    or any move in career.moves { move.on <= day and move.column == column }
+  claim every move in career.moves {
+    if move.on <= career.agreement.years[index].span.to and move.on <= day { move.column <= column }
+  }
+
+  year = career.agreement.years[index]
+  if index == career.first_year {
+    credited = career.history.years_credited(career.agreement.policy.max_prior_years, day)
+    moves_reach_highest(
+      career,
+      career.moves.size,
+      places.at_hire(year, career.first_column, credited),
+      year,
+      day,
+    )
+    prove every move in career.moves { move.on > career.hired } by { move_is_later(career, move) }
+  } else {
+    years_reach_highest(career, index - 1, day)
+    prove time.days_between(career.agreement.years[index - 1].span.to, year.span.from) == 1
+    start = places.carried(career.place_in(index - 1, day), year, career.gain_in(index, day))
+    moves_reach_highest(career, career.moves.size, start, year, day)
+  }
+}
+
+proof fn entitlement_has_move(career: Career, column: Size, day: Date) {
+  require career.first_column < column < career.agreement.columns.size
+  require career.is_entitled(career.agreement.columns[column], day)
+  claim any move in career.moves { move.on <= day and move.column == column }
+
+  entry = career.agreement.columns[column]
+  years = career.agreement.years
+  held = career.history.qualifications.first_where(
+    each => each.column == entry.name
+      and each.from <= day
+      and (not entry.waits_for_new_year
+        or each.from <= career.hired
+        or any year in years { each.from <= year.span.from <= day })
+  ) else return
+  prove held.from > career.hired
+  if not entry.waits_for_new_year {
+    prove is_move_for(Move { on: held.from, column }, held, career.agreement)
+    prove career.moves.has(Move { on: held.from, column })
+  } else if years.find_where(year => year.span.from >= held.from) is some(index) {
+    on = years[index].span.from
+    prove every year in years { not (held.from <= year.span.from < on) }
+    prove is_move_for(Move { on, column }, held, career.agreement)
+    prove career.moves.has(Move { on, column })
+  }
+}
+
+pub proof fn column_is_highest(career: Career, index: Int, day: Date) {
+  require career.first_year <= index < career.agreement.years.size
+  require career.agreement.years[index].span.covers(day), career.hired <= day
+
+  spec columns = career.agreement.columns
+  spec column = career.place_in(index, day).column
+  claim 0 <= column < columns.size
+  claim column == 0 or career.is_entitled(columns[column], day)
+  claim every higher in column + 1..columns.size { not career.is_entitled(columns[higher], day) }
+
+  years_reach_highest(career, index, day)
+  if career.moves.first_where(move => move.on <= day and move.column == column) is some(move) {
+    move_is_later(career, move)
+  }
+
+  prove every higher in column + 1..columns.size {
+    not career.is_entitled(columns[higher], day)
+  } by {
+    if career.is_entitled(columns[higher], day) { entitlement_has_move(career, higher, day) }
+  }
+}
