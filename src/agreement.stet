@@ -219,6 +219,10 @@ pub fn Agreement.new(terms: Terms) -> Agreement {
   Agreement { columns: terms.columns, years, policy: terms.policy }
 }
 
+pub spec fn Agreement.has_year(self, day: Date) -> Bool {
+  any year in @years { year.span.from <= day <= year.span.to }
+}
+
 // Returns the position of the school year that a day of employment is in.
 pub fn Agreement.year_of(self, day: Date) -> Size {
   @years.find_where(year => year.span.covers(day)) else fail Problem.no_grid(day)

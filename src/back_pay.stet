@@ -58,6 +58,9 @@ pub fn correct(case: Case, today: Date) -> Statement {
   spec protects = case.agreement.policy.protects_pay
   spec periods_in_order = case.payroll.periods_in_order()
 
+  // A valid case is never refused, and no other gets a statement.
+  claim succeeds == is_valid(case, today)
+
   // Each day of employment so far has exactly one placement, and no other day has any.
   claim if succeeds {
     every day: Date {
@@ -66,8 +69,7 @@ pub fn correct(case: Case, today: Date) -> Statement {
     }
   }
 
-  // It's on the grid that the case gives for that day's school year, and there's only one.
-  claim if succeeds { case.agreement.is_valid() }
+  // It's on the grid that the case gives for that day's school year.
   claim if succeeds { are_on_grid(result.placements, case.agreement) }
 
   // It's just where the rules put it.
@@ -98,11 +100,7 @@ pub fn correct(case: Case, today: Date) -> Statement {
       }
   }
 
-  // Each pay period has its own line, and no day is in two.
-  claim if succeeds {
-    case.history.is_valid() and case.payroll.is_valid(case.history, today)
-  }
-
+  // Each pay period has its own line, and its own part of the back pay.
   claim if succeeds { are_lines_for(result.periods, periods_in_order, protects) }
   claim if succeeds {
     are_settled_in_order(result.periods, periods_in_order, protects)
@@ -143,7 +141,6 @@ pub fn correct(case: Case, today: Date) -> Statement {
   }
 
   // Contributions follow each period's back pay, at that period's one set of rates.
-  claim if succeeds { retirement.has_distinct_days(case.retirement) }
   claim if succeeds {
     every line in result.periods { line.contributes_by(case.retirement) }
   }
@@ -153,7 +150,9 @@ pub fn correct(case: Case, today: Date) -> Statement {
       and result.contributions.employer == result.periods.sum(line => line.contributions.employer)
   }
 
-  career = Career.new(Agreement.new(case.agreement), case.history)
+  checked = Agreement.new(case.agreement)
+  proof grids_are_as_written(checked, case, today)
+  career = Career.new(checked, case.history)
   placements = timeline.replay(career, today)
 
   // This keeps the first claim's proof short.
@@ -201,6 +200,7 @@ fn days_outside(periods: [Period], career: Career, today: Date) -> Int {
 // Returns a line for each period, and any excess of issued back pay that the teacher keeps.
 fn settled_lines(case: Case, periods: [Period], placements: [Stretch]) -> (List<Line>, Money) {
   spec protects = case.agreement.policy.protects_pay
+  claim succeeds == have_rates(periods, case.retirement)
   claim if succeeds {
     result.0.sum(line => line.back_pay) - result.1
       == result.0.sum(line => line.corrected)
@@ -240,6 +240,7 @@ fn settled_lines(case: Case, periods: [Period], placements: [Stretch]) -> (List<
   var lines = List<Line>()
   for index, period in periods {
     invariant lines.size == index
+    invariant have_rates(periods[..index], case.retirement)
     invariant every line in lines { line.contributes_by(case.retirement) }
     invariant every done in 0..index {
       lines[done].is_for(periods[done], protects_pay)

@@ -22,9 +22,7 @@ pub type Career {
   earned_step: List<Bool>,  // for each school year, whether it earned a step in the next
   moves: List<Move>,        // those that follow the hire, in order
 }
-  claim @history.is_valid()
-  claim any spell in @history.employment { spell.from == @hired }
-  claim every spell in @history.employment { @hired <= spell.from }
+  claim @history.is_valid() and @history.starts_on(@hired)
   claim @agreement.years.get(@first_year) is some(year) and year.span.covers(@hired)
   claim is_first_column(@first_column, @history.qualifications, @hired, @agreement.columns)
   claim are_moves_for(@moves, @history.qualifications, @hired, @agreement) and are_in_order(@moves)
@@ -34,6 +32,11 @@ pub type Career {
   }
 
 pub fn Career.new(take agreement: Agreement, take history: History) -> Career {
+  claim succeeds
+    == (history.is_valid() and history.names_only(agreement.columns) and every day: Date {
+      if history.starts_on(day) { agreement.has_year(day) }
+    })
+
   claim if succeeds { result.agreement == agreement and result.history == history }
 
   hired = history.checked_hire_date()
@@ -70,6 +73,7 @@ pub fn Career.new(take agreement: Agreement, take history: History) -> Career {
 
 // Returns the proper placement on a day, or none if the teacher isn't employed then.
 pub fn Career.placement_on(self, day: Date) -> Placement? {
+  claim fails == (@history.is_employed(day) and not @agreement.has_year(day))
   claim if succeeds { (result is not none) == @history.is_employed(day) }
 
   claim if succeeds and result is some(placement) { @is_proper(placement, day) }

@@ -61,10 +61,7 @@ pub spec fn Spell.ends_before(self, other: Spell) -> Bool {
 // Returns the day of the hire. Fails if there's none, or if a day would be worked twice.
 pub fn History.checked_hire_date(self) -> Date {
   claim succeeds == @is_valid()
-  claim if succeeds {
-    (any spell in @employment { result == spell.from })
-      and every spell in @employment { result <= spell.from }
-  }
+  claim if succeeds { @starts_on(result) }
 
   spans = @employment.map(spell => spell.span()).sorted_by(span => span.from)
   spec unsorted = @employment.map(spell => spell.span())
@@ -86,6 +83,17 @@ pub fn History.checked_hire_date(self) -> Date {
   }
 
   spans.first()?.from else fail Problem.no_employment
+}
+
+pub spec fn History.starts_on(self, day: Date) -> Bool {
+  (any spell in @employment { spell.from == day })
+    and every spell in @employment { day <= spell.from }
+}
+
+pub spec fn History.names_only(self, columns: [Column]) -> Bool {
+  every held in @qualifications {
+    any column in columns { column.name == held.column }
+  }
 }
 
 pub spec fn History.is_employed(self, day: Date) -> Bool {

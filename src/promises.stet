@@ -2,6 +2,34 @@
 // statement as it's returned, and none of it runs.
 part of back_pay
 
+// These are all the reasons for refusing a case.
+pub spec fn is_valid(case: Case, today: Date) -> Bool {
+  case.agreement.is_valid()
+    and case.history.is_valid()
+    and case.history.names_only(case.agreement.columns)
+    and has_grids(case, today)
+    and case.payroll.is_valid(case.history, today)
+    and retirement.has_distinct_days(case.retirement)
+    and have_rates(case.payroll.periods_in_order(), case.retirement)
+}
+
+// The day of the hire, and each day of employment up to today, is in a school year.
+pub spec fn has_grids(case: Case, today: Date) -> Bool {
+  opaque
+  every day: Date {
+    if case.history.starts_on(day) or (day <= today and case.history.is_employed(day)) {
+      any year in case.agreement.years { year.from <= day <= year.to }
+    }
+  }
+}
+
+pub spec fn have_rates(periods: [Period], plan: [Rates]) -> Bool {
+  opaque
+  every period in periods {
+    any rates in plan { rates.from <= period.to }
+  }
+}
+
 // Each day's column, step and salary are on the grid of that day's school year.
 pub spec fn are_on_grid(placements: [Stretch], terms: Terms) -> Bool {
   opaque

@@ -11,6 +11,10 @@ pub fn Stretch.span(self) -> Span { Span { from: @from, to: @to } }
 // Returns the stretches from the hire to `today`, in order. It asks about every day, so that no
 // kind of change can be overlooked.
 pub fn replay(career: Career, today: Date) -> List<Stretch> {
+  claim succeeds == every day: Date {
+    if day <= today and career.history.is_employed(day) { career.agreement.has_year(day) }
+  }
+
   // Each day of employment is in exactly one stretch, and no other day is in any.
   claim if succeeds {
     every day: Date {
@@ -45,6 +49,12 @@ pub fn replay(career: Career, today: Date) -> List<Stretch> {
         if stretch.span().covers(other) {
           career.placement_on(other) succeeds and career.placement_on(other) == stretch.placement
         }
+      }
+    }
+
+    invariant every other: Date {
+      if time.days_between(career.hired, other) < at and career.history.is_employed(other) {
+        career.agreement.has_year(other)
       }
     }
 

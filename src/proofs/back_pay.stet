@@ -226,3 +226,19 @@ proof fn entitlement_is_as_written(career: Career, case: Case, column: Column, d
       == every spell in case.history.employment { held.from <= spell.from }
   }
 }
+
+proof fn grids_are_as_written(checked: Agreement, case: Case, today: Date) {
+  require checked.is_read_from(case.agreement)
+  claim checked.columns == case.agreement.columns
+  claim has_grids(case, today)
+    == ((every day: Date {
+      if case.history.starts_on(day) { checked.has_year(day) }
+    })
+      and every day: Date {
+        if day <= today and case.history.is_employed(day) { checked.has_year(day) }
+      })
+
+  prove every day: Date {
+    checked.has_year(day) == any year in case.agreement.years { year.from <= day <= year.to }
+  }
+}
