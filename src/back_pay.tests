@@ -99,3 +99,78 @@ test "a case with doubtful retirement rates is refused" {
   case.retirement[0].from = date("2021-09-30")
   expect statement(case) fails :repeated_rates(_)
 }
+
+// Returns the case's refusal, as a person reads it.
+fn refusal(case: Case) -> Text {
+  _ = statement(case) catch problem { return "{problem}" }
+  "accepted"
+}
+
+test "a refusal of the agreement names the year and the column" {
+  var case = uncorrected()
+  case.agreement.years[5].to = date("2025-08-31")
+  expect refusal(case) == "2025-09-01 to 2025-08-31 ends before it starts"
+  case.agreement.years[4].restored_from = date("2025-01-01")
+  expect refusal(case) == "the year from 2024-09-01 has no frozen step to restore on 2025-01-01"
+  case.agreement.years[3].grid["MA"] = [2, 1]
+  expect refusal(case)
+    == "in the grid from 2023-09-01, a step of column MA pays less than the one before it"
+  case.agreement.years[2].grid["Lead"] = []
+  expect refusal(case) == "the grid from 2022-09-01 has no steps for column Lead"
+  case.agreement.years[1].from = date("2021-09-02")
+  expect refusal(case)
+    == "the year 2021-09-02 to 2022-08-31 doesn't start on the day after the year 2020-09-01 to 2021-08-31"
+  case.agreement.columns[2].name = "MA"
+  expect refusal(case) == "two columns are named MA"
+  case.agreement.columns = []
+  expect refusal(case) == "the agreement has no columns"
+}
+
+test "a refusal of the rates, the payroll or the history names the days" {
+  var case = uncorrected()
+  case.retirement[0].from = date("2020-10-01")
+  expect refusal(case) == "no retirement rates are in force on 2020-09-30"
+  case.retirement[1].from = date("2020-10-01")
+  expect refusal(case) == "two sets of retirement rates begin on 2020-10-01"
+  case.payroll.periods[23].to = date("2022-09-11")
+  expect refusal(case) == "the pay period 2022-08-01 to 2022-09-11 ends after today"
+  case.payroll.periods[2].from = date("2020-11-04")
+  expect refusal(case)
+    == "no pay period covers 2020-11-01 to 2020-11-03, which has days of employment"
+  case.payroll.periods[1].from = date("2020-09-29")
+  expect refusal(case) == "two pay periods cover 2020-09-29"
+  case.payroll.periods = []
+  expect refusal(case) == "the payroll has no pay periods"
+  case.history.employment[0].from = date("2020-08-30")
+  expect refusal(case) == "no school year has a grid for 2020-08-30, which is a day of employment"
+  case.history.employment.push(Spell { from: date("2021-02-03") })
+  expect refusal(case) == "two spells of employment cover 2021-02-03"
+  case.history.employment = []
+  expect refusal(case) == "the history has no employment"
+}
+
+// The proofs leave out overflow, which is checked at run time.
+test "the largest amounts, at either end of the calendar, don't overflow" {
+  (first, last) =
+    each((date("0000-01-01"), date("0000-12-30")), (date("9999-01-01"), date("9999-12-31")))
+  var case = uncorrected()
+  case.agreement.columns[2].entry = :raise_of_at_least(10_000_000_000)
+  case.agreement.policy.protects_pay = false
+  case.agreement.years.truncate(1)
+  case.agreement.years[0].from = first
+  case.agreement.years[0].to = last
+  for name in ["BA", "Lead"] { case.agreement.years[0].grid[name] = [10_000_000_000] }
+  case.retirement = [Rates { from: first, employee: 1, employer: 1 }]
+  case.history = History {
+    employment: [Spell { from: first }],
+    prior_experience: [Credit { years: 100 }],
+    qualifications: [Qualification { column: "Lead", from: last }],
+  }
+
+  case.payroll.periods_per_year = 1
+  case.payroll.periods = first.through(last)
+    .map(day => Period { from: day, to: day, paid: 0, back_pay_issued: -10_000_000_000 })
+  found = correct(case, last)
+  expect found.back_pay == 7_300_000_000_000
+  expect found.contributions.employer == 7_300_000_000_000
+}

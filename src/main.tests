@@ -53,6 +53,82 @@ test "the statement is in tables unless JSON is asked for" with scenarios {
   })
 }
 
+// No two of its figures are the same by chance, so one that's printed in another's place shows.
+const small_case = """
+  \{
+    "agreement": \{
+      "policy": \{"protects_pay": true, "days_for_step": 180},
+      "columns": [\{"name": "BA"}, \{"name": "MA"}],
+      "years": [
+        \{"from": "2025-09-01", "to": "2026-08-31", "grid": \{"BA": [1, 50400], "MA": [2, 57600]}}
+      ]
+    },
+    "retirement": [\{"from": "2025-01-01", "employee": 0.08, "employer": 0.1}],
+    "history": \{
+      "employment": [
+        \{"from": "2025-09-01", "to": "2025-09-30"},
+        \{"from": "2025-10-01", "load": 0.5}
+      ],
+      "prior_experience": [\{"years": 1}],
+      "qualifications": [\{"column": "MA", "from": "2025-10-01"}]
+    },
+    "payroll": \{
+      "periods_per_year": 12,
+      "current_salary": 60000,
+      "lump_sums_issued": 20,
+      "periods": [
+        \{"from": "2025-09-01", "to": "2025-09-30", "paid": 4300, "back_pay_issued": 30},
+        \{"from": "2025-10-01", "to": "2025-10-31", "paid": 2000, "back_pay_issued": 100}
+      ]
+    }
+  }
+  """
+
+test "each figure is printed under its own heading" with scenarios {
+  with_tool(() => {
+    expect run_command("--today 2025-11-03", input: small_case).stdout.lines() == [
+      "From        To          Column  Step     Salary  Load",
+      "2025-09-01  2025-09-30  BA         2  50,400.00     1",
+      "2025-10-01  2025-11-03  MA         2  57,600.00   0.5",
+      "",
+      "From        To           By grid  Corrected      Paid  Issued  Back pay  Employee  Employer",
+      "2025-09-01  2025-09-30  4,200.00   4,300.00  4,300.00    0.00      0.00      0.00      0.00",
+      "2025-10-01  2025-10-31  2,400.00   2,400.00  2,000.00  150.00    250.00     20.00     25.00",
+      "",
+      "Back pay owed                            250.00",
+      "Employee's retirement contributions       20.00",
+      "Employer's retirement contributions       25.00",
+      "Days employed outside these periods           3",
+      "Placement on 2025-11-03              MA, step 2",
+      "Full-time salary                      57,600.00",
+      "Protected salary, to pay              60,000.00",
+    ]
+  })
+}
+
+test "each figure has its own name in JSON" with scenarios {
+  with_tool(() => {
+    expect run_command("--today 2025-11-03 --json", input: small_case).stdout
+      == [
+        `{"as_of":"2025-11-03",`,
+        `"today":{"placement":{"column":"MA","step":2,"salary":57600.00},"salary":60000.00},`,
+        `"placements":[{"from":"2025-09-01","to":"2025-09-30",`,
+        `"placement":{"column":"BA","step":2,"salary":50400.00},"load":1.0000},`,
+        `{"from":"2025-10-01","to":"2025-11-03",`,
+        `"placement":{"column":"MA","step":2,"salary":57600.00},"load":0.5000}],`,
+        `"periods":[{"from":"2025-09-01","to":"2025-09-30","proper":4200.00,"corrected":4300.00,`,
+        `"paid":4300.00,"already_issued":0.00,"back_pay":0.00,`,
+        `"contributions":{"employee":0.00,"employer":0.00}},`,
+        `{"from":"2025-10-01","to":"2025-10-31","proper":2400.00,"corrected":2400.00,`,
+        `"paid":2000.00,"already_issued":150.00,"back_pay":250.00,`,
+        `"contributions":{"employee":20.00,"employer":25.00}}],`,
+        `"back_pay":250.00,"contributions":{"employee":20.00,"employer":25.00},`,
+        `"excess_kept":0.00,"days_outside_periods":3}`,
+        "\n",
+      ].join("")
+  })
+}
+
 test "the summary says what's protected, kept or recovered, and if the teacher has left"
     with scenarios {
   with_tool(() => {
@@ -82,6 +158,18 @@ test "a mistake in a case is named, and nothing is printed" with scenarios {
     expect run_changed(`"paid": 4800`, `"paid": 4800.001`)
       == refusal(`"payroll.periods[24].paid": must have at most 2 digits after the point`)
     expect run_changed("0.085", "8.5") == refusal(`"retirement[1].employee": must be 0 to 1`)
+  })
+}
+
+// Taking just one of two values, or a null as 0, could pay someone twice.
+test "issued back pay that's given twice, as null or out of range is refused" with scenarios {
+  with_tool(() => {
+    expect run_changed(`_issued": 2000`, `_issued": 2000, "lump_sums_issued": 0`)
+      == refusal(`"payroll.lump_sums_issued": appears twice`)
+    expect run_changed(`_issued": 2000`, `_issued": null`)
+      == refusal(`"payroll.lump_sums_issued": is null`)
+    expect run_changed(`_issued": 2000`, `_issued": ` + each("-0.01", "10000000000.01"))
+      == refusal(`"payroll.lump_sums_issued": must be 0 to 10000000000`)
   })
 }
 
