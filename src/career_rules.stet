@@ -5,7 +5,7 @@ part of career
 pub spec fn Career.is_proper(self, placement: Placement, day: Date) -> Bool {
   opaque
   @hired <= day and any index, year in @agreement.years {
-    year.span.covers(day) and @is_at(placement, @place_in(index, day), year)
+    year.span.from <= day <= year.span.to and @is_at(placement, @place_in(index, day), year)
   }
 }
 

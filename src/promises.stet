@@ -61,7 +61,9 @@ pub spec fn are_in_highest_column(placements: [Stretch], case: Case) -> Bool {
   opaque
   every stretch in placements {
     every day: Date {
-      if stretch.span().covers(day) { is_highest_column(stretch.placement.column, day, case) }
+      if stretch.from <= day <= stretch.to {
+        is_highest_column(stretch.placement.column, day, case)
+      }
     }
   }
 }
@@ -95,8 +97,8 @@ pub spec fn keep_freezes(placements: [Stretch], case: Case) -> Bool {
     every after in placements {
       every early: Date {
         every late: Date {
-          if before.span().covers(early)
-              and after.span().covers(late)
+          if before.from <= early <= before.to
+              and after.from <= late <= after.to
               and early <= late
               and before.placement.column == after.placement.column
               and not backdates(case, early, late) {
@@ -133,7 +135,7 @@ pub spec fn is_yearly_rise(
   after.step <= before.step + years.count(year => year.offers_step(early, late))
     and every year in years {
       every next in years {
-        if year.span().covers(early) and next.span().covers(late) {
+        if year.from <= early <= year.to and next.from <= late <= next.to {
           (if year.from == next.from { after.step == before.step })
             and if time.days_between(year.to, next.from) == 1 {
               is_earned =
@@ -153,7 +155,7 @@ pub spec fn keep_to_experience(placements: [Stretch], case: Case) -> Bool {
   opaque
   every stretch in placements {
     every day: Date {
-      if stretch.span().covers(day) { is_within_experience(stretch.placement, day, case) }
+      if stretch.from <= day <= stretch.to { is_within_experience(stretch.placement, day, case) }
     }
   }
 }

@@ -73,7 +73,7 @@ pub spec fn are_proper(stretches: [Stretch], career: Career) -> Bool {
   opaque
   every stretch in stretches {
     every day: Date {
-      if stretch.span().covers(day) { career.is_proper(stretch.placement, day) }
+      if stretch.from <= day <= stretch.to { career.is_proper(stretch.placement, day) }
     }
   }
 }
@@ -83,7 +83,7 @@ pub spec fn have_loads_of(stretches: [Stretch], history: History) -> Bool {
   opaque
   every stretch in stretches {
     every day: Date {
-      if stretch.span().covers(day) { history.has_load(stretch.load, day) }
+      if stretch.from <= day <= stretch.to { history.has_load(stretch.load, day) }
     }
   }
 }

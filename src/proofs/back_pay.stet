@@ -44,8 +44,8 @@ proof fn placements_keep_freezes(career: Career, case: Case, placements: [Stretc
     every after in placements {
       every early: Date {
         every late: Date {
-          if before.span().covers(early)
-              and after.span().covers(late)
+          if before.from <= early <= before.to
+              and after.from <= late <= after.to
               and early <= late
               and before.placement.column == after.placement.column
               and not backdates(case, early, late) {
@@ -60,7 +60,7 @@ proof fn placements_keep_freezes(career: Career, case: Case, placements: [Stretc
 
   prove every stretch in placements {
     every day: Date {
-      if stretch.span().covers(day) { is_within_experience(stretch.placement, day, case) }
+      if stretch.from <= day <= stretch.to { is_within_experience(stretch.placement, day, case) }
     }
   } by {
     step_is_within_experience(career, case, stretch.placement, day)
@@ -129,11 +129,11 @@ proof fn rise_is_yearly(
   prove after.step
     <= before.step + case.agreement.years.count(year => year.offers_step(early, late))
   prove every year in case.agreement.years {
-    if year.span().covers(early) { years[first].is_read_from(year, case.agreement.columns) }
+    if year.from <= early <= year.to { years[first].is_read_from(year, case.agreement.columns) }
   }
 
   prove every year in case.agreement.years {
-    if year.span().covers(late) { years[last].is_read_from(year, case.agreement.columns) }
+    if year.from <= late <= year.to { years[last].is_read_from(year, case.agreement.columns) }
   }
 
   prove if years[first].span.from == years[last].span.from { first == last }
@@ -183,7 +183,9 @@ proof fn placements_are_in_highest_column(career: Career, case: Case, placements
 
   prove every stretch in placements {
     every day: Date {
-      if stretch.span().covers(day) { is_highest_column(stretch.placement.column, day, case) }
+      if stretch.from <= day <= stretch.to {
+        is_highest_column(stretch.placement.column, day, case)
+      }
     }
   } by {
     placement_is_in_highest_column(career, case, stretch.placement, day)
