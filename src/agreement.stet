@@ -267,9 +267,6 @@ fn checked_years(written: [SchoolYear], columns: [Column]) -> List<Year> {
 
   var years = List<Year>()
   for at, each_written in written {
-    invariant years.size == at
-    invariant every done in 0..at { written[done].is_valid(columns) }
-    invariant every done in 0..at { years[done].is_read_from(written[done], columns) }
     invariant every done in 0..at {
       years[done].span.from == written[done].from and years[done].span.to == written[done].to
     }

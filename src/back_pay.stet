@@ -241,16 +241,11 @@ fn settled_lines(case: Case, periods: [Period], placements: [Stretch]) -> (List<
   for index, period in periods {
     invariant lines.size == index
     invariant have_rates(periods[..index], case.retirement)
-    invariant every line in lines { line.contributes_by(case.retirement) }
     invariant every done in 0..index {
       lines[done].is_for(periods[done], protects_pay)
         and lines[done].proper == accounts[done].proper
         and lines[done].back_pay == settled.back_pay[done]
     }
-
-    invariant lines.sum(line => line.corrected)
-        - periods[..index].sum(done => done.paid + done.back_pay_issued)
-      == accounts[..index].sum(done => settlement.difference(done, protects_pay) - done.issued)
 
     lines.push(line_for(case, period, accounts[index].proper, settled.back_pay[index]))
   }

@@ -128,10 +128,6 @@ pub fn History.days_employed(self, during: Span) -> Int {
   claim if @is_valid() { result == @days_worked(during.from, during.to) }
 
   proof spells_add_up_to_days(self, epoch_day(during.from), epoch_day(during.to) + 1)
-  prove every spell in @employment {
-    spell.span().overlap(during).days()
-      == days_of(spell, epoch_day(during.from), epoch_day(during.to) + 1)
-  }
 
   @employment.sum(spell => spell.span().overlap(during).days())
 }

@@ -89,8 +89,6 @@ pub fn Payroll.checked_periods(self, history: History, today: Date) -> List<Peri
     earlier = periods[index - 1]
     if period.from <= earlier.to { fail Problem.paid_twice(period.from) }
     gap = calendar.between(earlier.to, period.from)
-    prove epoch_day(gap.from) == epoch_day(earlier.to) + 1
-      and epoch_day(gap.to) == epoch_day(period.from) - 1
     proof gap_is_unworked(periods, index, history, today)
     if history.days_employed(gap) > 0 { fail Problem.missing_period(gap) }
   }

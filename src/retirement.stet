@@ -27,8 +27,6 @@ pub fn check_plan(plan: [Rates]) {
       days.has(day) == any done in 0..at { plan[done].from == day }
     }
 
-    invariant has_distinct_days(plan[..at])
-
     if days.has(rates.from) { fail Problem.repeated_rates(rates.from) }
     days.add(rates.from)
   }

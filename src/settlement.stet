@@ -86,16 +86,7 @@ pub fn settle(accounts: [Account], lump_sums: Amount, protects_pay: Bool) -> Set
   }
 
   // The oldest debts are the first that count as paid.
-  spec debts = back_pay
   for at, edit owed in back_pay {
-    invariant every later in at..back_pay.size { back_pay[later] == debts[later] }
-    invariant every done in 0..at { back_pay[done] <= debts[done] }
-    invariant every done in 0..at {
-      if back_pay[done] < debts[done] {
-        back_pay[done] >= 0 and every earlier in 0..done { back_pay[earlier] <= 0 }
-      }
-    }
-
     invariant if credit > 0 {
       every done in 0..at { back_pay[done] <= 0 }
     }

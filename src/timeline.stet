@@ -52,12 +52,6 @@ pub fn replay(career: Career, today: Date) -> List<Stretch> {
       }
     }
 
-    invariant every other: Date {
-      if time.days_between(career.hired, other) < at and career.history.is_employed(other) {
-        career.agreement.has_year(other)
-      }
-    }
-
     invariant are_proper(stretches, career)
     invariant have_loads_of(stretches, career.history)
 

@@ -11,35 +11,6 @@ proof fn sorted_years_are_valid(years: [SchoolYear], columns: [Column]) {
     == ((every year in years { year.is_valid(columns) })
       and are_apart(years)
       and have_no_gap(years))
-
-  if every year in years { year.is_valid(columns) } {
-    prove every year in years { year.from <= year.to }
-    if are_valid_years(years, columns) {
-      prove every later in 0..years.size {
-        every earlier in 0..later { years[earlier].to < years[later].from }
-      }
-
-      prove are_apart(years)
-      prove every index, year in years {
-        if index + 1 < years.size { time.days_between(year.to, years[index + 1].from) == 1 }
-      }
-
-      prove have_no_gap(years)
-    }
-
-    if are_apart(years) and have_no_gap(years) {
-      prove every later in 0..years.size {
-        every earlier in 0..later { years[earlier].to < years[later].from }
-      }
-
-      prove every index in 1..years.size {
-        time.days_between(years[index - 1].to, years[index].from) == 1
-      } by {
-        prove years[index - 1].from < years[index].from
-        prove any next in years { time.days_between(years[index - 1].to, next.from) == 1 }
-      }
-    }
-  }
 }
 
 proof fn reading_keeps_offers(
@@ -58,6 +29,5 @@ proof fn reading_keeps_offers(
   last = years.size - 1
   if last >= 0 {
     reading_keeps_offers(years[..last], written[..last], columns, after, until)
-    prove years[last].offers_step(after, until) == written[last].offers_step(after, until)
   }
 }

@@ -90,15 +90,11 @@ proof fn nothing_backdated(career: Career, case: Case, early: Date, late: Date, 
   require 0 <= last < career.agreement.years.size, career.agreement.years[last].span.from <= early
   claim career.counts_the_same(early, late, last)
 
-  most = career.agreement.policy.max_prior_years
-  prove career.history.years_credited(most, early) == career.history.years_credited(most, late)
   prove every index in 0..last + 1 {
     career.gain_in(index, early) == career.gain_in(index, late)
   } by {
     year = career.agreement.years[index]
-    prove year.span.from <= early
     prove any written in case.agreement.years { year.is_read_from(written, case.agreement.columns) }
-    prove not (year.restored_from is some(from) and early < from <= late)
   }
 }
 
@@ -167,14 +163,9 @@ proof fn step_is_within_experience(career: Career, case: Case, placement: Placem
   if case.history.is_promoted(case.agreement.columns, day) { return }
   years = career.agreement.years
   index = year_index(career, day)
-  proper_in_own_year(career, placement, day)
   steps_keep_to_experience(career, index, day)
   prove years[..index + 1].count(year => year.offers_step(career.hired, day))
     <= years.count(year => year.offers_step(career.hired, day))
-  prove placement.step
-    <= 1
-      + case.history.years_credited(case.agreement.policy.max_prior_years, day)
-      + case.agreement.years.count(year => year.offers_step(career.hired, day))
 }
 
 proof fn placements_are_in_highest_column(career: Career, case: Case, placements: [Stretch]) {
@@ -203,7 +194,6 @@ proof fn placement_is_in_highest_column(
 
   proper_in_own_year(career, placement, day)
   column_is_highest(career, year_index(career, day), day)
-  prove career.agreement.columns == case.agreement.columns
   prove every column in case.agreement.columns {
     career.is_entitled(column, day) == is_entitled(column, day, case)
   } by {
@@ -218,15 +208,6 @@ proof fn entitlement_is_as_written(career: Career, case: Case, column: Column, d
   prove every year in career.agreement.years {
     any written in case.agreement.years { written.from == year.span.from }
   }
-
-  prove every written in case.agreement.years {
-    any year in career.agreement.years { written.from == year.span.from }
-  }
-
-  prove every held in case.history.qualifications {
-    (held.from <= career.hired)
-      == every spell in case.history.employment { held.from <= spell.from }
-  }
 }
 
 proof fn grids_are_as_written(checked: Agreement, case: Case, today: Date) {
@@ -239,8 +220,4 @@ proof fn grids_are_as_written(checked: Agreement, case: Case, today: Date) {
       and every day: Date {
         if day <= today and case.history.is_employed(day) { checked.has_year(day) }
       })
-
-  prove every day: Date {
-    checked.has_year(day) == any year in case.agreement.years { year.from <= day <= year.to }
-  }
 }

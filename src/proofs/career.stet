@@ -44,7 +44,6 @@ proof fn later_moves_only_go_up(
 
   if 0 < count <= career.moves.size {
     later_moves_only_go_up(career, count - 1, start, year, early, late)
-    prove if count > 1 { career.moves[count - 2].on <= career.moves[count - 1].on }
   }
 }
 
@@ -68,7 +67,6 @@ proof fn past_years_stand(career: Career, index: Int, early: Date, late: Date) {
     start = places.at_hire(year, career.first_column, credited)
     later_moves_only_go_up(career, career.moves.size, start, year, early, late)
   } else {
-    prove career.agreement.years[index - 1].span.to < year.span.from
     past_years_stand(career, index - 1, early, late)
     start = places.carried(career.place_in(index - 1, early), year, career.gain_in(index, early))
     later_moves_only_go_up(career, career.moves.size, start, year, early, late)
@@ -104,8 +102,6 @@ pub proof fn steps_come_yearly(career: Career, first: Int, last: Int, early: Dat
   if last == first {
     past_years_stand(career, first, early, late)
   } else {
-    prove years[first].span.to < years[last].span.from
-      and years[last - 1].span.to < years[last].span.from
     steps_come_yearly(career, first, last - 1, early, late)
     start = places.carried(career.place_in(last - 1, late), years[last], career.gain_in(last, late))
     moves_only_go_up(career, career.moves.size, start, years[last], late)
@@ -123,7 +119,6 @@ proof fn moves_keep_to_experience(career: Career, count: Int, start: Place, year
   moves_keep_to_experience(career, count - 1, start, year, day)
   moves_only_go_up(career, count - 1, start, year, day)
   prove career.moves.has(move)
-  prove any held in career.history.qualifications { is_move_for(move, held, career.agreement) }
 }
 
 // Short of a promotion, no move takes a step past the years that count.
@@ -150,12 +145,9 @@ pub proof fn steps_keep_to_experience(career: Career, index: Int, day: Date) {
     moves_only_go_up(career, career.moves.size, start, year, day)
     moves_keep_to_experience(career, career.moves.size, start, year, day)
   } else {
-    prove years[career.first_year].span.to < year.span.from
-      and years[index - 1].span.to < year.span.from
     steps_keep_to_experience(career, index - 1, day)
     start = places.carried(career.place_in(index - 1, day), year, career.gain_in(index, day))
     moves_only_go_up(career, career.moves.size, start, year, day)
-    moves_keep_to_experience(career, career.moves.size, start, year, day)
   }
 }
 
@@ -186,10 +178,7 @@ proof fn moves_reach_highest(career: Career, count: Int, start: Place, year: Yea
     if year.span.covers(move.on) and move.on <= day { move.column <= column }
   }
 
-  if count > 0 {
-    moves_reach_highest(career, count - 1, start, year, day)
-    move_is_later(career, career.moves[count - 1])
-  }
+  if count > 0 { moves_reach_highest(career, count - 1, start, year, day) }
 }
 
 proof fn move_is_later(career: Career, move: Move) {
@@ -199,10 +188,6 @@ proof fn move_is_later(career: Career, move: Move) {
     if move.on <= day {
       career.is_entitled(career.agreement.columns[move.column], day)
     }
-  }
-
-  prove any held in career.history.qualifications {
-    held.from > career.hired and is_move_for(move, held, career.agreement)
   }
 }
 
@@ -256,10 +241,8 @@ proof fn entitlement_has_move(career: Career, column: Size, day: Date) {
   prove held.from > career.hired
   if not entry.waits_for_new_year {
     prove is_move_for(Move { on: held.from, column }, held, career.agreement)
-    prove career.moves.has(Move { on: held.from, column })
   } else if years.find_where(year => year.span.from >= held.from) is some(index) {
     on = years[index].span.from
-    prove every year in years { not (held.from <= year.span.from < on) }
     prove is_move_for(Move { on, column }, held, career.agreement)
     prove career.moves.has(Move { on, column })
   }

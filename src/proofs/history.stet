@@ -41,9 +41,5 @@ proof fn spells_add_up_to_days(history: History, from: Int, until: Int) {
       spell => days_of(spell, from, until),
       spell => days_of(spell, from, last),
     )
-    prove history.works_on(last)
-  } else {
-    sum_same(spells, spell => days_of(spell, from, until), spell => days_of(spell, from, last))
-    prove not history.works_on(last)
   }
 }

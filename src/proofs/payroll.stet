@@ -1,4 +1,4 @@
-// Lemmas that show that adding up a period's pay by stretches is the same as adding it up by days.
+// Lemmas that show that adding up by stretches or by periods is the same as adding up by days.
 part of payroll
 
 spec fn stretch_pay_in(period: Period, stretch: Stretch) -> Int {
@@ -71,22 +71,8 @@ pub proof fn periods_add_up_to_days(periods: [Period], history: History, from: I
 
   last = periods.last() else return
   earlier = periods[..periods.size - 1]
-  prove are_in_order(earlier, today)
   periods_add_up_to_days(earlier, history, from, today)
   days_within(history, last, from, epoch_day(today) + 1)
-  prove every day in days {
-    has_day(periods, day)
-      == (has_day(earlier, day) or epoch_day(last.from) <= day <= epoch_day(last.to))
-  }
-
-  prove every day in days {
-    not (has_day(earlier, day) and epoch_day(last.from) <= day <= epoch_day(last.to))
-  }
-
-  prove days.count(day => history.works_on(day) and has_day(periods, day))
-    == days.count(day => history.works_on(day) and has_day(earlier, day)) + days.count(
-      day => history.works_on(day) and epoch_day(last.from) <= day <= epoch_day(last.to)
-    )
 }
 
 proof fn days_within(history: History, period: Period, from: Int, until: Int) {
