@@ -1,5 +1,5 @@
 // The school's side of a case: its columns, and each year's salary grid.
-part proofs/agreement
+part agreement_rules, proofs/agreement
 
 import time { Date }
 import ./calendar { Span, is_day_before }
@@ -51,12 +51,6 @@ pub data SchoolYear {
 
 pub fn SchoolYear.span(self) -> Span { Span { from: @from, to: @to } }
 
-// Says that the year begins after one day and by another, and isn't still frozen then.
-pub spec fn SchoolYear.offers_step(self, after: Date, until: Date) -> Bool {
-  after < @from <= until
-    and (not @is_frozen or (@restored_from is some(restored) and restored <= until))
-}
-
 // One column of one year's grid.
 pub type Scale = List<Amount> where it.size >= 1
 
@@ -66,11 +60,6 @@ pub data Year { span: Span, scales: List<Scale>, is_frozen: Bool, restored_from:
 // Says whether this year's step is withheld from the placement on `day`.
 pub fn Year.withholds_step(self, day: Date) -> Bool {
   @is_frozen and not (@restored_from is some(restored) and restored <= day)
-}
-
-pub spec fn Year.offers_step(self, after: Date, until: Date) -> Bool {
-  after < @span.from <= until
-    and (not @is_frozen or (@restored_from is some(restored) and restored <= until))
 }
 
 // A checked agreement.
@@ -83,144 +72,16 @@ pub type Agreement {
   claim are_consecutive(@years)
   claim every year in @years { year.scales.size == @columns.size }
 
-// Each year starts the day after the one before, so no day is in two.
-pub spec fn are_consecutive(years: [Year]) -> Bool {
-  (every year in years { year.span.from <= year.span.to })
-    and (every index in 1..years.size {
-      time.days_between(years[index - 1].span.to, years[index].span.from) == 1
-    })
-    and every later in 0..years.size {
-      every earlier in 0..later { years[earlier].span.to < years[later].span.from }
-    }
-}
-
-pub spec fn has_distinct_names(columns: [Column]) -> Bool {
-  every later in 0..columns.size {
-    every earlier in 0..later { columns[earlier].name != columns[later].name }
-  }
-}
-
-pub spec fn Terms.is_valid(self) -> Bool {
-  opaque
-  @columns.size > 0
-    and has_distinct_names(@columns)
-    and (every year in @years { year.is_valid(@columns) })
-    and are_apart(@years)
-    and have_no_gap(@years)
-}
-
-// No day is in two years.
-pub spec fn are_apart(years: [SchoolYear]) -> Bool {
-  every index, one in years {
-    every other_index, other in years {
-      index == other_index or one.to < other.from or other.to < one.from
-    }
-  }
-}
-
-// Each year but the last has one that starts the day after it.
-pub spec fn have_no_gap(years: [SchoolYear]) -> Bool {
-  every year in years {
-    if any later in years { year.from < later.from } {
-      any next in years { time.days_between(year.to, next.from) == 1 }
-    }
-  }
-}
-
-// The same, for years that are in order.
-spec fn are_valid_years(years: [SchoolYear], columns: [Column]) -> Bool {
-  (every year in years { year.is_valid(columns) }) and every index in 1..years.size {
-    time.days_between(years[index - 1].to, years[index].from) == 1
-  }
-}
-
-pub spec fn SchoolYear.is_valid(self, columns: [Column]) -> Bool {
-  opaque
-  @from <= @to
-    and (if @restored_from is some(restored) { @is_frozen and @from <= restored })
-    and (every name, _ in @grid {
-      any column in columns { column.name == name }
-    })
-    and every column in columns {
-      @grid.get(column.name) is some(salaries) and salaries.size > 0 and salaries.is_sorted()
-    }
-}
-
-// Says that nothing was lost, added or changed in reading the terms, apart from the years' order.
-pub spec fn Agreement.is_read_from(self, terms: Terms) -> Bool {
-  opaque
-  @columns == terms.columns
-    and @policy == terms.policy
-    and @years.size == terms.years.size
-    and (every year in @years {
-      any written in terms.years { year.is_read_from(written, terms.columns) }
-    })
-    and every written in terms.years {
-      any year in @years { year.is_read_from(written, terms.columns) }
-    }
-}
-
-pub spec fn Agreement.offers_steps_of(self, terms: Terms) -> Bool {
-  opaque
-  every after: Date {
-    every until: Date {
-      @years.count(year => year.offers_step(after, until))
-        == terms.years.count(year => year.offers_step(after, until))
-    }
-  }
-}
-
-pub spec fn Year.is_read_from(self, written: SchoolYear, columns: [Column]) -> Bool {
-  opaque
-  @span.from == written.from
-    and @span.to == written.to
-    and @is_frozen == written.is_frozen
-    and @restored_from == written.restored_from
-    and @scales.size == columns.size
-    and every index, column in columns {
-      written.grid.get(column.name) is some(salaries) and @scales[index] == salaries
-    }
-}
-
 pub fn Agreement.new(terms: Terms) -> Agreement {
   claim succeeds == terms.is_valid()
   claim if succeeds { result.is_read_from(terms) and result.offers_steps_of(terms) }
 
   check_columns(terms.columns)
   written = terms.years.sorted_by(year => year.from)
-  prove is_permutation(written, terms.years)
-  prove every year in written {
-    any other in terms.years { identical(year, other) }
-  }
-
-  prove every year in terms.years {
-    any other in written { identical(year, other) }
-  }
-
-  prove every later in 0..written.size {
-    every earlier in 0..later { written[earlier].from <= written[later].from }
-  }
-
-  proof sorted_years_are_valid(written, terms.columns)
-  prove are_apart(written) == are_apart(terms.years)
-  prove have_no_gap(written) == have_no_gap(terms.years)
+  proof sorting_keeps_terms(terms, written)
   years = checked_years(written, terms.columns)
-  prove every after: Date {
-    every until: Date {
-      years.count(year => year.offers_step(after, until))
-        == terms.years.count(year => year.offers_step(after, until))
-    }
-  } by {
-    reading_keeps_offers(years, written, terms.columns, after, until)
-    prove written.count(year => year.offers_step(after, until))
-      == terms.years.count(year => year.offers_step(after, until))
-  }
-
+  proof reading_keeps_all_offers(years, written, terms)
   Agreement { columns: terms.columns, years, policy: terms.policy }
-}
-
-pub spec fn Agreement.has_year(self, day: Date) -> Bool {
-  any year in @years { year.span.from <= day <= year.span.to }
 }
 
 // Returns the position of the school year that a day of employment is in.

@@ -31,3 +31,49 @@ proof fn reading_keeps_offers(
     reading_keeps_offers(years[..last], written[..last], columns, after, until)
   }
 }
+
+proof fn sorting_keeps_terms(terms: Terms, written: [SchoolYear]) {
+  require is_permutation(written, terms.years)
+  require every later in 0..written.size {
+    every earlier in 0..later { written[earlier].from <= written[later].from }
+  }
+
+  claim terms.is_valid()
+    == (terms.columns.size > 0
+      and has_distinct_names(terms.columns)
+      and are_valid_years(written, terms.columns))
+  claim every year in written {
+    any other in terms.years { identical(year, other) }
+  }
+
+  claim every year in terms.years {
+    any other in written { identical(year, other) }
+  }
+
+  prove every year in written {
+    any other in terms.years { identical(year, other) }
+  }
+
+  prove every year in terms.years {
+    any other in written { identical(year, other) }
+  }
+
+  sorted_years_are_valid(written, terms.columns)
+  prove are_apart(written) == are_apart(terms.years)
+  prove have_no_gap(written) == have_no_gap(terms.years)
+}
+
+proof fn reading_keeps_all_offers(years: [Year], written: [SchoolYear], terms: Terms) {
+  require is_permutation(written, terms.years), years.size == written.size
+  require every index, year in years { year.is_read_from(written[index], terms.columns) }
+  claim every after: Date {
+    every until: Date {
+      years.count(year => year.offers_step(after, until))
+        == terms.years.count(year => year.offers_step(after, until))
+    }
+  } by {
+    reading_keeps_offers(years, written, terms.columns, after, until)
+    prove written.count(year => year.offers_step(after, until))
+      == terms.years.count(year => year.offers_step(after, until))
+  }
+}
