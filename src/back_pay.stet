@@ -69,7 +69,12 @@ pub fn correct(case: Case, today: Date) -> Statement {
     }
   }
 
-  // It's on the grid that the case gives for that day's school year.
+  // No stretch is empty, so the claims on their days leave none out.
+  claim if succeeds {
+    every stretch in result.placements { stretch.from <= stretch.to }
+  }
+
+  // A day's placement is on the grid that the case gives for its school year.
   claim if succeeds { are_on_grid(result.placements, case.agreement) }
 
   // It's just where the rules put it.

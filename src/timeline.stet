@@ -23,6 +23,10 @@ pub fn replay(career: Career, today: Date) -> List<Stretch> {
     }
   }
 
+  claim if succeeds {
+    every stretch in result { stretch.from <= stretch.to }
+  }
+
   // A stretch has the proper placement for each of its days.
   claim if succeeds {
     every stretch in result {
