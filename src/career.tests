@@ -173,6 +173,22 @@ test "a move by experience doesn't get round a freeze" {
   expect place(frozen, qualified([("MA", "2021-10-01")]), "2021-10-01") == "MA 1"
 }
 
+test "a step that's behind the teacher's experience doesn't catch up in a frozen year" {
+  var frozen = frozen_terms(), history = qualified([("MA", "2020-10-01")])
+  frozen.columns[1].entry = :steps_back(2)
+  history.prior_experience = [Credit { years: 3 }]
+  expect places(frozen, history) == "BA 4, MA 2, MA 3, MA 4, MA 5, MA 6"
+}
+
+test "a promotion in a frozen year is a raise on the frozen step" {
+  var frozen = frozen_terms()
+  frozen.columns[2].entry = :raise_of_at_least(4000)
+  history = qualified([("MA", "2020-09-01"), ("Lead", each("2021-09-01", "2021-10-01"))])
+  expect place(frozen, history, "2021-10-01") == "Lead 2"  // from 54,600 to 58,800
+  frozen.years[1].restored_from = date("2021-10-01")
+  expect place(frozen, history, "2021-10-01") == "Lead 3"  // from 55,800 to 60,000
+}
+
 test "a restored step doesn't put anyone ahead of where they'd be with no freeze" {
   var history = qualified([("MA", "2022-10-01")])
   history.prior_experience = [Credit { years: 2 }]
