@@ -203,6 +203,8 @@ test "a whole statement is what a model gives" (drawn: Drawn) {
   expect found.contributions.employee == lines.sum(line => line.contributions.employee)
   expect found.contributions.employer == lines.sum(line => line.contributions.employer)
 
+  expect found.placements.map(stretch => stretch.from).is_sorted()
+
   var days_outside = 0
   for day in 0..24 {
     stretches = found.placements.filter(stretch => stretch.from <= on(day) <= stretch.to)
