@@ -45,12 +45,17 @@ Pay
   its own. They use the rates on the period's last day, are rounded in each period, have no yearly
   ceiling, and are negative on a recovery. Back pay is gross, with no interest or tax.
 
-A case is refused if
-- it has a field that isn't known, an amount over 10 billion, or one credit of over 100 years
-- school years overlap or leave a gap, or a day of employment up to today is in none of them
+A case is refused as it's read if
+- a field isn't known or is given twice, an amount is over 10 billion, or one credit is over 100 years
+
+`correct` refuses a case if
+- a school year, a spell or a period ends before it starts
+- there's no column, two have one name, or a grid or a qualification names one that isn't listed
+- school years overlap or leave a gap, or the day of the hire or a day of employment up to today is
+  in none of them
 - a grid lacks a column, or a step pays less than the one before it. For a column that was
   introduced later, give earlier grids any salary, and date the qualification from its introduction.
 - a restoration is for a year that isn't frozen, or is dated before that year
-- spells of employment overlap
+- there's no employment, or spells of it overlap
 - there's no pay period, or periods overlap, skip a day of employment or end after today
 - a period has no retirement rates, or two sets of rates begin on one day

@@ -64,12 +64,33 @@ A column's `entry` chooses the step of a teacher who moves into it, and never go
 [NOTES.md](NOTES.md) has the finer rules, and the open questions.
 
 ## What's proved, and what's tested
-These are proved for every case that gets a statement:
-- Each day of employment up to today has exactly one placement, and no other day has any. Its column, step and salary are on the grid of that day's school year.
-- After the hire, experience grows only in years that aren't frozen or have been restored. Unless the agreement has a `raise_of_at_least` column, no step is ahead of that experience. Which years were worked for long enough, the credit for earlier teaching and the exact step are only tested.
-- Where pay is protected, no period's back pay is negative, and today's salary is at least the current one.
-- The back pay is the periods' corrected pay, less all that was paid and all the back pay that was issued. The one exception is when that's below 0 and pay is protected: then nothing is owed, and the excess is reported. The corrected pay itself is only tested.
+These are proved of `correct`, for every case and date. The claims are at its top, and src/promises.stet defines their terms.
 
-The first two are about the agreement's years as they were read in and checked. That reading is only tested.
+**Refusals**
+- A case gets a statement if it has none of the faults that NOTES.md lists for `correct`, and is refused if it has any.
 
-Placements are tested against a separate day-by-day model, and a period's pay against a sum of its days, both on generated cases. Examples test the contributions, the refusals and the command. Indexes and overflow are checked at run time wherever the compiler doesn't rule them out.
+**Placements**
+- Each day of employment up to today has exactly one placement, and no other day has any. Its column, step and salary are on the grid that the case gives for that day's school year, and its load is that day's spell's.
+- The column is the highest that the teacher is entitled to by that day.
+- A frozen year gives no step. Between two days in one column, the step rises by at most one for each new year that isn't frozen or has been restored. Within a year it holds still, and the next year adds the step that was earned, as far as the top. This leaves out two days between which earlier teaching begins to count, or the step of a year that had already begun is restored.
+- Until a teacher qualifies for a `raise_of_at_least` column, no move gets round a freeze. Each step past the first is for a year of earlier teaching, or a year since the hire that isn't frozen or has been restored.
+- On every day, including those that the last two leave out, the step is exactly what the rules of placement give. For this, src/places.stet and src/career_rules.stet state those rules a second time, so a rule that's wrong in both would pass.
+- Today's placement is the one that's listed for today. Its salary is the grid's, or the current one if that's higher and pay is protected.
+
+**Pay**
+- Each pay period has one line, with its own dates and what it paid. From the first period to the last, each day of employment is in exactly one. The statement counts the days of employment outside them.
+- A period's pay by the grid comes from its days, each at its own salary and load, and is right to the nearest cent. A recess pays nothing. The corrected pay is that amount, or what was paid if that's more and pay is protected.
+- Where pay is protected, no period's back pay is negative.
+- The back pay is the periods' corrected pay, less all that was paid and all the back pay that was issued. The one exception is when that's below 0 and pay is protected: then nothing is owed, and the excess is reported.
+- No period gets more than it's still owed. A lump sum comes off the oldest debts first, and only the last period is charged for what's left of it.
+- Each period's contributions are its back pay at the rates of its last day, to the nearest cent. The totals are the periods' sums.
+
+**Where the proofs stop**
+- They begin at a `Case` and end at a `Statement`. Reading JSON, printing, the command's options and exit codes, and which fault a refusal names are only tested, by examples.
+- They say nothing of a call that panics. Indexes and overflow are checked at run time wherever the compiler doesn't rule them out, and tests try the largest amounts.
+
+**Only tested, on generated cases**
+- Whole statements agree with a separate model that goes a day and a cent at a time, with breaks, loads, lump sums and recoveries together.
+- Once a statement has been paid, the next one owes nothing.
+- More experience never lowers a salary or the back pay, and lifting a freeze never lowers a salary.
+- The order in which a case lists its years, rates, history and periods changes nothing, and placements are listed by date.
