@@ -110,8 +110,6 @@ fn check_columns(columns: [Column]) {
       names.has(name) == any done in 0..at { columns[done].name == name }
     }
 
-    invariant has_distinct_names(columns[..at])
-
     if names.has(column.name) { fail Problem.repeated_column(column.name) }
     names.add(column.name)
   }

@@ -56,8 +56,8 @@ pub fn replay(career: Career, today: Date) -> List<Stretch> {
       }
     }
 
-    invariant are_proper(stretches, career)
-    invariant have_loads_of(stretches, career.history)
+    // A stretch only grows by a day that has the same placement and load.
+    invariant are_proper(stretches, career) and have_loads_of(stretches, career.history)
 
     spell = career.history.spell_on(day) else continue
     placement = career.placement_on(day) else panic("a day of employment has a placement")

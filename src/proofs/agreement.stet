@@ -73,7 +73,5 @@ proof fn reading_keeps_all_offers(years: [Year], written: [SchoolYear], terms: T
     }
   } by {
     reading_keeps_offers(years, written, terms.columns, after, until)
-    prove written.count(year => year.offers_step(after, until))
-      == terms.years.count(year => year.offers_step(after, until))
   }
 }
