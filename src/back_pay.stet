@@ -197,7 +197,7 @@ fn days_outside(periods: [Period], career: Career, today: Date) -> Int {
   claim counts_days_outside(result, periods, career.history, today)
 
   history = career.history
-  proof payroll.periods_add_up_to_days(periods, history, time.epoch_day(career.hired), today)
+  proof other_days_are_outside(periods, history, career.hired, today)
   history.days_employed(Span { from: career.hired, to: today })
     - periods.sum(period => history.days_employed(period.span()))
 }

@@ -221,3 +221,18 @@ proof fn grids_are_as_written(checked: Agreement, case: Case, today: Date) {
         if day <= today and case.history.is_employed(day) { checked.has_year(day) }
       })
 }
+
+// The days of employment that the periods don't account for are those outside them.
+proof fn other_days_are_outside(periods: [Period], history: History, hired: Date, today: Date) {
+  require payroll.are_in_order(periods, today), history.starts_on(hired)
+
+  spec inside = periods.sum(period => history.days_worked(period.from, period.to))
+  claim counts_days_outside(history.days_worked(hired, today) - inside, periods, history, today)
+
+  // These steps keep the search short.
+  days = range_list(time.epoch_day(hired), time.epoch_day(today) + 1)
+  payroll.periods_add_up_to_days(periods, history, time.epoch_day(hired), today)
+  prove days.count(day => history.works_on(day))
+    == days.count(day => history.works_on(day) and payroll.has_day(periods, day))
+      + days.count(day => history.works_on(day) and not payroll.has_day(periods, day))
+}
