@@ -83,6 +83,17 @@ test "a correction downward lowers pay only where it isn't protected" {
     == Today { placement: Placement { column: "BA", step: 2, salary: 50_400 }, salary: 51_600 }
 }
 
+test "an overpayment that was recovered isn't paid out again" {
+  var case = uncorrected()
+  case.agreement.policy.protects_pay = each(false, true)
+  case.payroll.periods[3].paid = 8000  // a paycheck went out twice
+  case.payroll.periods[3].back_pay_issued = -4000
+  found = statement(case)
+  expect found.back_pay == 0
+  expect found.contributions == Contributions { employee: 0, employer: 0 }
+  expect found.periods[3].corrected == 4000
+}
+
 test "a teacher who has left has back pay, and no placement today" {
   var case = recognized()
   case.history.employment[0].to = date("2022-08-31")
