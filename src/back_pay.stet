@@ -136,6 +136,9 @@ pub fn correct(case: Case, today: Date) -> Statement {
     protects and result.excess_kept > 0 and result.back_pay == 0
   }
 
+  // Nobody is paid twice, whatever the policy.
+  claim if succeeds { stay_within_grid(result.periods, periods_in_order) }
+
   // Protected pay is never lowered, in any period or today.
   claim if succeeds and protects {
     every line in result.periods { line.corrected >= line.paid and line.back_pay >= 0 }
@@ -223,6 +226,7 @@ fn settled_lines(case: Case, periods: [Period], placements: [Stretch]) -> (List<
 
   claim if succeeds { are_lines_for(result.0, periods, protects) }
   claim if succeeds { are_settled_in_order(result.0, periods, protects) }
+  claim if succeeds { stay_within_grid(result.0, periods) }
   claim if succeeds {
     every line in result.0 { line.contributes_by(case.retirement) }
   }

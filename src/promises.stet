@@ -216,6 +216,16 @@ pub spec fn Line.balance(self, period: Period) -> Money {
   @corrected - period.paid - period.back_pay_issued
 }
 
+// Back pay never takes all that a period has had past what the grid gives for it.
+pub spec fn stay_within_grid(lines: [Line], periods: [Period]) -> Bool {
+  opaque
+  lines.size == periods.size and every index, line in lines {
+    if line.back_pay > 0 {
+      periods[index].paid + periods[index].back_pay_issued + line.back_pay <= line.proper
+    }
+  }
+}
+
 // The contributions are the back pay at the latest rates that had begun by the period's last day.
 pub spec fn Line.contributes_by(self, plan: [Rates]) -> Bool {
   opaque

@@ -47,6 +47,13 @@ pub fn settle(accounts: [Account], lump_sums: Amount, protects_pay: Bool) -> Set
     every owed in result.back_pay { owed >= 0 }
   }
 
+  // Back pay never takes a period past its proper pay.
+  claim every index, owed in result.back_pay {
+    if owed > 0 {
+      accounts[index].paid + accounts[index].issued + owed <= accounts[index].proper
+    }
+  }
+
   // No period is paid more than it's owed.
   claim every index, owed in result.back_pay {
     owed <= balance(accounts[index], protects_pay) or (protects_pay and owed == 0)
