@@ -9,8 +9,9 @@ SPEC.md is a brief, so these were decided here. The owner should confirm them.
 2. **What does restoring a frozen step do?** From the date that the later agreement gives, the
    teacher stands where they would have if that year had never been frozen. Earlier days don't
    change. To restore it with full back pay, give the frozen year's first day.
-3. **What is "existing pay"?** It's what was paid in each period, and the salary that's paid today.
-   So under protection, an overpaid period isn't set against an underpaid one.
+3. **What is "existing pay"?** It's what was paid in each period, less any of it that has been
+   recovered, and the salary that's paid today. So under protection, an overpaid period isn't set
+   against an underpaid one, and a recovery is only given back as far as the grid's pay.
 
 ## Rules that must always hold
 1. Each day that I was employed has exactly one step and column, from that year's grid.

@@ -79,8 +79,9 @@ These are proved of `correct`, for every case and date. The claims are at its to
 
 **Pay**
 - Each pay period has one line, with its own dates and what it paid. From the first period to the last, each day of employment is in exactly one. The statement counts the days of employment outside them.
-- A period's pay by the grid comes from its days, each at its own salary and load, and is right to the nearest cent. A recess pays nothing. The corrected pay is that amount, or what was paid if that's more and pay is protected.
+- A period's pay by the grid comes from its days, each at its own salary and load, and is right to the nearest cent. A recess pays nothing. The corrected pay is that amount, or what was paid and not recovered if that's more and pay is protected.
 - Where pay is protected, no period's back pay is negative.
+- Back pay never takes all that a period has had past its pay by the grid.
 - The back pay is the periods' corrected pay, less all that was paid and all the back pay that was issued. The one exception is when that's below 0 and pay is protected: then nothing is owed, and the excess is reported.
 - No period gets more than it's still owed. A lump sum comes off the oldest debts first, and only the last period is charged for what's left of it.
 - Each period's contributions are its back pay at the rates of its last day, to the nearest cent. The totals are the periods' sums.

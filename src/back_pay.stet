@@ -140,9 +140,7 @@ pub fn correct(case: Case, today: Date) -> Statement {
   claim if succeeds { stay_within_grid(result.periods, periods_in_order) }
 
   // Protected pay is never lowered, in any period or today.
-  claim if succeeds and protects {
-    every line in result.periods { line.corrected >= line.paid and line.back_pay >= 0 }
-  }
+  claim if succeeds and protects { keep_existing_pay(result.periods, periods_in_order) }
 
   claim if succeeds and protects and result.today is some(now) {
     now.salary >= case.payroll.current_salary
@@ -220,10 +218,7 @@ fn settled_lines(case: Case, periods: [Period], placements: [Stretch]) -> (List<
     protects and result.1 > 0 and every line in result.0 { line.back_pay == 0 }
   }
 
-  claim if succeeds and protects {
-    every line in result.0 { line.corrected >= line.paid and line.back_pay >= 0 }
-  }
-
+  claim if succeeds and protects { keep_existing_pay(result.0, periods) }
   claim if succeeds { are_lines_for(result.0, periods, protects) }
   claim if succeeds { are_settled_in_order(result.0, periods, protects) }
   claim if succeeds { stay_within_grid(result.0, periods) }
@@ -256,20 +251,20 @@ fn settled_lines(case: Case, periods: [Period], placements: [Stretch]) -> (List<
         and lines[done].back_pay == settled.back_pay[done]
     }
 
-    lines.push(line_for(case, period, accounts[index].proper, settled.back_pay[index]))
+    lines.push(line_for(case, period, accounts[index], settled.back_pay[index]))
   }
 
   (lines, settled.excess_kept)
 }
 
-fn line_for(case: Case, period: Period, proper: Amount, back_pay: Money) -> Line {
+fn line_for(case: Case, period: Period, account: Account, back_pay: Money) -> Line {
   claim if succeeds { result.contributes_by(case.retirement) }
 
-  corrected = corrected_pay(proper, period.paid, case.agreement.policy.protects_pay)
+  corrected = account.corrected(case.agreement.policy.protects_pay)
   Line {
     from: period.from,
     to: period.to,
-    proper,
+    proper: account.proper,
     corrected,
     paid: period.paid,
     already_issued: corrected - period.paid - back_pay,

@@ -178,12 +178,18 @@ pub spec fn are_lines_for(lines: [Line], periods: [Period], protects_pay: Bool) 
     and every index, line in lines { line.is_for(periods[index], protects_pay) }
 }
 
-// Pay is corrected to just what the grid gives, unless it was more and is protected.
+// What was paid for a period, less any of it that has been recovered.
+pub spec fn existing_pay(period: Period) -> Money {
+  if period.back_pay_issued < 0 { period.paid + period.back_pay_issued } else { period.paid }
+}
+
+// Pay is corrected to just what the grid gives, unless existing pay is more and is protected.
 pub spec fn Line.is_for(self, period: Period, protects_pay: Bool) -> Bool {
+  existing = existing_pay(period)
   @from == period.from
     and @to == period.to
     and @paid == period.paid
-    and @corrected == (if protects_pay and period.paid > @proper { period.paid } else { @proper })
+    and @corrected == (if protects_pay and existing > @proper { existing } else { @proper })
     and @paid + @already_issued + @back_pay == @corrected
 }
 
@@ -214,6 +220,14 @@ pub spec fn are_settled_in_order(lines: [Line], periods: [Period], protects_pay:
 
 pub spec fn Line.balance(self, period: Period) -> Money {
   @corrected - period.paid - period.back_pay_issued
+}
+
+// Nothing is taken back, and no period is corrected to less than its existing pay.
+pub spec fn keep_existing_pay(lines: [Line], periods: [Period]) -> Bool {
+  opaque
+  lines.size == periods.size and every index, line in lines {
+    line.back_pay >= 0 and line.corrected >= existing_pay(periods[index])
+  }
 }
 
 // Back pay never takes all that a period has had past what the grid gives for it.

@@ -13,13 +13,19 @@ pub data Settlement {
 }
 
 // Returns the pay after a correction, for a period or as an annual salary.
-pub fn corrected_pay(proper: Amount, existing: Amount, protects_pay: Bool) -> Amount {
+pub fn corrected_pay(proper: Amount, existing: Adjustment, protects_pay: Bool) -> Amount {
   if protects_pay { max(proper, existing) } else { proper }
 }
 
-// What a correction adds to a period's pay.
+// Pay that has been recovered is no longer there to protect.
+pub fn Account.corrected(self, protects_pay: Bool) -> Amount {
+  corrected_pay(@proper, @paid + min(@issued, 0), protects_pay)
+}
+
+// What a correction adds to `paid`. Under protection it's below 0 only by what has been recovered.
 pub spec fn difference(account: Account, protects_pay: Bool) -> Money {
-  if protects_pay and account.proper < account.paid { 0 } else { account.proper - account.paid }
+  by_grid = account.proper - account.paid
+  if protects_pay { max(by_grid, min(account.issued, 0)) } else { by_grid }
 }
 
 // What's owed for a period by its own figures. It's below 0 if the period has had too much.
@@ -83,7 +89,7 @@ pub fn settle(accounts: [Account], lump_sums: Amount, protects_pay: Bool) -> Set
         }
     }
 
-    owed = corrected_pay(account.proper, account.paid, protects_pay) - account.paid - account.issued
+    owed = account.corrected(protects_pay) - account.paid - account.issued
     if protects_pay and owed < 0 {
       credit -= owed
       back_pay.push(0)

@@ -13,6 +13,12 @@ test "an overpayment is recovered only where pay isn't protected" {
   expect settle(accounts, 0, protects_pay: true) == owing([100, 0])
 }
 
+test "a recovery is given back only as far as the proper pay, even under protection" {
+  expect settle([account(3900, each(-40, -100))], 0, protects_pay: true) == owing([0])
+  expect settle([account(3900, -130)], 0, each(true, false)) == owing([30])
+  expect settle([account(4100, -130)], 0, each(true, false)) == owing([230])
+}
+
 test "back pay that was issued for a period is subtracted from it" {
   expect settle([account(4100), account(4100, 60)], 0, each(true, false)) == owing([100, 40])
 }

@@ -140,8 +140,9 @@ fn Drawn.model_lines(self) -> (List<Line>, Money) {
   for (first, last, period) in @spans() {
     proper = @model_pay(first, last, period)
     paid = max(proper + period.overpaid, 0)
-    corrected = if @protects_pay and paid > proper { paid } else { proper }
     var issued: Int = period.issued else 0
+    recovered = max(-issued, 0)
+    corrected = if @protects_pay and paid - recovered > proper { paid - recovered } else { proper }
     while @protects_pay and paid + issued > corrected {
       issued -= 1
       loose_cents += 1
