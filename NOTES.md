@@ -29,8 +29,9 @@ Placement
 - A teacher who returns from a break keeps their place. Unpaid leave is entered as a break.
 - If a column gains steps, a teacher at its old top climbs one a year. If it loses theirs, they take
   its new top.
-- A freeze doesn't stop a move between columns, or a rise in the grid's own salaries. A frozen year
-  doesn't count as experience until it's restored.
+- A freeze doesn't stop a move between columns, or a rise in the grid's own salaries. The step that
+  it withholds doesn't count as experience until it's restored. Work in the frozen year itself still
+  earns the next year's step.
 - Experience with `counts_from` leaves earlier days alone, and then acts as if it had always counted.
 - Moves only go up, so a demotion can't be entered. On one day, the yearly step comes first, and
   then moves from the lowest column up.

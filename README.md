@@ -19,7 +19,7 @@ That prints a table of placements, a table of pay periods, and this summary:
 `--json` prints the statement as JSON. With no file it reads standard input, and with no `--today` it uses the local date. It exits with 1 if the case is refused, 2 for a bad option or a file that can't be read, and 3 if output was lost.
 
 ## The library
-`correct` in src/back_pay.stet takes a `Case` and a date. It returns a `Statement`, or fails with a `Problem`. It uses no files and no clock. From a module in src/:
+`correct` in src/back_pay.stet takes a `Case` and a date. It returns a `Statement`, or fails with a `Problem`. It uses no files and no clock. It isn't a package that `stet add` can take, so call it from a module in src/:
 
 ```stet
 import json
@@ -51,6 +51,11 @@ Start from [the example](examples/curriculum_writer.json). A field with `?` may 
 | `history.qualifications?` | Degrees, certificates and promotions: the `column` that each gives, `from` a date. |
 | `payroll` | `periods_per_year`, such as 12 or 26. `current_salary` is the full-time annual salary being paid today. `lump_sums_issued?` is the total of back pay that was issued for no one period. |
 | `payroll.periods` | `from`, `to`, the gross salary `paid` at the time, and `back_pay_issued?` for it since, which is negative if pay was recovered. A period may have its own `periods_per_year?`, or `is_recess?` if no salary is due. |
+
+Three mistakes give a wrong statement and aren't refused:
+- **A pay period that's cut short.** List the payroll's whole period, even if the teacher was hired or left within it, and leave out one that hasn't ended. Eight days that are listed as a monthly period get a whole month's pay.
+- **A school year that's split in two,** as for a raise in the middle of it. Each part is taken as a year, so a step can be gained or lost.
+- **A lump sum that was for periods which aren't listed.** All of it is subtracted from those that are.
 
 A column's `entry` chooses the step of a teacher who moves into it, and never goes past its top step:
 
