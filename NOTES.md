@@ -11,7 +11,21 @@ SPEC.md is a brief, so these were decided here. The owner should confirm them.
    change. To restore it with full back pay, give the frozen year's first day.
 3. **What is "existing pay"?** It's what was paid in each period, less any of it that has been
    recovered, and the salary that's paid today. So under protection, an overpaid period isn't set
-   against an underpaid one, and a recovery is only given back as far as the grid's pay.
+   against an underpaid one, and a recovery is only given back as far as the grid's pay. A missed
+   paycheck that was made up later has to be entered as `back_pay_issued` for its own period, or
+   it's owed again.
+4. **Should a period that's too short for its share of the year be refused?** It isn't, and it pays
+   a whole share. If a teacher on 48,000 is hired on 16 September and properly paid 2,000, a period
+   from the 16th to the 30th owes them 2,000 more. Length alone can't tell, since a ten-month
+   payroll's periods are short too. To refuse it, a case would have to give the payroll's calendar.
+5. **May a move to a higher column cut the salary?** It does if the column's `entry` lands on a
+   lower one, even for a promotion whose top step is too low, and even under protection, which
+   only covers what was really paid. So recognizing a qualification can reduce the back pay. The
+   alternative is to hold the old salary until the new column passes it.
+6. **Can a grid change in the middle of a school year?** A year has one grid here, so such a raise
+   can't be entered. The alternative is to give a year several grids, each from a date.
+7. **Does another project need to import the library?** It can't yet. The folder would have to be
+   laid out as a package, with the command in a subfolder.
 
 ## Rules that must always hold
 1. Each day that I was employed has exactly one step and column, from that year's grid.
