@@ -1,6 +1,9 @@
 // These tests run the real main on a simulated machine.
 import server/scenarios { CommandResult, run_command, start_command }
 import ./back_pay { Statement }
+import ./money { Amount }
+import ./payroll { Period }
+import ./samples { date }
 
 const example_bytes: [u8] = embed "../examples/curriculum_writer.json"
 
@@ -170,6 +173,93 @@ test "issued back pay that's given twice, as null or out of range is refused" wi
       == refusal(`"payroll.lump_sums_issued": is null`)
     expect run_changed(`_issued": 2000`, `_issued": ` + each("-0.01", "10000000000.01"))
       == refusal(`"payroll.lump_sums_issued": must be 0 to 10000000000`)
+  })
+}
+
+fn example_case() -> Case { json.decode_strict<Case>(example()) }
+
+fn period(from: Str, to: Str, paid: Amount) -> Period {
+  Period { from: date(from), to: date(to), paid }
+}
+
+fn run_case(case: Case) -> CommandResult {
+  run_command("--today 2027-01-08 --json", input: json.encode(case))
+}
+
+fn statement_of(case: Case) -> Statement { json.decode<Statement>(run_case(case).stdout) }
+
+fn length_refusal(shortest: Str, longest: Str) -> CommandResult {
+  refusal(
+    "the pay periods {shortest} and {longest} differ in length by more than 3 days. "
+      + "List the payroll's whole period, or give an odd period its own periods_per_year"
+  )
+}
+
+test "a last period that's cut short is refused" with scenarios {
+  with_tool(() => {
+    var case = example_case()
+    case.payroll.periods.push(period("2027-01-01", "2027-01-08", 0))
+    expect run_case(case)
+      == length_refusal("2027-01-01 to 2027-01-08 (8 days)", "2024-10-01 to 2024-10-31 (31 days)")
+  })
+}
+
+test "a new hire's first period has to be whole, or give its own share" with scenarios {
+  with_tool(() => {
+    var case = example_case()
+    case.history.employment[0].from = date("2024-09-16")
+    case.payroll.periods[0] = period("2024-09-16", "2024-09-30", 2000)
+    expect run_case(case)
+      == length_refusal("2024-09-16 to 2024-09-30 (15 days)", "2024-10-01 to 2024-10-31 (31 days)")
+
+    case.payroll.periods[0] = each(period("2024-09-01", "2024-09-30", 2000), Period {
+      ..period("2024-09-16", "2024-09-30", 2000),
+      periods_per_year: 24,
+    })
+
+    found = statement_of(case)
+    expect found.periods[0].proper == 2275
+    expect found.back_pay == 13_325
+  })
+}
+
+test "a period that's four days shorter than another is refused" with scenarios {
+  with_tool(() => {
+    var case = example_case()
+    case.history.employment[0].from = date("2024-09-04")
+    case.payroll.periods[0] = period("2024-09-04", "2024-09-30", 3600)
+    expect run_case(case)
+      == length_refusal("2024-09-04 to 2024-09-30 (27 days)", "2024-10-01 to 2024-10-31 (31 days)")
+  })
+}
+
+test "two months in one period have to give their own share, or be a recess" with scenarios {
+  with_tool(() => {
+    var case = example_case()
+    summer = period("2025-07-01", "2025-08-31", 8000)
+    _ = case.payroll.periods.remove(11)
+    case.payroll.periods[10] = summer
+    expect run_case(case)
+      == length_refusal("2025-02-01 to 2025-02-28 (28 days)", "2025-07-01 to 2025-08-31 (62 days)")
+
+    case.payroll.periods[10] = Period { ..summer, periods_per_year: 6 }
+    expect statement_of(case).back_pay == 13_600
+    case.payroll.periods[10] = Period { ..summer, paid: 0, is_recess: true }
+    expect statement_of(case).back_pay == 12_500
+  })
+}
+
+test "half months of 13 to 16 days get a statement" with scenarios {
+  with_tool(() => {
+    var case = example_case()
+    case.payroll.periods_per_year = 24
+    case.payroll.lump_sums_issued = 0
+    case.payroll.periods = [
+      period("2025-01-16", "2025-01-31", 2000),
+      period("2025-02-01", "2025-02-15", 2000),
+      period("2025-02-16", "2025-02-28", 2000),
+    ]
+    expect statement_of(case).back_pay == 825
   })
 }
 
