@@ -1,4 +1,6 @@
+import random
 import ./history { Credit, Qualification, Spell }
+import ./payroll { PeriodsPerYear }
 import ./samples { date, terms }
 
 // Returns a teacher who was hired at BA 1 in September 2020, and properly paid for two years.
@@ -158,6 +160,101 @@ test "a refusal of the rates, the payroll or the history names the days" {
   expect refusal(case) == "two spells of employment cover 2021-02-03"
   case.history.employment = []
   expect refusal(case) == "the history has no employment"
+}
+
+// The lengths are few, so that they often tie, or differ by just three or four days.
+type Length = Int where 1 <= it <= 7
+type Kind = ordinary | recess | own_share | usual_share_given
+type DrawnPeriods = List<(Length, Kind)> where 1 <= it.size <= 8
+
+test "only ordinary periods are compared, and the earliest shortest and longest are named" (
+  drawn: DrawnPeriods,
+  seed: u64,
+) {
+  var case = recognized(), from = date("2020-09-01"), rng = random.new(seed)
+  var first_of_length = Map<Int, Text>()
+  case.payroll.periods = []
+  for (days, kind) in drawn {
+    to = days_after(from, days - 1)
+    var period = Period { from, to, paid: 4000 }
+    match kind {
+      :ordinary => if not first_of_length.has(days) { first_of_length[days] = "{from} to {to}" }
+      :recess => period.is_recess = true
+      :own_share => period.periods_per_year = 52
+      :usual_share_given => period.periods_per_year = 12
+    }
+
+    case.payroll.periods.push(period)
+    from = days_after(to, 1)
+  }
+
+  rng.shuffle(edit case.payroll.periods)
+  lengths = first_of_length.keys().sorted()
+  if lengths.first() is some(least) and lengths.last() is some(most) and most - least > 3 {
+    expect refusal(case).starts_with(
+      "the pay periods {first_of_length[least]} ({least} {if least == 1 { "day" } else { "days" }}) "
+        + "and {first_of_length[most]} ({most} days) differ"
+    )
+  } else {
+    // The statement is the one that's given when no period is compared with any other.
+    var exempt = copy case
+    for edit period in exempt.payroll.periods {
+      period.periods_per_year = period.periods_per_year else 12
+    }
+
+    expect statement(case) == statement(exempt)
+  }
+}
+
+fn days_after(day: Date, days: Int) -> Date { day.plus_days(days) else panic("it's before 9999") }
+
+// Returns a real payroll's whole periods, for about a year that has a February of 28 or 29 days.
+fn whole_periods(periods_per_year: Int, year: Int) -> List<Period> {
+  start = date("{year}-09-01")
+  var spans = List<(Date, Date)>()
+  if periods_per_year == 26 {
+    for index in 0..26 {
+      spans.push((days_after(start, 14 * index), days_after(start, 14 * index + 13)))
+    }
+  } else {
+    for month in start.year_month().through(date("{year + 1}-08-01").year_month()) {
+      first = month.first_day()
+      spans.extend(
+        if periods_per_year == 12 {
+          [(first, month.last_day())]
+        } else {
+          [(first, days_after(first, 14)), (days_after(first, 15), month.last_day())]
+        }
+      )
+    }
+  }
+
+  spans.map(((from, to)) => Period { from, to, paid: 0 })
+}
+
+// This is the clerk's side of the rule, so it doesn't use the rule's three days.
+test "a real payroll is accepted, but not with a week cut from a period or two periods joined" {
+  periods_per_year: PeriodsPerYear = each(12, 24, 26)
+  whole = whole_periods(periods_per_year, each(2022, 2023))
+  today = date("2024-09-01")
+  var case = recognized()
+  case.payroll.periods_per_year = periods_per_year
+  case.payroll.periods = whole
+  expect correct(case, today) succeeds
+
+  for index in 1..whole.size {
+    case.payroll.periods = whole[..index + 1]
+    case.payroll.periods[index].to = days_after(whole[index].to, -7)
+    expect correct(case, today) fails
+
+    case.payroll.periods = whole[index - 1..]
+    case.payroll.periods[0].from = days_after(whole[index - 1].from, 7)
+    expect correct(case, today) fails
+
+    case.payroll.periods = whole
+    case.payroll.periods[index - 1].to = case.payroll.periods.remove(index).to
+    expect correct(case, today) fails
+  }
 }
 
 // The proofs leave out overflow, which is checked at run time.

@@ -97,6 +97,22 @@ pub fn Payroll.checked_periods(self, history: History, today: Date) -> List<Peri
   periods
 }
 
+// No period is more than three days longer than another, leaving out each recess and each period
+// that gives its own share of the year.
+pub spec fn have_like_lengths(periods: [Period]) -> Bool {
+  opaque
+  every one in periods {
+    every other in periods {
+      one.is_recess
+        or one.periods_per_year is not none
+        or other.is_recess
+        or other.periods_per_year is not none
+        or epoch_day(one.to) - epoch_day(one.from)
+          <= epoch_day(other.to) - epoch_day(other.from) + 3
+    }
+  }
+}
+
 // The annual salary times the load on a day, which is given by its number, or 0 if it has no
 // stretch.
 pub spec fn annual_pay_on(day: Int, stretches: [Stretch]) -> Int {

@@ -11,6 +11,7 @@ pub spec fn is_valid(case: Case, today: Date) -> Bool {
     and case.payroll.is_valid(case.history, today)
     and retirement.has_distinct_days(case.retirement)
     and have_rates(case.payroll.periods_in_order(), case.retirement)
+    and payroll.have_like_lengths(case.payroll.periods)
 }
 
 // The day of the hire, and each day of employment up to today, is in a school year.
