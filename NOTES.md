@@ -14,10 +14,6 @@ SPEC.md is a brief, so these were decided here. The owner should confirm them.
    against an underpaid one, and a recovery is only given back as far as the grid's pay. A missed
    paycheck that was made up later has to be entered as `back_pay_issued` for its own period, or
    it's owed again.
-4. **Should a period that's too short for its share of the year be refused?** It isn't, and it pays
-   a whole share. If a teacher on 48,000 is hired on 16 September and properly paid 2,000, a period
-   from the 16th to the 30th owes them 2,000 more. Length alone can't tell, since a ten-month
-   payroll's periods are short too. To refuse it, a case would have to give the payroll's calendar.
 5. **May a move to a higher column cut the salary?** It does if the column's `entry` lands on a
    lower one, even for a promotion whose top step is too low, and even under protection, which
    only covers what was really paid. So recognizing a qualification can reduce the back pay. The
@@ -34,6 +30,8 @@ SPEC.md is a brief, so these were decided here. The owner should confirm them.
 4. Back pay that I've already had is always subtracted, so nobody is paid twice.
 5. Each pay period pays me for exactly the days that I worked in it, at each day's proper salary.
 6. Retirement contributions follow the back pay, at the rates of the period that it's for.
+7. A case whose ordinary periods differ in length by more than three days never gets a statement. A
+   period is ordinary if it isn't a recess and doesn't give its own `periods_per_year`.
 
 ## Other rules
 Placement
@@ -75,3 +73,5 @@ A case is refused as it's read if
 - there's no employment, or spells of it overlap
 - there's no pay period, or periods overlap, skip a day of employment or end after today
 - a period has no retirement rates, or two sets of rates begin on one day
+- its ordinary periods differ in length by more than three days. The message gives the dates and the
+  days of the shortest and the longest, taking the earliest on a tie. Any other fault is named first.

@@ -52,8 +52,10 @@ Start from [the example](examples/curriculum_writer.json). A field with `?` may 
 | `payroll` | `periods_per_year`, such as 12 or 26. `current_salary` is the full-time annual salary being paid today. `lump_sums_issued?` is the total of back pay that was issued for no one period. |
 | `payroll.periods` | `from`, `to`, the gross salary `paid` at the time, and `back_pay_issued?` for it since, which is negative if pay was recovered. A period may have its own `periods_per_year?`, or `is_recess?` if no salary is due. |
 
+List the payroll's whole period, even if the teacher was hired or left within it, and leave out one that hasn't ended. A period is *ordinary* if it isn't a recess and doesn't give its own `periods_per_year`. **A case is refused if its longest ordinary period has more than three days more than its shortest.** Months, half months and fortnights all pass. Give an odd period its own `periods_per_year`, such as 24 for half a month or 6 for two months. Such a period, or a recess, is taken as meant at any length and is compared with nothing, even if its number is the payroll's own.
+
 Three mistakes give a wrong statement and aren't refused:
-- **A pay period that's cut short.** List the payroll's whole period, even if the teacher was hired or left within it, and leave out one that hasn't ended. Eight days that are listed as a monthly period get a whole month's pay.
+- **A wrong length that the rule can't see.** It can't see a period that's cut by only a few days, or a case whose ordinary periods are all cut alike, as when it has only one. Each still gets a whole period's pay.
 - **A school year that's split in two,** as for a raise in the middle of it. Each part is taken as a year, so a step can be gained or lost.
 - **A lump sum that was for periods which aren't listed.** All of it is subtracted from those that are.
 
@@ -72,7 +74,7 @@ A column's `entry` chooses the step of a teacher who moves into it, and never go
 These are proved of `correct`, for every case and date. The claims are at its top, and src/promises.stet defines their terms.
 
 **Refusals**
-- A case gets a statement if it has none of the faults that NOTES.md lists for `correct`, and is refused if it has any.
+- A case gets a statement if it has none of the faults that NOTES.md lists for `correct`, and is refused if it has any. So a case whose ordinary periods differ in length by more than three days never gets one.
 
 **Placements**
 - Each day of employment up to today has exactly one placement, and no other day has any. Its column, step and salary are on the grid that the case gives for that day's school year, and its load is that day's spell's.
@@ -92,11 +94,12 @@ These are proved of `correct`, for every case and date. The claims are at its to
 - Each period's contributions are its back pay at the rates of its last day, to the nearest cent. The totals are the periods' sums.
 
 **Where the proofs stop**
-- They begin at a `Case` and end at a `Statement`. Reading JSON, printing, the command's options and exit codes, and which fault a refusal names are only tested, by examples.
+- They begin at a `Case` and end at a `Statement`. Reading JSON, printing, the command's options and exit codes, and which fault a refusal names are only tested.
 - They say nothing of a call that panics. Indexes and overflow are checked at run time wherever the compiler doesn't rule them out, and tests try the largest amounts.
 
 **Only tested, on generated cases**
 - Whole statements agree with a separate model that goes a day and a cent at a time, with breaks, loads, lump sums and recoveries together.
 - Once a statement has been paid, the next one owes nothing.
 - More experience never lowers a salary or the back pay, and lifting a freeze never lowers a salary.
+- A refusal for unlike lengths names the earliest shortest and longest ordinary periods.
 - The order in which a case lists its years, rates, history and periods changes nothing, and placements are listed by date.

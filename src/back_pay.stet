@@ -175,6 +175,9 @@ pub fn correct(case: Case, today: Date) -> Statement {
 
   protects_pay = case.agreement.policy.protects_pay
   (lines, excess_kept) = settled_lines(case, periods, placements)
+
+  // This comes last, so that any other fault is named first. A wrong date often causes both.
+  payroll.check_lengths(periods)
   Statement {
     as_of: today,
     today: career.placement_on(today).map(placement => Today {

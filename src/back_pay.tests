@@ -141,6 +141,13 @@ test "a refusal of the agreement names the year and the column" {
 
 test "a refusal of the rates, the payroll or the history names the days" {
   var case = uncorrected()
+  case.payroll.periods[23].to = date("2022-08-01")
+  expect refusal(case)
+    == "the pay periods 2022-08-01 to 2022-08-01 (1 day) and 2020-10-01 to 2020-10-31 (31 days) "
+      + "differ in length by more than 3 days. List the payroll's whole period, or give an odd "
+      + "period its own periods_per_year"
+
+  // Each fault is added to those before it, and is named in their place.
   case.retirement[0].from = date("2020-10-01")
   expect refusal(case) == "no retirement rates are in force on 2020-09-30"
   case.retirement[1].from = date("2020-10-01")
@@ -245,15 +252,15 @@ test "a real payroll is accepted, but not with a week cut from a period or two p
   for index in 1..whole.size {
     case.payroll.periods = whole[..index + 1]
     case.payroll.periods[index].to = days_after(whole[index].to, -7)
-    expect correct(case, today) fails
+    expect correct(case, today) fails :unlike_lengths(_, _)
 
     case.payroll.periods = whole[index - 1..]
     case.payroll.periods[0].from = days_after(whole[index - 1].from, 7)
-    expect correct(case, today) fails
+    expect correct(case, today) fails :unlike_lengths(_, _)
 
     case.payroll.periods = whole
     case.payroll.periods[index - 1].to = case.payroll.periods.remove(index).to
-    expect correct(case, today) fails
+    expect correct(case, today) fails :unlike_lengths(_, _)
   }
 }
 

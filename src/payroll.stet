@@ -113,6 +113,22 @@ pub spec fn have_like_lengths(periods: [Period]) -> Bool {
   }
 }
 
+// An ordinary period pays the payroll's usual share of the year, whatever its length.
+fn Period.is_ordinary(self) -> Bool { not @is_recess and @periods_per_year is none }
+
+// Fails if a period seems to have been cut short, or joined to another. Whole ones differ by up to
+// three days, as months of 28 and 31 days do. Of periods that tie, the first is named.
+pub fn check_lengths(periods: [Period]) {
+  claim if every period in periods { period.from <= period.to } {
+    succeeds == have_like_lengths(periods)
+  }
+
+  ordinary = periods.filter(period => period.is_ordinary())
+  shortest = ordinary.min_by(period => period.span().days())?.span() else return
+  longest = ordinary.max_by(period => period.span().days())?.span() else return
+  if longest.days() - shortest.days() > 3 { fail Problem.unlike_lengths(shortest, longest) }
+}
+
 // The annual salary times the load on a day, which is given by its number, or 0 if it has no
 // stretch.
 pub spec fn annual_pay_on(day: Int, stretches: [Stretch]) -> Int {

@@ -20,6 +20,7 @@ pub type Problem =
   | period_not_over(Span)
   | repeated_rates(Date)
   | no_rates(Date)
+  | unlike_lengths(shortest: Span, longest: Span)
 
 pub Problem is Shown {
   fn text(self) -> Text {
@@ -44,6 +45,12 @@ pub Problem is Shown {
       :period_not_over(span) => "the pay period {span} ends after today"
       :repeated_rates(day) => "two sets of retirement rates begin on {day}"
       :no_rates(day) => "no retirement rates are in force on {day}"
+      :unlike_lengths(shortest, longest) =>
+        "the pay periods {with_days(shortest)} and {with_days(longest)} differ in length by more "
+          + "than 3 days. List the payroll's whole period, or give an odd period its own "
+          + "periods_per_year"
     }
   }
 }
+
+fn with_days(span: Span) -> Text { "{span} ({span.days().with_noun("day")})" }

@@ -12,7 +12,7 @@ type Cents = Int where -200 <= it <= 200
 type LumpCents = Int where 0 <= it <= 900
 
 data DrawnPeriod {
-  extra_days: Few,
+  extra_days: Few,  // at most 3, so no case is refused for its periods' lengths
   overpaid: Cents,
   issued: Cents?,
   periods_per_year: PeriodsPerYear?,
