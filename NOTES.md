@@ -1,28 +1,5 @@
 # Notes
 
-## Open questions
-SPEC.md is a brief, so these were decided here. The owner should confirm them.
-
-1. **What if more back pay was issued than is owed, and pay is protected?** The two promises pull
-   apart. The extra is subtracted from every other period's back pay. What's still left is reported,
-   and isn't taken back.
-2. **What does restoring a frozen step do?** From the date that the later agreement gives, the
-   teacher stands where they would have if that year had never been frozen. Earlier days don't
-   change. To restore it with full back pay, give the frozen year's first day.
-3. **What is "existing pay"?** It's what was paid in each period, less any of it that has been
-   recovered, and the salary that's paid today. So under protection, an overpaid period isn't set
-   against an underpaid one, and a recovery is only given back as far as the grid's pay. A missed
-   paycheck that was made up later has to be entered as `back_pay_issued` for its own period, or
-   it's owed again.
-5. **May a move to a higher column cut the salary?** It does if the column's `entry` lands on a
-   lower one, even for a promotion whose top step is too low, and even under protection, which
-   only covers what was really paid. So recognizing a qualification can reduce the back pay. The
-   alternative is to hold the old salary until the new column passes it.
-6. **Can a grid change in the middle of a school year?** A year has one grid here, so such a raise
-   can't be entered. The alternative is to give a year several grids, each from a date.
-7. **Does another project need to import the library?** It can't yet. The folder would have to be
-   laid out as a package, with the command in a subfolder.
-
 ## Rules that must always hold
 1. Each day that I was employed has exactly one step and column, from that year's grid.
 2. A frozen year gives me no step, unless a later agreement restores it.
@@ -44,15 +21,27 @@ Placement
 - A freeze doesn't stop a move between columns, or a rise in the grid's own salaries. The step that
   it withholds doesn't count as experience until it's restored. Work in the frozen year itself still
   earns the next year's step.
+- From the date of a restoration, the teacher stands where they would have if that year had never
+  been frozen. Earlier days don't change. For full back pay, give the frozen year's first day.
 - Experience with `counts_from` leaves earlier days alone, and then acts as if it had always counted.
 - Moves only go up, so a demotion can't be entered. On one day, the yearly step comes first, and
   then moves from the lowest column up.
+- A column's `entry` decides the step, even where it lands on a lower salary. Protection covers only
+  existing pay, so recognizing a qualification can reduce the back pay.
+- A school year has one grid, so a raise in the middle of it can't be entered.
 
 Pay
 - A period pays the annual salary, times the load, divided by the periods in a year. If any of that
   changes within it, its calendar days are averaged. It's rounded once, and half a cent goes up.
 - Only the listed periods get back pay. Days of employment before or after them are counted in the
   statement.
+- Existing pay is what was paid in each period, less any of it that has been recovered, and the
+  salary that's paid today. So under protection, an overpaid period isn't set against an underpaid
+  one, and a recovery is only given back as far as the grid's pay.
+- A paycheck that was made up later goes under `back_pay_issued` for its own period, and not in the
+  later period's `paid`.
+- Under protection, back pay that was issued beyond what a period is owed is subtracted from the
+  other periods' back pay. What's still left is reported, and isn't taken back.
 - A lump sum is subtracted from the oldest periods first. Without protection, what's left of it is
   recovered in the last period, and overpaid periods are set against underpaid ones.
 - Contributions are on the back pay that's still owed, since issued back pay is taken to have had

@@ -54,9 +54,10 @@ Start from [the example](examples/curriculum_writer.json). A field with `?` may 
 
 List the payroll's whole period, even if the teacher was hired or left within it, and leave out one that hasn't ended. A period is *ordinary* if it isn't a recess and doesn't give its own `periods_per_year`. **A case is refused if its longest ordinary period has more than three days more than its shortest.** Months, half months and fortnights all pass. Give an odd period its own `periods_per_year`, such as 24 for half a month or 6 for two months. Such a period, or a recess, is taken as meant at any length and is compared with nothing, even if its number is the payroll's own.
 
-Three mistakes give a wrong statement and aren't refused:
+Four mistakes give a wrong statement and aren't refused:
 - **A wrong length that the rule can't see.** It can't see a period that's cut by only a few days, or a case whose ordinary periods are all cut alike, as when it has only one. Each still gets a whole period's pay.
-- **A school year that's split in two,** as for a raise in the middle of it. Each part is taken as a year, so a step can be gained or lost.
+- **A late paycheck that's listed in the period when it came.** A paycheck that was made up later goes under `back_pay_issued` for its own period, and not in the later period's `paid`. Otherwise, where pay is protected, it's owed again.
+- **A school year that's split in two,** as for a raise in the middle of it. A year has one grid. Each part is taken as a year, so a step can be gained or lost.
 - **A lump sum that was for periods which aren't listed.** All of it is subtracted from those that are.
 
 A column's `entry` chooses the step of a teacher who moves into it, and never goes past its top step:
@@ -68,7 +69,9 @@ A column's `entry` chooses the step of a teacher who moves into it, and never go
 | `{"steps_back": 1}` | is that many lower, but at least 1 |
 | `{"raise_of_at_least": 2500}` | is the lowest that gives such a raise, as for a promotion |
 
-[NOTES.md](NOTES.md) has the finer rules, and the open questions.
+The `entry` decides even where it lands on a lower salary, as when the new column's top step is too low. Protection covers only existing pay, which is what was really paid and not recovered, and today's salary. It doesn't hold the salary that the old column would have given.
+
+[NOTES.md](NOTES.md) has the finer rules.
 
 ## What's proved, and what's tested
 These are proved of `correct`, for every case and date. The claims are at its top, and src/promises.stet defines their terms.

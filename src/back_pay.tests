@@ -61,6 +61,17 @@ test "a correction carries through a later promotion" {
   expect found.today?.placement == Placement { column: "Lead", step: 5, salary: 63_000 }
 }
 
+test "a column's entry decides even if it pays less, and only existing pay is protected" {
+  var case = recognized()
+  case.agreement.columns[2].entry = :steps_back(3)
+  case.history.qualifications.push(Qualification { column: "Lead", from: date("2022-04-01") })
+
+  // The move is from MA 4, or 58,200, to Lead 1, or 57,600.
+  found = statement(case)
+  expect found.periods[18..20].map(line => line.corrected) == [4850, 4800]
+  expect found.today?.salary == 59_400
+}
+
 test "issued back pay is subtracted, and brings no second contribution" {
   var case = recognized()
   case.payroll.lump_sums_issued = 1000

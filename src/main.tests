@@ -263,6 +263,15 @@ test "half months of 13 to 16 days get a statement" with scenarios {
   })
 }
 
+test "a paycheck that came late isn't owed again if it's issued back pay" with scenarios {
+  with_tool(() => {
+    var case = example_case()
+    case.payroll.periods[0].paid = 0
+    case.payroll.periods[0].back_pay_issued = 4000
+    expect statement_of(case).back_pay == 13_600
+  })
+}
+
 test "a file that can't be read, or a bad option, exits with 2" with scenarios {
   with_tool(() => {
     expect run_command("x")
