@@ -1,14 +1,26 @@
 # Notes
 
+## Open questions
+1. Should a period that straddles two years be split when only one of them is settled? Today it goes
+   whole to the year that it names. If that's the unsettled one, it's paid for all its calendar days,
+   though its working days in the settled year are in that year's earnings too. If it's the settled
+   one, nothing pays for its days in the other year until that's settled too, which never happens
+   without a calendar and a period of its own.
+
 ## Rules that must always hold
 1. Each day that I was employed has exactly one step and column, from that year's grid.
 2. A frozen year gives me no step, unless a later agreement restores it.
 3. Where the policy protects my pay, a correction never lowers it.
 4. Back pay that I've already had is always subtracted, so nobody is paid twice.
-5. Each pay period pays me for exactly the days that I worked in it, at each day's proper salary.
+5. Outside a settled year, each pay period pays me for exactly the days that I worked in it, at each
+   day's proper salary.
 6. Retirement contributions follow the back pay, at the rates of the period that it's for.
 7. A case whose ordinary periods differ in length by more than three days never gets a statement. A
    period is ordinary if it isn't a recess and doesn't give its own `periods_per_year`.
+8. A settled year's pay by the grid adds up to exactly what my working days earned, less any deferred
+   pay, however the payroll spread my paychecks.
+9. A case with no `calendar`, `school_year` or `deferred_pay` gets just the figures, or the refusal,
+   that it got before there were such fields.
 
 ## Other rules
 Placement
@@ -31,13 +43,14 @@ Placement
 - A school year has one grid, so a raise in the middle of it can't be entered.
 
 Pay
-- A period pays the annual salary, times the load, divided by the periods in a year. If any of that
-  changes within it, its calendar days are averaged. It's rounded once, and half a cent goes up.
+- A period's usual share is the annual salary, times the load, divided by the periods in a year. If
+  any of that changes within it, its calendar days are averaged. It's rounded once, and half a cent
+  goes up. A recess's is 0. Outside a settled year, that's the period's pay by the grid.
 - Only the listed periods get back pay. Days of employment before or after them are counted in the
   statement.
 - Existing pay is what was paid in each period, less any of it that has been recovered, and the
-  salary that's paid today. So under protection, an overpaid period isn't set against an underpaid
-  one, and a recovery is only given back as far as the grid's pay.
+  salary that's paid today. So under protection, an overpaid period is only set against an underpaid
+  one of the same settled year, and a recovery is only given back as far as the grid's pay.
 - A paycheck that was made up later goes under `back_pay_issued` for its own period, and not in the
   later period's `paid`.
 - Under protection, back pay that was issued beyond what a period is owed is subtracted from the
@@ -47,6 +60,27 @@ Pay
 - Contributions are on the back pay that's still owed, since issued back pay is taken to have had
   its own. They use the rates on the period's last day, are rounded in each period, have no yearly
   ceiling, and are negative on a recovery. Back pay is gross, with no interest or tax.
+
+Years with a calendar
+- The working days are the Mondays to Fridays in the terms, except holidays. A holiday that's listed
+  twice, or isn't a weekday of a term, changes nothing.
+- A day worked is a working day of employment in any listed period, even a recess or another year's
+  period. It earns that day's salary times its load, divided by the year's working days. The year's
+  earnings are rounded once, and half a cent goes up.
+- A period's year is the one that it overlaps, or the one that its `school_year` names. It has none
+  if it overlaps none, or overlaps several without calendars and names none.
+- A year with a calendar and a period of its own is settled if it ends today or earlier, and all its
+  days of employment, working days or not, are in listed periods. Its due is its earnings.
+- `deferred_pay`, even of 0, settles the last period's year, finished or not, and comes off its due.
+- In a settled year, each period's pay by the grid starts at what it paid, less any recovery, but at
+  least 0. If the due is more than their total, those below their usual share are raised toward it,
+  oldest first, and the year's last period takes any rest, even if it's a recess. If the due is less,
+  those above their usual share are lowered toward it, oldest first, and any rest comes from the
+  latest periods first, none going below 0.
+- Protection, issued back pay, lump sums and contributions then work on those figures. Placements
+  don't depend on a calendar, so a step is still earned by calendar days.
+- The statement has a row for each year that has a calendar and overlaps a listed period, by date.
+  Its `paid` and `back_pay` are the totals of the year's own periods.
 
 A case is refused as it's read if
 - a field isn't known or is given twice, an amount is over 10 billion, or one credit is over 100 years
@@ -59,8 +93,13 @@ A case is refused as it's read if
 - a grid lacks a column, or a step pays less than the one before it. For a column that was
   introduced later, give earlier grids any salary, and date the qualification from its introduction.
 - a restoration is for a year that isn't frozen, or is dated before that year
+- a term ends before it starts, overlaps another or leaves its year, or a calendar has no working day
 - there's no employment, or spells of it overlap
 - there's no pay period, or periods overlap, skip a day of employment or end after today
+- a period overlaps several years, any of which has a calendar, and gives no `school_year`
+- a period's `school_year` isn't the first day of a year that it overlaps
+- there's `deferred_pay`, and the last period has no year, or its year has no calendar, has employment
+  before the first listed period, or earned less than that
 - a period has no retirement rates, or two sets of rates begin on one day
 - its ordinary periods differ in length by more than three days. The message gives the dates and the
   days of the shortest and the longest, taking the earliest on a tie. Any other fault is named first.
