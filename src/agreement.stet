@@ -5,6 +5,7 @@ import time { Date }
 import ./calendar { Span, is_day_before }
 import ./money { Amount }
 import ./problem { Problem }
+import ./school_calendar { Calendar }
 
 // An agreement as it's written down. `Agreement.new` checks it.
 pub data Terms {
@@ -47,6 +48,8 @@ pub data SchoolYear {
   is_frozen: Bool = false,
   // The day from which a later agreement gives that step back.
   restored_from: Date? = none,
+  // Its working days. Only a year that has them can be settled.
+  calendar: Calendar? = none,
 }
 
 pub fn SchoolYear.span(self) -> Span { Span { from: @from, to: @to } }
@@ -55,7 +58,13 @@ pub fn SchoolYear.span(self) -> Span { Span { from: @from, to: @to } }
 pub type Scale = List<Amount> where it.size >= 1
 
 // A checked year. It has a scale for each of the agreement's columns, in their order.
-pub data Year { span: Span, scales: List<Scale>, is_frozen: Bool, restored_from: Date? }
+pub data Year {
+  span: Span,
+  scales: List<Scale>,
+  is_frozen: Bool,
+  restored_from: Date?,
+  calendar: Calendar?,
+}
 
 // Says whether this year's step is withheld from the placement on `day`.
 pub fn Year.withholds_step(self, day: Date) -> Bool {
@@ -166,5 +175,12 @@ fn checked_year(year: SchoolYear, columns: [Column]) -> Year {
     scales.push(salaries)
   }
 
-  Year { span: year.span(), scales, is_frozen: year.is_frozen, restored_from: year.restored_from }
+  if year.calendar is some(calendar) { calendar.check(year.span()) }
+  Year {
+    span: year.span(),
+    scales,
+    is_frozen: year.is_frozen,
+    restored_from: year.restored_from,
+    calendar: year.calendar,
+  }
 }

@@ -1,8 +1,11 @@
 // Runs of whole days.
+import json { Json }
 import time { Date }
 
 // The days from `from` to `to`, including both.
 pub data Span { from: Date, to: Date }
+
+pub Span is Json
 
 pub Span is Shown {
   fn text(self) -> Text { "{@from} to {@to}" }
@@ -21,6 +24,10 @@ pub fn Span.overlap(self, other: Span) -> Span {
     to: if @to < other.to { @to } else { other.to },
   }
 }
+
+pub fn Span.overlaps(self, other: Span) -> Bool { not @overlap(other).is_backwards() }
+
+pub fn Span.contains(self, other: Span) -> Bool { @from <= other.from and other.to <= @to }
 
 pub fn is_day_before(day: Date, next: Date) -> Bool { time.days_between(day, next) == 1 }
 

@@ -11,6 +11,10 @@ pub type Problem =
   | missing_column(year: Date, column: Text)
   | falling_salary(year: Date, column: Text)
   | nothing_to_restore(year: Date, restored: Date)
+  | backwards_term(year: Date, term: Span)
+  | term_outside_year(year: Span, term: Span)
+  | terms_overlap(year: Date, one: Span, other: Span)
+  | no_working_day(year: Date)
   | no_employment
   | employed_twice(Date)
   | no_grid(Date)
@@ -36,6 +40,12 @@ pub Problem is Shown {
         "in the grid from {year}, a step of column {column} pays less than the one before it"
       :nothing_to_restore(year, restored) =>
         "the year from {year} has no frozen step to restore on {restored}"
+      :backwards_term(year, term) =>
+        "in the year from {year}, the term {term} ends before it starts"
+      :term_outside_year(year, term) => "the term {term} isn't within its year, {year}"
+      :terms_overlap(year, one, other) =>
+        "in the year from {year}, the terms {one} and {other} overlap"
+      :no_working_day(year) => "the calendar of the year from {year} has no working day"
       :no_employment => "the history has no employment"
       :employed_twice(day) => "two spells of employment cover {day}"
       :no_grid(day) => "no school year has a grid for {day}, which is a day of employment"

@@ -3,6 +3,7 @@ import time { Date }
 import ./agreement { Column, Policy, SchoolYear, Terms }
 import ./calendar { Span }
 import ./money { Amount, Money }
+import ./school_calendar { Calendar }
 
 pub fn date(text: Str) -> Date { Date.parse(text) else panic("a test has a bad date") }
 
@@ -35,5 +36,15 @@ pub fn terms() -> Terms {
     columns: [Column { name: "BA" }, Column { name: "MA" }, Column { name: "Lead" }],
     years,
     policy: Policy { protects_pay: true, days_for_step: 180 },
+  }
+}
+
+// Returns 200 working days for the example's first year, from September 2024 to August 2025.
+pub fn first_calendar() -> Calendar {
+  Calendar {
+    terms: [span("2024-09-02", "2024-12-20"), span("2025-01-06", "2025-06-27")],
+    holidays: ["2025-02-17", "2025-04-18", "2025-04-21", "2025-05-26", "2025-06-19"].map(
+      day => date(day)
+    ),
   }
 }

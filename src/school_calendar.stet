@@ -1,0 +1,28 @@
+// The days on which a school year's salary is earned.
+import time { Date }
+import ./calendar { Span }
+import ./problem { Problem }
+
+pub data Calendar { terms: List<Span>, holidays: List<Date> = [] }
+
+// The working days are the Mondays to Fridays in the terms, except holidays.
+pub fn Calendar.is_working_day(self, day: Date) -> Bool {
+  day.weekday() <= 5 and @terms.any(term => term.covers(day)) and not @holidays.has(day)
+}
+
+pub fn Calendar.working_days(self, during: Span) -> List<Date> {
+  during.from.through(during.to).filter(day => @is_working_day(day))
+}
+
+// Fails if a term seems to be mistyped, or if there's no day to earn the year's salary on.
+pub fn Calendar.check(self, year: Span) {
+  for at, term in @terms {
+    if term.is_backwards() { fail Problem.backwards_term(year.from, term) }
+    if not year.contains(term) { fail Problem.term_outside_year(year, term) }
+    if @terms[..at].first_where(other => other.overlaps(term)) is some(other) {
+      fail Problem.terms_overlap(year.from, other, term)
+    }
+  }
+
+  if @working_days(year).is_empty() { fail Problem.no_working_day(year.from) }
+}
