@@ -171,6 +171,7 @@ pub fn correct(case: Case, today: Date) -> Statement {
   proof placements_are_in_highest_column(career, case, placements)
   proof placements_keep_freezes(career, case, placements)
   periods = case.payroll.checked_periods(case.history, today)
+  payroll.check_years(periods, career.agreement.years)
   retirement.check_plan(case.retirement)
 
   protects_pay = case.agreement.policy.protects_pay

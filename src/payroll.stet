@@ -2,6 +2,7 @@
 part proofs/payroll
 
 import time { Date, epoch_day }
+import ./agreement { Year }
 import ./calendar { Span }
 import ./history { History, full_load }
 import ./money { Adjustment, Amount, Money }
@@ -27,6 +28,7 @@ pub data Period {
   back_pay_issued: Adjustment = 0,  // by earlier corrections, for this period
   periods_per_year: PeriodsPerYear? = none,  // if it isn't the payroll's usual number
   is_recess: Bool = false,  // no salary is due, as in the summer of a ten-month payroll
+  school_year: Date? = none,  // the first day of its year, if it overlaps several
 }
 
 pub fn Period.span(self) -> Span { Span { from: @from, to: @to } }
@@ -95,6 +97,23 @@ pub fn Payroll.checked_periods(self, history: History, today: Date) -> List<Peri
 
   if last.to > today { fail Problem.period_not_over(last.span()) }
   periods
+}
+
+// Fails if a period names a year that it isn't in, or if a calendar makes its year matter and it
+// leaves that in doubt.
+pub fn check_years(periods: [Period], years: [Year]) {
+  with_calendars = years.filter(year => year.calendar is not none).map(year => year.span)
+  for period in periods {
+    span = period.span()
+    if period.school_year is some(named) {
+      if not years.any(year => year.span.from == named and span.overlaps(year.span)) {
+        fail Problem.wrong_year(span, named)
+      }
+    } else if with_calendars.first_where(year => span.overlaps(year)) is some(one)
+        and years.any(other => other.span != one and span.overlaps(other.span)) {
+      fail Problem.year_not_chosen(span)
+    }
+  }
 }
 
 // No period is more than three days longer than another, leaving out each recess and each period

@@ -22,6 +22,8 @@ pub type Problem =
   | paid_twice(Date)
   | missing_period(Span)
   | period_not_over(Span)
+  | year_not_chosen(Span)
+  | wrong_year(period: Span, named: Date)
   | repeated_rates(Date)
   | no_rates(Date)
   | unlike_lengths(shortest: Span, longest: Span)
@@ -53,6 +55,11 @@ pub Problem is Shown {
       :paid_twice(day) => "two pay periods cover {day}"
       :missing_period(gap) => "no pay period covers {gap}, which has days of employment"
       :period_not_over(span) => "the pay period {span} ends after today"
+      :year_not_chosen(span) =>
+        "the pay period {span} overlaps more than one school year. Give the first day of its own "
+          + "as its school_year"
+      :wrong_year(period, named) =>
+        "the pay period {period} doesn't overlap a school year that starts on {named}"
       :repeated_rates(day) => "two sets of retirement rates begin on {day}"
       :no_rates(day) => "no retirement rates are in force on {day}"
       :unlike_lengths(shortest, longest) =>
