@@ -1,17 +1,7 @@
-import ./career { Placement }
 import ./history { Load, Spell }
-import ./samples { date }
+import ./samples { date, stretch }
 
 fn period(from: Str, to: Str) -> Period { Period { from: date(from), to: date(to), paid: 0 } }
-
-fn stretch(from: Str, to: Str, salary: Amount, load: Load = 1) -> Stretch {
-  Stretch {
-    from: date(from),
-    to: date(to),
-    placement: Placement { column: "BA", step: 1, salary },
-    load,
-  }
-}
 
 fn monthly(take periods: List<Period> = []) -> Payroll {
   Payroll { periods_per_year: 12, periods, current_salary: 0 }

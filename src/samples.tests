@@ -2,12 +2,24 @@
 import time { Date }
 import ./agreement { Column, Policy, SchoolYear, Terms }
 import ./calendar { Span }
+import ./career { Placement }
+import ./history { Load }
 import ./money { Amount, Money }
 import ./school_calendar { Calendar }
+import ./timeline { Stretch }
 
 pub fn date(text: Str) -> Date { Date.parse(text) else panic("a test has a bad date") }
 
 pub fn span(from: Str, to: Str) -> Span { Span { from: date(from), to: date(to) } }
+
+pub fn stretch(from: Str, to: Str, salary: Amount, load: Load = 1) -> Stretch {
+  Stretch {
+    from: date(from),
+    to: date(to),
+    placement: Placement { column: "BA", step: 1, salary },
+    load,
+  }
+}
 
 // Returns salaries that are 1,200 apart.
 pub fn scale(first: Int, steps: Int) -> List<Amount> {
