@@ -18,8 +18,10 @@ pub fn corrected_pay(proper: Amount, existing: Adjustment, protects_pay: Bool) -
 }
 
 // Pay that has been recovered is no longer there to protect.
+pub fn Account.existing(self) -> Adjustment { @paid + min(@issued, 0) }
+
 pub fn Account.corrected(self, protects_pay: Bool) -> Amount {
-  corrected_pay(@proper, @paid + min(@issued, 0), protects_pay)
+  corrected_pay(@proper, @existing(), protects_pay)
 }
 
 // What a correction adds to `paid`. Under protection it's below 0 only by what has been recovered.
