@@ -12,6 +12,7 @@ import ./history { History }
 import ./money { Amount, Money }
 import ./payroll { Payroll, Period }
 import ./retirement { Contributions, Rates }
+import ./school_years { Reckoning }
 import ./settlement { Account, corrected_pay }
 import ./timeline { Stretch }
 
@@ -24,6 +25,7 @@ pub data Statement {
   today: Today?,  // none if the teacher isn't employed today
   placements: List<Stretch>,
   periods: List<Line>,
+  years: List<YearLine> = [],  // those that have a calendar and overlap a period
   // The sum of the periods' back pay, before contributions. Below 0 it's to be recovered.
   back_pay: Money,
   contributions: Contributions,
@@ -51,6 +53,18 @@ pub data Line {
   already_issued: Money,  // the issued back pay that counts against this period
   back_pay: Money,
   contributions: Contributions,
+}
+
+// One school year's part of a statement.
+pub data YearLine {
+  from: Date,
+  to: Date,
+  working_days: Int,
+  days_worked: Int,  // in any listed period
+  earned: Amount,
+  is_settled: Bool,  // whether its periods are paid by what it earned
+  paid: Money,       // in its own periods
+  back_pay: Money,   // for its own periods
 }
 
 // Replays a teacher's placements up to `today`, and works out what they're owed.
@@ -175,7 +189,8 @@ pub fn correct(case: Case, today: Date) -> Statement {
   retirement.check_plan(case.retirement)
 
   protects_pay = case.agreement.policy.protects_pay
-  (lines, excess_kept) = settled_lines(case, periods, placements)
+  years = school_years.reckon(career, periods, placements, today)
+  (lines, excess_kept) = settled_lines(case, periods, placements, years)
 
   // This comes last, so that any other fault is named first. A wrong date often causes both.
   payroll.check_lengths(periods)
@@ -187,6 +202,7 @@ pub fn correct(case: Case, today: Date) -> Statement {
     }),
     placements,
     periods: lines,
+    years: years.map(year => year_line(year, lines)),
     back_pay: lines.sum(line => line.back_pay),
     contributions: Contributions {
       employee: lines.sum(line => line.contributions.employee),
@@ -208,7 +224,12 @@ fn days_outside(periods: [Period], career: Career, today: Date) -> Int {
 }
 
 // Returns a line for each period, and any excess of issued back pay that the teacher keeps.
-fn settled_lines(case: Case, periods: [Period], placements: [Stretch]) -> (List<Line>, Money) {
+fn settled_lines(
+  case: Case,
+  periods: [Period],
+  placements: [Stretch],
+  years: [Reckoning],
+) -> (List<Line>, Money) {
   spec protects = case.agreement.policy.protects_pay
   claim succeeds == have_rates(periods, case.retirement)
   claim if succeeds {
@@ -232,7 +253,7 @@ fn settled_lines(case: Case, periods: [Period], placements: [Stretch]) -> (List<
 
   claim if succeeds { are_paid_by(result.0, periods, case.payroll, placements) }
 
-  accounts = periods.map(period => Account {
+  var accounts = periods.map(period => Account {
     proper: case.payroll.proper_pay(period, placements),
     paid: period.paid,
     issued: period.back_pay_issued,
@@ -242,6 +263,7 @@ fn settled_lines(case: Case, periods: [Period], placements: [Stretch]) -> (List<
     case.payroll.is_proper_pay(account.proper, periods[index], placements)
   }
 
+  school_years.share_dues(edit accounts, years)
   protects_pay = case.agreement.policy.protects_pay
   settled = settlement.settle(accounts, case.payroll.lump_sums_issued, protects_pay)
 
@@ -274,5 +296,18 @@ fn line_for(case: Case, period: Period, account: Account, back_pay: Money) -> Li
     already_issued: corrected - period.paid - back_pay,
     back_pay,
     contributions: retirement.rates_on(case.retirement, period.to).contributions(back_pay),
+  }
+}
+
+fn year_line(year: Reckoning, lines: [Line]) -> YearLine {
+  YearLine {
+    from: year.span.from,
+    to: year.span.to,
+    working_days: year.earnings.working_days,
+    days_worked: year.earnings.days_worked,
+    earned: year.earnings.earned,
+    is_settled: year.due is not none,
+    paid: year.own.sum(index => lines[index].paid),
+    back_pay: year.own.sum(index => lines[index].back_pay),
   }
 }

@@ -132,6 +132,11 @@ pub fn History.days_employed(self, during: Span) -> Int {
   @employment.sum(spell => spell.span().overlap(during).days())
 }
 
+// Returns the part of each spell that's in a span, if it has one.
+pub fn History.spans_in(self, during: Span) -> List<Span> {
+  @employment.map(spell => spell.span().overlap(during)).filter(span => not span.is_backwards())
+}
+
 // Says whether the teacher has qualified by then for a column that guarantees a raise.
 pub spec fn History.is_promoted(self, columns: [Column], day: Date) -> Bool {
   any held in @qualifications {

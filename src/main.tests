@@ -125,7 +125,7 @@ test "each figure has its own name in JSON" with scenarios {
         `{"from":"2025-10-01","to":"2025-10-31","proper":2400.00,"corrected":2400.00,`,
         `"paid":2000.00,"already_issued":150.00,"back_pay":250.00,`,
         `"contributions":{"employee":20.00,"employer":25.00}}],`,
-        `"back_pay":250.00,"contributions":{"employee":20.00,"employer":25.00},`,
+        `"years":[],"back_pay":250.00,"contributions":{"employee":20.00,"employer":25.00},`,
         `"excess_kept":0.00,"days_outside_periods":3}`,
         "\n",
       ].join("")

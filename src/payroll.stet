@@ -33,6 +33,12 @@ pub data Period {
 
 pub fn Period.span(self) -> Span { Span { from: @from, to: @to } }
 
+// Once `check_years` has passed, a period that belongs to a year with a calendar belongs to no
+// other.
+pub fn Period.belongs_to(self, year: Span) -> Bool {
+  @span().overlaps(year) and (@school_year else year.from) == year.from
+}
+
 // No day is in two periods, and none ends after today.
 pub spec fn are_in_order(periods: [Period], today: Date) -> Bool {
   opaque
