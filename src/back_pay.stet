@@ -189,7 +189,7 @@ pub fn correct(case: Case, today: Date) -> Statement {
   retirement.check_plan(case.retirement)
 
   protects_pay = case.agreement.policy.protects_pay
-  years = school_years.reckon(career, periods, placements, today)
+  years = school_years.reckon(career, periods, placements, case.payroll.deferred_pay, today)
   (lines, excess_kept) = settled_lines(case, periods, placements, years)
 
   // This comes last, so that any other fault is named first. A wrong date often causes both.

@@ -176,6 +176,13 @@ test "issued back pay that's given twice, as null or out of range is refused" wi
   })
 }
 
+test "deferred pay below 0 is refused" with scenarios {
+  with_tool(() => {
+    expect run_changed(`"lump_sums_issued"`, `"deferred_pay": -0.01, "lump_sums_issued"`)
+      == refusal(`"payroll.deferred_pay": must be 0 to 10000000000`)
+  })
+}
+
 fn example_case() -> Case { json.decode_strict<Case>(example()) }
 
 fn period(from: Str, to: Str, paid: Amount) -> Period {

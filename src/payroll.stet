@@ -19,6 +19,8 @@ pub data Payroll {
   current_salary: Amount,
   // The total of the back pay that has been issued for no period in particular.
   lump_sums_issued: Amount = 0,
+  // Earned pay that's held for later paychecks of the last period's year. Even 0 settles that year.
+  deferred_pay: Amount? = none,
 }
 
 pub data Period {

@@ -1,6 +1,7 @@
 // The reasons for refusing a case. Nothing is guessed, since a guess would change someone's pay.
 import time { Date }
 import ./calendar { Span }
+import ./money { Amount }
 
 pub type Problem =
   | backwards(Span)
@@ -26,6 +27,9 @@ pub type Problem =
   | wrong_year(period: Span, named: Date)
   | repeated_rates(Date)
   | no_rates(Date)
+  | deferred_without_calendar(last_period: Span)
+  | deferred_from_midyear(year: Date)
+  | deferred_not_earned(year: Date, earned: Amount)
   | unlike_lengths(shortest: Span, longest: Span)
 
 pub Problem is Shown {
@@ -62,6 +66,12 @@ pub Problem is Shown {
         "the pay period {period} doesn't overlap a school year that starts on {named}"
       :repeated_rates(day) => "two sets of retirement rates begin on {day}"
       :no_rates(day) => "no retirement rates are in force on {day}"
+      :deferred_without_calendar(period) =>
+        "deferred_pay is given, but the last pay period, {period}, doesn't belong to a school year "
+          + "with a calendar"
+      :deferred_from_midyear(year) =>
+        "deferred_pay is given, but the year from {year} has employment before the first pay period"
+      :deferred_not_earned(year, earned) => "deferred_pay is more than the {earned.text().with_commas()} that the year from {year} has earned"
       :unlike_lengths(shortest, longest) =>
         "the pay periods {with_days(shortest)} and {with_days(longest)} differ in length by more "
           + "than 3 days. List the payroll's whole period, or give an odd period its own "

@@ -249,3 +249,68 @@ test "a year with no period of its own has a row, and isn't settled" {
     back_pay: 0,
   }
 }
+
+test "deferred pay settles an unfinished year, and comes off its due" {
+  var case = autumn()
+  case.payroll.deferred_pay = 3200
+  found = statement(case, "2025-01-08")
+  expect found.years.map(year => (year.earned, year.is_settled)) == [(20_640, true)]
+  expect found.back_pay == 1440
+  expect owed(found) == times(3, 300) + [540]
+
+  case.payroll.deferred_pay = 0
+  expect statement(case, "2025-01-08").back_pay == 4640
+}
+
+test "deferred pay can be all that the year earned, but no more" {
+  var case = autumn()
+  case.payroll.deferred_pay = 20_640
+  expect statement(case, "2025-01-08").periods.all(line => line.proper == 0)
+  case.payroll.deferred_pay = 20_640.01
+  expect refusal(case, "2025-01-08")
+    == "deferred_pay is more than the 20,640.00 that the year from 2024-09-01 has earned"
+}
+
+test "deferred pay is only for the last period's year, which needs a calendar" {
+  var case = first_year()
+  case.payroll.periods.push(whole_example().payroll.periods[12])
+  case.payroll.deferred_pay = 0
+  expect refusal(case, "2025-10-15")
+    == "deferred_pay is given, but the last pay period, 2025-09-01 to 2025-09-30, doesn't belong "
+      + "to a school year with a calendar"
+
+  // September is half of this calendar, and the salary is 52,800.
+  case.agreement.years[1].calendar = Calendar { terms: [span("2025-09-29", "2025-10-02")] }
+  case.payroll.deferred_pay = 22_000
+  expect owed(statement(case, "2025-10-15")) == times(13, 300)
+}
+
+test "deferred pay follows the year that the last period chooses" {
+  var case = fortnights()
+  case.payroll.deferred_pay = 100
+  case.payroll.periods[26].school_year = date("2025-09-01")
+  expect statement(case) fails :deferred_without_calendar(_)
+  case.payroll.periods[26].school_year = date("2024-09-01")
+  expect statement(case).periods.sum(line => line.proper) == 51_500
+}
+
+test "deferred pay is refused if its year's employment began before the first period" {
+  var case = autumn()
+  case.payroll.deferred_pay = 0
+  case.payroll.periods[0].from = date("2024-09-02")
+  expect refusal(case)
+    == "deferred_pay is given, but the year from 2024-09-01 has employment before the first pay period"
+
+  case.history.employment[0].from = date("2024-09-02")
+  expect refusal(case) == "accepted"
+}
+
+test "periods of unlike lengths are named only after the faults of a year" {
+  var case = autumn()
+  case.payroll.periods[3].to = date("2024-12-20")
+  expect statement(case) fails :unlike_lengths(_, _)
+  case.payroll.deferred_pay = 30_000
+  expect statement(case) fails :deferred_not_earned(_, _)
+  case.payroll.periods[0].school_year = date("2025-09-01")
+  expect statement(case) fails :wrong_year(_, _)
+}
