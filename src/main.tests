@@ -132,6 +132,37 @@ test "each figure has its own name in JSON" with scenarios {
   })
 }
 
+const june_leaver: [u8] = embed "../examples/june_leaver.json"
+
+test "the June leaver's case has a table of years, before the summary" with scenarios {
+  with_tool(() => {
+    printed = run_command("--today 2025-09-15", input: june_leaver.utf8_lossy()).stdout
+    expect printed.split_text("\n\n").list()[2].lines() == [
+      "From        To          Working days  Days worked     Earned  Settled       Paid  Back pay",
+      "2024-09-01  2025-08-31           200          200  51,600.00  yes      48,000.00  3,600.00",
+    ]
+    expect summary(printed)[0] == "Back pay owed 3,600.00"
+  })
+}
+
+// The two periods have 45 of the 50 working days: 22 at 50,400, and 23 at half of 57,600.
+test "each figure of a year has its own heading, and its own name in JSON" with scenarios {
+  with_tool(() => {
+    input = small_case.replace(
+      `"grid"`,
+      `"calendar": {"terms": [{"from": "2025-09-01", "to": "2025-11-07"}]}, "grid"`,
+    )
+    expect run_command("--today 2025-11-03", input: input).stdout.lines()[8..10] == [
+      "From        To          Working days  Days worked     Earned  Settled      Paid  Back pay",
+      "2025-09-01  2026-08-31            50           45  35,424.00  no       6,300.00    250.00",
+    ]
+    expect run_command("--today 2025-11-03 --json", input: input).stdout.contains(
+      `"years":[{"from":"2025-09-01","to":"2026-08-31","working_days":50,"days_worked":45,`
+        + `"earned":35424.00,"is_settled":false,"paid":6300.00,"back_pay":250.00}],`
+    )
+  })
+}
+
 test "the summary says what's protected, kept or recovered, and if the teacher has left"
     with scenarios {
   with_tool(() => {
@@ -173,6 +204,16 @@ test "issued back pay that's given twice, as null or out of range is refused" wi
       == refusal(`"payroll.lump_sums_issued": is null`)
     expect run_changed(`_issued": 2000`, `_issued": ` + each("-0.01", "10000000000.01"))
       == refusal(`"payroll.lump_sums_issued": must be 0 to 10000000000`)
+  })
+}
+
+// Skipping misspelled holidays would make them working days.
+test "a calendar with a field that isn't known is refused" with scenarios {
+  with_tool(() => {
+    input = june_leaver.utf8_lossy().replace("holidays", "holiday")
+    expect run_command("--today 2025-09-15", input: input) == refusal(
+      `"agreement.years[0].calendar": line 14: holiday isn't allowed here. Did you mean holidays?`
+    )
   })
 }
 

@@ -1,11 +1,14 @@
 // Writes a statement for a person to read.
 import unicode { Align }
-import ./back_pay { Line, Statement }
+import ./back_pay { Line, Statement, YearLine }
 import ./money { Money }
 import ./timeline { Stretch }
 
 pub fn text(statement: Statement) -> Text {
-  [placements(statement.placements), periods(statement.periods), summary(statement)].join("\n")
+  var tables: List<Text> = [placements(statement.placements), periods(statement.periods)]
+  if not statement.years.is_empty() { tables.push(years(statement.years)) }
+  tables.push(summary(statement))
+  tables.join("\n")
 }
 
 fn placements(stretches: [Stretch]) -> Text {
@@ -44,6 +47,26 @@ fn periods(lines: [Line]) -> Text {
   }
 
   unicode.format_table(rows, [Align.left, Align.left] + List.filled(7, Align.right))
+}
+
+fn years(lines: [YearLine]) -> Text {
+  var rows: List<List<Text>> = [
+    ["From", "To", "Working days", "Days worked", "Earned", "Settled", "Paid", "Back pay"],
+  ]
+  for line in lines {
+    rows.push([
+      "{line.from}",
+      "{line.to}",
+      "{line.working_days}",
+      "{line.days_worked}",
+      amount(line.earned),
+      if line.is_settled { "yes" } else { "no" },
+      amount(line.paid),
+      amount(line.back_pay),
+    ])
+  }
+
+  unicode.format_table(rows, [:left, :left, :right, :right, :right, :left, :right, :right])
 }
 
 fn summary(statement: Statement) -> Text {
