@@ -1,10 +1,13 @@
-// Sends generated cases through `correct`, with breaks, loads, lump sums and recoveries together.
+// Sends generated cases through `correct`, with breaks, loads, lump sums, recoveries and calendars
+// together.
 import random
-import ./back_pay { Case, Line, Statement, Today, correct }
+import ./back_pay { Case, Line, Statement, Today, YearLine, correct }
+import ./calendar { Span }
 import ./history { Load, Spell }
 import ./money { Amount, Money }
 import ./payroll { Payroll, Period, PeriodsPerYear }
 import ./retirement { Contributions, Rate, Rates }
+import ./school_calendar { Calendar }
 import ./worlds { Day, Few, World, on }
 
 // Payments differ from the proper ones by little, so that they often cancel out or tie.
@@ -17,7 +20,14 @@ data DrawnPeriod {
   issued: Cents?,
   periods_per_year: PeriodsPerYear?,
   is_recess: (Bool, Bool),  // only if both are true
+  chooses_later_year: Bool,
 }
+
+type SchoolDay = term | new_term | holiday | vacation
+type DrawnCalendar = [SchoolDay; 4]
+
+// Deferred pay is either a little, or all but a little of what was earned.
+type Deferral = held(LumpCents) | left(LumpCents)
 
 data Drawn {
   world: World,
@@ -31,6 +41,10 @@ data Drawn {
   salary_overpaid: Cents,
   first_rates: (Rate, Rate),
   later_rates: [(Day, Rate, Rate); 3],
+  calendars: [DrawnCalendar?; 6],
+  deferral: Deferral?,
+  // Whether a settled year's last paycheck brings its total near the due, so that little is shared.
+  evens_out: Bool,
 }
 
 // It's late enough for one period to have ended.
@@ -84,6 +98,109 @@ fn Drawn.current_salary(self) -> Amount {
   @world.model_placement(@today()).salary + Money.units(@salary_overpaid)
 }
 
+// Returns the drawn case with all its calendars, and then with none.
+fn Drawn.each_way(self) -> Drawn { each(self, Drawn { ..self, calendars: [none; 6] }) }
+
+// Day 0 is a Thursday.
+fn Drawn.is_working_day(self, day: Int) -> Bool {
+  (day + 3) % 7 < 5 and @calendars[day / 4] is some(days) and days[day % 4] is :term | :new_term
+}
+
+// A year that was drawn with no working day gets no calendar.
+fn Drawn.working_days(self, year: Int) -> List<Int> {
+  [0, 1, 2, 3].map(day => 4 * year + day).filter(day => @is_working_day(day))
+}
+
+fn Drawn.has_calendar(self, year: Int) -> Bool { not @working_days(year).is_empty() }
+
+fn Drawn.calendar(self, year: Int) -> Calendar? {
+  if not @has_calendar(year) { return none }
+
+  days = try @calendars[year]
+  var calendar = Calendar { terms: [] }
+  for at, kind in days {
+    day = on(4 * year + at)
+    if kind == :vacation { continue }
+    if kind == :holiday { calendar.holidays.push(day) }
+    if at == 0 or kind == :new_term or days[at - 1] == :vacation {
+      calendar.terms.insert(0, Span { from: day, to: day })
+    }
+
+    calendar.terms[0].to = day
+  }
+
+  calendar
+}
+
+fn year_of(first: Int, last: Int, period: DrawnPeriod) -> Int {
+  if period.chooses_later_year { last / 4 } else { first / 4 }
+}
+
+// Returns the positions of a year's own periods.
+fn Drawn.own(self, year: Int) -> List<Int> {
+  var own = List<Int>()
+  for index, (first, last, period) in @spans() {
+    if year_of(first, last, period) == year { own.push(index) }
+  }
+
+  own
+}
+
+fn Drawn.is_listed(self, day: Int) -> Bool { @spans().any(span => span.0 <= day <= span.1) }
+
+fn Drawn.days_worked(self, year: Int) -> List<Int> {
+  @working_days(year).filter(day => @is_employed(day) and @is_listed(day))
+}
+
+// In cents.
+fn Drawn.earned(self, year: Int) -> Int {
+  total =
+    @days_worked(year).sum(day => @world.model_placement(day).salary.units * @loads[day / 6].units)
+  nearest(total, 10_000 * @working_days(year).size)
+}
+
+// Returns the year and the cents. None is given where it would be refused.
+fn Drawn.deferred(self) -> (Int, Int)? {
+  deferral = try @deferral
+  (first, last, period) = try @spans().last()
+  year = year_of(first, last, period)
+  if not @has_calendar(year) { return none }
+  for day in 4 * year..@spans()[0].0 {
+    if @is_employed(day) { return none }
+  }
+
+  match deferral {
+    :held(cents) => (year, min(cents, @earned(year)))
+    :left(cents) => (year, max(@earned(year) - cents, 0))
+  }
+}
+
+// In cents, or none if the year isn't settled.
+fn Drawn.due(self, year: Int) -> Int? {
+  if @deferred() is some((held_in, cents)) and held_in == year { return @earned(year) - cents }
+  if not @has_calendar(year) or @own(year).is_empty() or 4 * year + 3 > @today() { return none }
+  for day in 4 * year..4 * year + 4 {
+    if @is_employed(day) and not @is_listed(day) { return none }
+  }
+
+  @earned(year)
+}
+
+// What each period paid, in cents.
+fn Drawn.paychecks(self) -> List<Int> {
+  spans = @spans()
+  var paid =
+    spans.map(((first, last, period)) => max(@model_pay(first, last, period) + period.overpaid, 0))
+  for year in 0..6 {
+    if @evens_out and @due(year) is some(due) and @own(year).last() is some(last) {
+      others = @own(year).sum(index => paid[index]) - paid[last]
+      paid[last] = max(due - others + spans[last].2.overpaid, 0)
+    }
+  }
+
+  paid
+}
+
 fn Drawn.case(self) -> Case {
   var case = Case {
     agreement: @world.terms(),
@@ -94,20 +211,25 @@ fn Drawn.case(self) -> Case {
       periods: [],
       current_salary: @current_salary(),
       lump_sums_issued: Money.units(@lump_sums),
+      deferred_pay: @deferred().map(((_, cents)) => Amount(Money.units(cents))),
     },
   }
 
   case.agreement.policy.protects_pay = @protects_pay
   case.history.employment = @spells()
   for day in 0..24 { case.retirement.push_unique(@rates_on(day)) }
-  for (first, last, period) in @spans() {
+  for index, edit year in case.agreement.years { year.calendar = @calendar(index) }
+  paychecks = @paychecks()
+  for index, (first, last, period) in @spans() {
+    has_to_choose = first / 4 != last / 4 and (@has_calendar(first / 4) or @has_calendar(last / 4))
     case.payroll.periods.push(Period {
       from: on(first),
       to: on(last),
-      paid: Money.units(max(@model_pay(first, last, period) + period.overpaid, 0)),
+      paid: Money.units(paychecks[index]),
       back_pay_issued: Money.units(period.issued else 0),
       periods_per_year: period.periods_per_year,
       is_recess: period.is_recess == (true, true),
+      school_year: if has_to_choose { on(4 * year_of(first, last, period)) } else { none },
     })
   }
 
@@ -134,12 +256,42 @@ fn Drawn.model_pay(self, first: Int, last: Int, period: DrawnPeriod) -> Int {
   nearest(total, 10_000 * (last - first + 1) * (period.periods_per_year else @periods_per_year))
 }
 
+// Each period's pay by the grid, in cents. Each move goes to the first period that a rule names.
+fn Drawn.model_shares(self) -> List<Int> {
+  spans = @spans()
+  paychecks = @paychecks()
+  usual = spans.map(((first, last, period)) => @model_pay(first, last, period))
+  var pay = copy usual
+  for year in 0..6 {
+    due = @due(year) else continue
+    own = @own(year)
+    for at in own {
+      pay[at] = max(paychecks[at] + min(spans[at].2.issued else 0, 0), 0)
+    }
+
+    loop {
+      lacking = due - own.sum(at => pay[at])
+      if lacking == 0 { break }
+      if own.first_where(at => (usual[at] - pay[at]).sign() == lacking.sign()) is some(oldest) {
+        pay[oldest] += lacking.sign() * min(lacking.abs(), (usual[oldest] - pay[oldest]).abs())
+      } else {
+        latest = own.last_where(at => lacking > 0 or pay[at] > 0) else panic("a due is at least 0")
+        pay[latest] = max(pay[latest] + lacking, 0)
+      }
+    }
+  }
+
+  pay
+}
+
 // Returns the lines, and the excess that's kept. Issued back pay is moved a cent at a time.
 fn Drawn.model_lines(self) -> (List<Line>, Money) {
   var lines = List<Line>(), loose_cents: Int = @lump_sums
-  for (first, last, period) in @spans() {
-    proper = @model_pay(first, last, period)
-    paid = max(proper + period.overpaid, 0)
+  shares = @model_shares()
+  paychecks = @paychecks()
+  for index, (first, last, period) in @spans() {
+    proper = shares[index]
+    paid = paychecks[index]
     var issued: Int = period.issued else 0
     recovered = max(-issued, 0)
     corrected = if @protects_pay and paid - recovered > proper { paid - recovered } else { proper }
@@ -184,6 +336,21 @@ fn Drawn.model_lines(self) -> (List<Line>, Money) {
   (lines, kept)
 }
 
+fn Drawn.model_years(self, lines: [Line]) -> List<YearLine> {
+  [0, 1, 2, 3, 4, 5]
+    .filter(year => @has_calendar(year) and [0, 1, 2, 3].any(day => @is_listed(4 * year + day)))
+    .map(year => YearLine {
+      from: on(4 * year),
+      to: on(4 * year + 3),
+      working_days: @working_days(year).size,
+      days_worked: @days_worked(year).size,
+      earned: Money.units(@earned(year)),
+      is_settled: @due(year) is not none,
+      paid: @own(year).sum(index => lines[index].paid),
+      back_pay: @own(year).sum(index => lines[index].back_pay),
+    })
+}
+
 fn Drawn.model_today(self) -> Today? {
   if not @is_employed(@today()) { return none }
   placement = @world.model_placement(@today())
@@ -193,12 +360,14 @@ fn Drawn.model_today(self) -> Today? {
 
 fn Drawn.statement(self, case: Case) -> Statement { correct(case, on(@today())) }
 
-test "a whole statement is what a model gives" (drawn: Drawn) {
+test "a whole statement is what a model gives" (both: Drawn) {
+  drawn = both.each_way()
   found = drawn.statement(drawn.case())
   (lines, kept) = drawn.model_lines()
   expect found.as_of == on(drawn.today())
   expect found.today == drawn.model_today()
   expect found.periods == lines
+  expect found.years == drawn.model_years(lines)
   expect found.excess_kept == kept
   expect found.back_pay == lines.sum(line => line.back_pay)
   expect found.contributions.employee == lines.sum(line => line.contributions.employee)
@@ -222,7 +391,8 @@ test "a whole statement is what a model gives" (drawn: Drawn) {
   expect found.days_outside_periods == days_outside
 }
 
-test "once a statement has been paid, the next one owes nothing" (drawn: Drawn) {
+test "once a statement has been paid, the next one owes nothing" (both: Drawn) {
+  drawn = both.each_way()
   var case = drawn.case()
   first = drawn.statement(case)
   for index, line in first.periods { case.payroll.periods[index].back_pay_issued += line.back_pay }
@@ -233,7 +403,8 @@ test "once a statement has been paid, the next one owes nothing" (drawn: Drawn) 
   expect second.excess_kept == first.excess_kept
 }
 
-test "the order in which a case lists things changes nothing" (drawn: Drawn, seed: u64) {
+test "the order in which a case lists things changes nothing" (both: Drawn, seed: u64) {
+  drawn = both.each_way()
   var case = drawn.case(), rng = random.new(seed)
   rng.shuffle(edit case.agreement.years)
   rng.shuffle(edit case.retirement)
@@ -244,10 +415,34 @@ test "the order in which a case lists things changes nothing" (drawn: Drawn, see
   expect drawn.statement(case) == drawn.statement(drawn.case())
 }
 
-test "recognizing more experience never lowers the back pay" (drawn: Drawn, credit: (Few, Day?)) {
+test "recognizing more experience never lowers the back pay" (both: Drawn, credit: (Few, Day?)) {
+  drawn = both.each_way()
   var better = copy drawn.world, case = drawn.case()
   before = drawn.statement(case)
   better.credits.push(credit)
   case.history.prior_experience = better.history().prior_experience
   expect drawn.statement(case).back_pay >= before.back_pay
+}
+
+test "moving pay between a settled year's paychecks doesn't change what's owed" (
+  drawn: Drawn,
+  seed: u64,
+) {
+  var case = drawn.case(), rng = random.new(seed)
+  for edit period in case.payroll.periods {
+    period.back_pay_issued = max(period.back_pay_issued, 0)
+  }
+
+  before = drawn.statement(case)
+  for year in 0..6 {
+    if drawn.due(year) is none { continue }
+    own = drawn.own(year)
+    from = own[rng.below(own.size)]
+    moved = Money.units(rng.below(case.payroll.periods[from].paid.units + 1))
+    case.payroll.periods[from].paid -= moved
+    case.payroll.periods[own[rng.below(own.size)]].paid += moved
+  }
+
+  after = drawn.statement(case)
+  expect (after.back_pay, after.excess_kept) == (before.back_pay, before.excess_kept)
 }
