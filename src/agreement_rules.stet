@@ -56,6 +56,7 @@ pub spec fn SchoolYear.is_valid(self, columns: [Column]) -> Bool {
   opaque
   @from <= @to
     and (if @restored_from is some(restored) { @is_frozen and @from <= restored })
+    and (if @calendar is some(calendar) { calendar.is_valid(@from, @to) })
     and (every name, _ in @grid {
       any column in columns { column.name == name }
     })
@@ -94,6 +95,7 @@ pub spec fn Year.is_read_from(self, written: SchoolYear, columns: [Column]) -> B
     and @span.to == written.to
     and @is_frozen == written.is_frozen
     and @restored_from == written.restored_from
+    and @calendar == written.calendar
     and @scales.size == columns.size
     and every index, column in columns {
       written.grid.get(column.name) is some(salaries) and @scales[index] == salaries
