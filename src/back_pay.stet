@@ -3,7 +3,7 @@ part promises, proofs/back_pay
 
 import json { Json }
 import time { Date }
-import ./agreement { Agreement, Column, Terms }
+import ./agreement { Agreement, Column, SchoolYear, Terms }
 import ./calendar { Span }
 import ./career {
   Career, Placement, column_is_highest, steps_come_yearly, steps_keep_to_experience,
@@ -14,6 +14,7 @@ import ./payroll { Payroll, Period }
 import ./retirement { Contributions, Rates }
 import ./school_years { Reckoning }
 import ./settlement { Account, corrected_pay }
+import ./sharing
 import ./timeline { Stretch }
 
 pub data Case { agreement: Terms, retirement: List<Rates>, history: History, payroll: Payroll }
@@ -72,8 +73,12 @@ pub fn correct(case: Case, today: Date) -> Statement {
   spec protects = case.agreement.policy.protects_pay
   spec periods_in_order = case.payroll.periods_in_order()
 
-  // A valid case is never refused, and no other gets a statement.
-  claim succeeds == is_valid(case, today)
+  // A valid case is never refused, and no other gets a statement. Whether deferred pay was earned
+  // depends on the placements, which are those that a statement lists.
+  spec replayed = timeline.replay(Career.new(Agreement.new(case.agreement), case.history), today)
+  claim succeeds
+    == (is_valid(case, today) and (case.payroll.deferred_pay is none or may_defer(case, replayed)))
+  claim if succeeds { result.placements == replayed }
 
   // Each day of employment so far has exactly one placement, and no other day has any.
   claim if succeeds {
@@ -132,10 +137,28 @@ pub fn correct(case: Case, today: Date) -> Statement {
     counts_days_outside(result.days_outside_periods, periods_in_order, case.history, today)
   }
 
-  // By the grid, it pays for just the days that were worked in it, at each one's salary and load.
+  // By the grid, it pays for just the days that were worked in it, at each one's salary and load,
+  // unless its year is settled.
   claim if succeeds { timeline.have_loads_of(result.placements, case.history) }
+  claim if succeeds { are_paid_by(result.periods, case, result.placements, today) }
+
+  // A settled year's pay by the grid adds up to what was earned, less any deferred pay.
   claim if succeeds {
-    are_paid_by(result.periods, periods_in_order, case.payroll, result.placements)
+    add_up_to_dues(result.periods, case, result.placements, today)
+  }
+
+  claim if succeeds {
+    share_dues_in_order(result.periods, case, result.placements, today)
+  }
+
+  // Nobody gets a settled year's due and keeps its large paychecks on top.
+  claim if succeeds {
+    pay_dues_once(result.periods, case, result.placements, today)
+  }
+
+  // Each year that has a calendar and overlaps a period has one row, with its own figures.
+  claim if succeeds {
+    are_year_lines_for(result.years, result.periods, case, result.placements, today)
   }
 
   // All the back pay that was issued is subtracted.
@@ -184,16 +207,29 @@ pub fn correct(case: Case, today: Date) -> Statement {
   proof placements_are_on_grid(career, case.agreement, placements)
   proof placements_are_in_highest_column(career, case, placements)
   proof placements_keep_freezes(career, case, placements)
+  proof years_are_as_written(career, case, placements)
   periods = case.payroll.checked_periods(case.history, today)
   payroll.check_years(periods, career.agreement.years)
   retirement.check_plan(case.retirement)
 
   protects_pay = case.agreement.policy.protects_pay
   years = school_years.reckon(career, periods, placements, case.payroll.deferred_pay, today)
-  (lines, excess_kept) = settled_lines(case, periods, placements, years)
+  proof school_years.years_share_no_period(
+    years, career.agreement.years, case.history, periods, placements, case.payroll.deferred_pay,
+    today,
+  )
+  proof reckonings_are_as_written(years, career, case, placements, today)
+  var accounts = usual_accounts(case.payroll, periods, placements)
+  spec usual = accounts
+  school_years.share_dues(edit accounts, years)
+  (lines, excess_kept) = settled_lines(case, periods, accounts)
+  proof lines_are_paid(lines, accounts, usual, years, case, placements, today)
+  proof dues_are_paid_once(lines, usual, case, placements, today)
 
   // This comes last, so that any other fault is named first. A wrong date often causes both.
   payroll.check_lengths(periods)
+  year_lines = years.map(year => year_line(year, lines))
+  proof year_lines_are_right(year_lines, years, lines, case, placements, today)
   Statement {
     as_of: today,
     today: career.placement_on(today).map(placement => Today {
@@ -202,7 +238,7 @@ pub fn correct(case: Case, today: Date) -> Statement {
     }),
     placements,
     periods: lines,
-    years: years.map(year => year_line(year, lines)),
+    years: year_lines,
     back_pay: lines.sum(line => line.back_pay),
     contributions: Contributions {
       employee: lines.sum(line => line.contributions.employee),
@@ -223,13 +259,21 @@ fn days_outside(periods: [Period], career: Career, today: Date) -> Int {
     - periods.sum(period => history.days_employed(period.span()))
 }
 
+// Returns an account for each period, in which its pay by the grid is its usual share.
+fn usual_accounts(payroll: Payroll, periods: [Period], placements: [Stretch]) -> List<Account> {
+  claim are_usual(result, periods, payroll, placements)
+
+  periods.map(period => Account {
+    proper: payroll.proper_pay(period, placements),
+    paid: period.paid,
+    issued: period.back_pay_issued,
+  })
+}
+
 // Returns a line for each period, and any excess of issued back pay that the teacher keeps.
-fn settled_lines(
-  case: Case,
-  periods: [Period],
-  placements: [Stretch],
-  years: [Reckoning],
-) -> (List<Line>, Money) {
+fn settled_lines(case: Case, periods: [Period], accounts: [Account]) -> (List<Line>, Money) {
+  proved require are_accounts_for(accounts, periods)
+
   spec protects = case.agreement.policy.protects_pay
   claim succeeds == have_rates(periods, case.retirement)
   claim if succeeds {
@@ -251,19 +295,11 @@ fn settled_lines(
     every line in result.0 { line.contributes_by(case.retirement) }
   }
 
-  claim if succeeds { are_paid_by(result.0, periods, case.payroll, placements) }
-
-  var accounts = periods.map(period => Account {
-    proper: case.payroll.proper_pay(period, placements),
-    paid: period.paid,
-    issued: period.back_pay_issued,
-  })
-
-  prove every index, account in accounts {
-    case.payroll.is_proper_pay(account.proper, periods[index], placements)
+  claim if succeeds {
+    result.0.size == accounts.size
+      and every index, line in result.0 { line.proper == accounts[index].proper }
   }
 
-  school_years.share_dues(edit accounts, years)
   protects_pay = case.agreement.policy.protects_pay
   settled = settlement.settle(accounts, case.payroll.lump_sums_issued, protects_pay)
 
@@ -300,6 +336,8 @@ fn line_for(case: Case, period: Period, account: Account, back_pay: Money) -> Li
 }
 
 fn year_line(year: Reckoning, lines: [Line]) -> YearLine {
+  claim shows(result, year, lines)
+
   YearLine {
     from: year.span.from,
     to: year.span.to,

@@ -25,7 +25,8 @@ pub fn Span.overlap(self, other: Span) -> Span {
   }
 }
 
-pub fn Span.overlaps(self, other: Span) -> Bool { not @overlap(other).is_backwards() }
+// This is for spans that aren't backwards.
+pub fn Span.overlaps(self, other: Span) -> Bool { @from <= other.to and other.from <= @to }
 
 pub fn Span.contains(self, other: Span) -> Bool { @from <= other.from and other.to <= @to }
 

@@ -134,6 +134,12 @@ pub fn History.days_employed(self, during: Span) -> Int {
 
 // Returns the part of each spell that's in a span, if it has one.
 pub fn History.spans_in(self, during: Span) -> List<Span> {
+  claim every span in result { span.from <= span.to }
+  claim every day: Date {
+    (any span in result { span.from <= day <= span.to })
+      == (during.from <= day <= during.to and @is_employed(day))
+  }
+
   @employment.map(spell => spell.span().overlap(during)).filter(span => not span.is_backwards())
 }
 

@@ -35,9 +35,18 @@ pub data Period {
 
 pub fn Period.span(self) -> Span { Span { from: @from, to: @to } }
 
+pub spec fn Period.overlaps(self, year: Span) -> Bool { @from <= year.to and year.from <= @to }
+
+// It overlaps the year, and doesn't name another.
+pub spec fn Period.has_year(self, year: Span) -> Bool {
+  @overlaps(year) and if @school_year is some(named) { named == year.from }
+}
+
 // Once `check_years` has passed, a period that belongs to a year with a calendar belongs to no
 // other.
 pub fn Period.belongs_to(self, year: Span) -> Bool {
+  claim result == @has_year(year)
+
   @span().overlaps(year) and (@school_year else year.from) == year.from
 }
 
@@ -107,9 +116,26 @@ pub fn Payroll.checked_periods(self, history: History, today: Date) -> List<Peri
   periods
 }
 
+pub spec fn Period.has_clear_year(self, years: [Year]) -> Bool {
+  opaque
+  if @school_year is not none {
+    return any year in years { @has_year(year.span) }
+  }
+
+  every one in years {
+    every other in years {
+      if one.calendar is not none and @overlaps(one.span) and @overlaps(other.span) {
+        one.span == other.span
+      }
+    }
+  }
+}
+
 // Fails if a period names a year that it isn't in, or if a calendar makes its year matter and it
 // leaves that in doubt.
 pub fn check_years(periods: [Period], years: [Year]) {
+  claim succeeds == every period in periods { period.has_clear_year(years) }
+
   with_calendars = years.filter(year => year.calendar is not none).map(year => year.span)
   for period in periods {
     span = period.span()

@@ -2,13 +2,14 @@
 // statement as it's returned, and none of it runs.
 part of back_pay
 
-// These are all the reasons for refusing a case.
+// With `may_defer`, these are all the reasons for refusing a case.
 pub spec fn is_valid(case: Case, today: Date) -> Bool {
   case.agreement.is_valid()
     and case.history.is_valid()
     and case.history.names_only(case.agreement.columns)
     and has_grids(case, today)
     and case.payroll.is_valid(case.history, today)
+    and have_clear_years(case.payroll.periods_in_order(), case.agreement.years)
     and retirement.has_distinct_days(case.retirement)
     and have_rates(case.payroll.periods_in_order(), case.retirement)
     and payroll.have_like_lengths(case.payroll.periods)
@@ -21,6 +22,40 @@ pub spec fn has_grids(case: Case, today: Date) -> Bool {
     if case.history.starts_on(day) or (day <= today and case.history.is_employed(day)) {
       any year in case.agreement.years { year.from <= day <= year.to }
     }
+  }
+}
+
+// A period that names a year overlaps it. Any other that overlaps a year with a calendar overlaps
+// only that one.
+pub spec fn have_clear_years(periods: [Period], years: [SchoolYear]) -> Bool {
+  opaque
+  every period in periods {
+    if period.school_year is some(named) {
+      any year in years { year.from == named and period.overlaps(year.span()) }
+    } else {
+      every one in years {
+        every other in years {
+          if one.calendar is not none
+              and period.overlaps(one.span())
+              and period.overlaps(other.span()) {
+            one.span() == other.span()
+          }
+        }
+      }
+    }
+  }
+}
+
+// The last period's year has a calendar, has no employment before the first period, and has earned
+// the deferred pay.
+pub spec fn may_defer(case: Case, placements: [Stretch]) -> Bool {
+  opaque
+  periods = case.payroll.periods_in_order()
+  any year in case.agreement.years {
+    year.calendar is not none
+      and school_years.is_deferred(year.span(), periods, case.payroll.deferred_pay)
+      and school_years.is_listed_from_start(year.span(), case.history, periods)
+      and cents_due(year, case, placements) >= 0
   }
 }
 
@@ -194,16 +229,174 @@ pub spec fn Line.is_for(self, period: Period, protects_pay: Bool) -> Bool {
     and @paid + @already_issued + @back_pay == @corrected
 }
 
-pub spec fn are_paid_by(
+// Outside the settled years, a period's pay by the grid is its usual share.
+pub spec fn are_paid_by(lines: [Line], case: Case, placements: [Stretch], today: Date) -> Bool {
+  opaque
+  periods = case.payroll.periods_in_order()
+  lines.size == periods.size and every index, line in lines {
+    case.payroll.is_proper_pay(line.proper, periods[index], placements)
+      or any year in case.agreement.years {
+        is_settled(year, case, today) and periods[index].has_year(year.span())
+      }
+  }
+}
+
+pub spec fn is_settled(year: SchoolYear, case: Case, today: Date) -> Bool {
+  year.calendar is not none
+    and school_years.is_settled(
+      year.span(),
+      case.history,
+      case.payroll.periods_in_order(),
+      case.payroll.deferred_pay,
+      today,
+    )
+}
+
+pub spec fn cents_earned(year: SchoolYear, case: Case, placements: [Stretch]) -> Int {
+  calendar = year.calendar else return 0
+  school_years.cents_earned(
+    year.span(),
+    calendar,
+    case.history,
+    case.payroll.periods_in_order(),
+    placements,
+  )
+}
+
+pub spec fn cents_due(year: SchoolYear, case: Case, placements: [Stretch]) -> Int {
+  cents_earned(year, case, placements) - school_years.cents_deferred(
+    year.span(),
+    case.payroll.periods_in_order(),
+    case.payroll.deferred_pay,
+  )
+}
+
+// The positions of a year's own periods, and so of their lines.
+pub spec fn own(year: SchoolYear, case: Case) -> [Int] {
+  school_years.own_positions(year.span(), case.payroll.periods_in_order())
+}
+
+pub spec fn add_up_to_dues(lines: [Line], case: Case, placements: [Stretch], today: Date) -> Bool {
+  opaque
+  lines.size == case.payroll.periods_in_order().size and every year in case.agreement.years {
+    if is_settled(year, case, today) {
+      own(year, case).sum(index => lines[index].proper.units) == cents_due(year, case, placements)
+    }
+  }
+}
+
+// A settled year's corrected pay is its due, or just its existing pay if that's more and is
+// protected.
+pub spec fn pay_dues_once(lines: [Line], case: Case, placements: [Stretch], today: Date) -> Bool {
+  opaque
+  periods = case.payroll.periods_in_order()
+  lines.size == periods.size and every year in case.agreement.years {
+    if is_settled(year, case, today) {
+      due = cents_due(year, case, placements)
+      existing = own(year, case).sum(index => max(existing_pay(periods[index]).units, 0))
+      own(year, case).sum(index => lines[index].corrected.units)
+        == if case.agreement.policy.protects_pay { max(due, existing) } else { due }
+    }
+  }
+}
+
+// src/sharing.stet says which periods are raised or lowered.
+pub spec fn share_dues_in_order(
   lines: [Line],
+  case: Case,
+  placements: [Stretch],
+  today: Date,
+) -> Bool {
+  opaque
+  any usual: List<Account> {
+    are_usual(usual, case.payroll.periods_in_order(), case.payroll, placements)
+      and every year in case.agreement.years {
+        if is_settled(year, case, today) { is_shared(year, lines, usual, case, placements) }
+      }
+  }
+}
+
+pub spec fn is_shared(
+  year: SchoolYear,
+  lines: [Line],
+  usual: [Account],
+  case: Case,
+  placements: [Stretch],
+) -> Bool {
+  opaque
+  lines.size == usual.size == case.payroll.periods_in_order().size
+    and sharing.is_shared(
+      cents_due(year, case, placements),
+      own(year, case).map(index => lines[index].proper),
+      own(year, case).map(index => usual[index]),
+    )
+}
+
+pub spec fn are_accounts_for(accounts: [Account], periods: [Period]) -> Bool {
+  accounts.size == periods.size and every index, account in accounts {
+    account.paid == periods[index].paid and account.issued == periods[index].back_pay_issued
+  }
+}
+
+pub spec fn are_usual(
+  accounts: [Account],
   periods: [Period],
   payroll: Payroll,
   placements: [Stretch],
 ) -> Bool {
-  opaque
-  lines.size == periods.size and every index, line in lines {
-    payroll.is_proper_pay(line.proper, periods[index], placements)
+  are_accounts_for(accounts, periods) and every index, account in accounts {
+    payroll.is_proper_pay(account.proper, periods[index], placements)
   }
+}
+
+pub spec fn are_year_lines_for(
+  rows: [YearLine],
+  lines: [Line],
+  case: Case,
+  placements: [Stretch],
+  today: Date,
+) -> Bool {
+  opaque
+  (every row in rows {
+    any year in case.agreement.years {
+      has_row(year, case) and row.is_for(year, lines, case, placements, today)
+    }
+  })
+    and (every year in case.agreement.years {
+      if has_row(year, case) {
+        any row in rows { row.from == year.from and row.to == year.to }
+      }
+    })
+    and every later in 0..rows.size {
+      every earlier in 0..later { rows[earlier].to < rows[later].from }
+    }
+}
+
+pub spec fn has_row(year: SchoolYear, case: Case) -> Bool {
+  year.calendar is not none
+    and any period in case.payroll.periods_in_order() { period.overlaps(year.span()) }
+}
+
+pub spec fn YearLine.is_for(
+  self,
+  year: SchoolYear,
+  lines: [Line],
+  case: Case,
+  placements: [Stretch],
+  today: Date,
+) -> Bool {
+  opaque
+  periods = case.payroll.periods_in_order()
+  @from == year.from
+    and @to == year.to
+    and year.calendar is some(calendar)
+    and @working_days == calendar.count_in(year.span())
+    and @days_worked == school_years.days_worked(year.span(), calendar, case.history, periods)
+    and @earned.units == cents_earned(year, case, placements)
+    and @is_settled == is_settled(year, case, today)
+    and lines.size == periods.size
+    and @paid == own(year, case).sum(index => lines[index].paid)
+    and @back_pay == own(year, case).sum(index => lines[index].back_pay)
 }
 
 // No period is paid more than it's still owed by its own figures. It's paid less only when the

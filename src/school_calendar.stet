@@ -13,6 +13,10 @@ pub spec fn Calendar.counts(self, day: Date) -> Bool {
     and every holiday in @holidays { holiday != day }
 }
 
+pub spec fn Calendar.count_in(self, year: Span) -> Int {
+  year.from.through(year.to).count(day => @counts(day))
+}
+
 pub spec fn Calendar.is_valid(self, from: Date, to: Date) -> Bool {
   opaque
   (every term in @terms { from <= term.from <= term.to <= to })

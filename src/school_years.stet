@@ -1,5 +1,8 @@
 // Finds the school years that are settled by their working days, and what's due for each.
+part year_rules, proofs/school_years
+
 import time { Date }
+import ./agreement { Year }
 import ./calendar { Span }
 import ./career { Career }
 import ./earnings { Earnings }
@@ -7,6 +10,7 @@ import ./history { History }
 import ./money { Amount }
 import ./payroll { Period }
 import ./problem { Problem }
+import ./school_calendar { Calendar }
 import ./settlement { Account }
 import ./sharing
 import ./timeline { Stretch }
@@ -27,6 +31,15 @@ pub fn reckon(
   deferred_pay: Amount?,
   today: Date,
 ) -> List<Reckoning> {
+  spec history = career.history
+  proved require are_checked(history, periods, today)
+  proved require timeline.cover_employment(placements, history, today)
+  claim succeeds
+    == allow_deferring(career.agreement.years, history, periods, placements, deferred_pay)
+  claim if succeeds {
+    are_reckoned(result, career.agreement.years, history, periods, placements, deferred_pay, today)
+  }
+
   last = periods[periods.size - 1]
   years = career.agreement.years
   if deferred_pay is not none
@@ -35,20 +48,59 @@ pub fn reckon(
   }
 
   var reckonings = List<Reckoning>()
-  for year in years {
+  for at, year in years {
+    invariant every done in years[..at] {
+      if done.calendar is some(calendar) {
+        may_defer(done.span, calendar, history, periods, placements, deferred_pay)
+      }
+    }
+
+    invariant are_reckoned(
+      reckonings,
+      years[..at],
+      career.history,
+      periods,
+      placements,
+      deferred_pay,
+      today,
+    )
+
     calendar = year.calendar else continue
     if not periods.any(period => period.span().overlaps(year.span)) { continue }
 
-    found = earnings.in_year(year.span, calendar, listed_days(periods), placements)
-    reckonings.push(Reckoning {
-      span: year.span,
-      own: own_periods(periods, year.span),
-      earnings: found,
-      due: due_for(year.span, found.earned, career.history, periods, deferred_pay, today),
-    })
+    reckonings.push(
+      reckon_year(year.span, calendar, career.history, periods, placements, deferred_pay, today)
+    )
   }
 
   reckonings
+}
+
+fn reckon_year(
+  year: Span,
+  calendar: Calendar,
+  history: History,
+  periods: [Period],
+  placements: [Stretch],
+  deferred_pay: Amount?,
+  today: Date,
+) -> Reckoning {
+  proved require are_checked(history, periods, today)
+  proved require timeline.cover_employment(placements, history, today)
+  claim succeeds == may_defer(year, calendar, history, periods, placements, deferred_pay)
+  claim if succeeds {
+    result.span == year
+      and result.is_right(calendar, history, periods, placements, deferred_pay, today)
+  }
+
+  proof earnings_are_for_days_worked(year, calendar, history, periods, placements, today)
+  found = earnings.in_year(year, calendar, listed_days(periods), placements)
+  Reckoning {
+    span: year,
+    own: own_periods(periods, year),
+    earnings: found,
+    due: due_for(year, found.earned, history, periods, deferred_pay, today),
+  }
 }
 
 // The periods skip no work, so a day of employment is in one of them if it's in this span.
@@ -65,6 +117,19 @@ fn due_for(
   deferred_pay: Amount?,
   today: Date,
 ) -> Amount? {
+  proved require are_checked(history, periods, today)
+
+  spec held = cents_deferred(year, periods, deferred_pay)
+  claim fails
+    == (is_deferred(year, periods, deferred_pay)
+      and not (is_listed_from_start(year, history, periods) and held <= earned.units))
+  claim if succeeds {
+    (result is not none) == is_settled(year, history, periods, deferred_pay, today)
+  }
+
+  claim if succeeds and result is some(due) { due.units == earned.units - held }
+
+  proof listed_days_are_in_periods(history, periods, today)
   listed = listed_days(periods)
   employed = history.spans_in(year)
   if deferred_pay is some(deferred) and periods[periods.size - 1].belongs_to(year) {
@@ -82,8 +147,13 @@ fn due_for(
 }
 
 fn own_periods(periods: [Period], year: Span) -> List<Size> {
+  claim result == own_positions(year, periods)
+
   var own = List<Size>()
   for index, period in periods {
+    invariant own == range_list(0, index)
+      .filter(done => periods.get(done) is some(each) and each.has_year(year))
+
     if period.belongs_to(year) { own.push(index) }
   }
 
@@ -93,9 +163,49 @@ fn own_periods(periods: [Period], year: Span) -> List<Size> {
 // There's an account for each period. In a settled year, its part of the due replaces its usual
 // share.
 pub fn share_dues(edit accounts: [Account], reckonings: [Reckoning]) {
-  for year in reckonings {
+  proved require have_own_periods(reckonings, accounts.size)
+
+  spec usual = old accounts
+  claim every year in reckonings { year.is_shared(accounts, usual) }
+  claim every index, account in accounts {
+    account.paid == usual[index].paid
+      and account.issued == usual[index].issued
+      and (account.proper == usual[index].proper
+        or any year in reckonings { year.due is not none and year.own.has(index) })
+  }
+
+  for count, year in reckonings {
+    invariant every done in 0..count { reckonings[done].is_shared(accounts, old accounts) }
+    invariant every index, account in accounts {
+      account.paid == (old accounts)[index].paid
+        and account.issued == (old accounts)[index].issued
+        and (account.proper == (old accounts)[index].proper or any done in 0..count {
+          reckonings[done].due is not none and reckonings[done].own.has(index)
+        })
+    }
+
     due = year.due else continue
+    spec before = accounts
+    prove every index in year.own { accounts[index] == (old accounts)[index] }
+    prove year.own.map(index => accounts[index]) == year.own.map(index => (old accounts)[index])
     shares = sharing.share(due, year.own.map(index => accounts[index]))
-    for at, index in year.own { accounts[index].proper = shares[at] }
+    for at, index in year.own {
+      invariant every done in 0..at { accounts[year.own[done]].proper == shares[done] }
+      invariant every other, account in accounts {
+        account.paid == before[other].paid
+          and account.issued == before[other].issued
+          and (account.proper == before[other].proper or year.own.has(other))
+      }
+
+      accounts[index].proper = shares[at]
+    }
+
+    prove year.own.map(index => accounts[index].proper) == shares
+    prove year.is_shared(accounts, old accounts)
+    prove every done in 0..count { reckonings[done].is_shared(accounts, old accounts) } by {
+      prove every index in reckonings[done].own { accounts[index].proper == before[index].proper }
+      prove reckonings[done].own.map(index => accounts[index].proper)
+        == reckonings[done].own.map(index => before[index].proper)
+    }
   }
 }

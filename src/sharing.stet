@@ -8,11 +8,11 @@ pub spec fn start(account: Account) -> Money {
 }
 
 // Only one list of shares meets all of this.
-pub spec fn is_shared(due: Amount, shares: [Amount], accounts: [Account]) -> Bool {
+pub spec fn is_shared(cents_due: Int, shares: [Amount], accounts: [Account]) -> Bool {
   opaque
   shares.size == accounts.size
-    and shares.sum() == due
-    and if due >= accounts.sum(account => start(account)) {
+    and shares.sum().units == cents_due
+    and if cents_due >= accounts.sum(account => start(account)).units {
       are_raised(shares, accounts)
     } else {
       are_lowered(shares, accounts)
@@ -49,7 +49,7 @@ pub spec fn are_lowered(shares: [Amount], accounts: [Account]) -> Bool {
 // is its usual share.
 pub fn share(due: Amount, accounts: [Account]) -> List<Amount> {
   require not accounts.is_empty()
-  claim result.size == accounts.size and is_shared(due, result, accounts)
+  claim result.size == accounts.size and is_shared(due.units, result, accounts)
 
   var shares: List<Amount> = accounts.map(account => max(account.existing(), 0))
   difference = due - shares.sum()

@@ -86,6 +86,14 @@ pub spec fn have_loads_of(stretches: [Stretch], history: History) -> Bool {
   }
 }
 
+// Each day of employment up to today is in exactly one stretch, and no other day is in any.
+pub spec fn cover_employment(stretches: [Stretch], history: History, today: Date) -> Bool {
+  opaque
+  every day: Date {
+    covering(stretches, day) == one_if(day <= today and history.is_employed(day))
+  }
+}
+
 // Counts the stretches that a day is in.
 pub spec fn covering(stretches: [Stretch], day: Date) -> Int {
   stretches.count(stretch => stretch.from <= day <= stretch.to)

@@ -236,3 +236,251 @@ proof fn other_days_are_outside(periods: [Period], history: History, hired: Date
     == days.count(day => history.works_on(day) and payroll.has_day(periods, day))
       + days.count(day => history.works_on(day) and not payroll.has_day(periods, day))
 }
+
+// The checked years have the dates and calendars of the written ones.
+proof fn years_match(career: Career, case: Case) {
+  require career.agreement.is_read_from(case.agreement)
+  claim every year in career.agreement.years {
+    any written in case.agreement.years {
+      written.span() == year.span and written.calendar == year.calendar
+    }
+  }
+
+  claim every written in case.agreement.years {
+    any year in career.agreement.years {
+      written.span() == year.span and written.calendar == year.calendar
+    }
+  }
+
+  claim every one in career.agreement.years {
+    every other in career.agreement.years {
+      if one.span.from == other.span.from { one == other }
+    }
+  }
+}
+
+proof fn years_are_as_written(career: Career, case: Case, placements: [Stretch]) {
+  require career.agreement.is_read_from(case.agreement)
+
+  spec periods = case.payroll.periods_in_order()
+  spec years = career.agreement.years
+  spec deferred_pay = case.payroll.deferred_pay
+  claim have_clear_years(periods, case.agreement.years)
+    == every period in periods { period.has_clear_year(years) }
+  claim if have_clear_years(periods, case.agreement.years) {
+    (deferred_pay is none or may_defer(case, placements))
+      == school_years.allow_deferring(years, case.history, periods, placements, deferred_pay)
+  }
+
+  years_match(career, case)
+}
+
+// `school_years.are_reckoned`, for the years as they're written.
+spec fn are_reckonings_of(
+  reckonings: [Reckoning],
+  case: Case,
+  placements: [Stretch],
+  today: Date,
+) -> Bool {
+  (every found in reckonings {
+    any year in case.agreement.years {
+      has_row(year, case) and is_reckoning_of(found, year, case, placements, today)
+    }
+  })
+    and (every year in case.agreement.years {
+      if has_row(year, case) {
+        any found in reckonings { is_reckoning_of(found, year, case, placements, today) }
+      }
+    })
+    and every later in 0..reckonings.size {
+      every earlier in 0..later { reckonings[earlier].span.to < reckonings[later].span.from }
+    }
+}
+
+spec fn is_reckoning_of(
+  found: Reckoning,
+  year: SchoolYear,
+  case: Case,
+  placements: [Stretch],
+  today: Date,
+) -> Bool {
+  found.span == year.span()
+    and year.calendar is some(calendar)
+    and found.is_right(
+      calendar,
+      case.history,
+      case.payroll.periods_in_order(),
+      placements,
+      case.payroll.deferred_pay,
+      today,
+    )
+}
+
+proof fn reckonings_are_as_written(
+  reckonings: [Reckoning],
+  career: Career,
+  case: Case,
+  placements: [Stretch],
+  today: Date,
+) {
+  require career.agreement.is_read_from(case.agreement)
+  require school_years.are_reckoned(
+    reckonings,
+    career.agreement.years,
+    case.history,
+    case.payroll.periods_in_order(),
+    placements,
+    case.payroll.deferred_pay,
+    today,
+  )
+  claim are_reckonings_of(reckonings, case, placements, today)
+
+  years_match(career, case)
+}
+
+proof fn lines_are_paid(
+  lines: [Line],
+  accounts: [Account],
+  usual: List<Account>,
+  reckonings: [Reckoning],
+  case: Case,
+  placements: [Stretch],
+  today: Date,
+) {
+  require are_reckonings_of(reckonings, case, placements, today)
+  require are_usual(usual, case.payroll.periods_in_order(), case.payroll, placements)
+  require lines.size == accounts.size == usual.size
+  require every index, line in lines { line.proper == accounts[index].proper }
+  require every year in reckonings { year.is_shared(accounts, usual) }
+  require every index, account in accounts {
+    account.proper == usual[index].proper
+      or any year in reckonings { year.due is not none and year.own.has(index) }
+  }
+
+  claim are_paid_by(lines, case, placements, today)
+  claim share_dues_in_order(lines, case, placements, today)
+  claim every year in case.agreement.years {
+    if is_settled(year, case, today) { is_shared(year, lines, usual, case, placements) }
+  }
+
+  prove every year in case.agreement.years {
+    if is_settled(year, case, today) { is_shared(year, lines, usual, case, placements) }
+  } by {
+    prove has_row(year, case)
+    prove own(year, case).map(index => lines[index].proper)
+      == own(year, case).map(index => accounts[index].proper)
+  }
+}
+
+proof fn dues_are_paid_once(
+  lines: [Line],
+  usual: [Account],
+  case: Case,
+  placements: [Stretch],
+  today: Date,
+) {
+  require every year in case.agreement.years {
+    if is_settled(year, case, today) { is_shared(year, lines, usual, case, placements) }
+  }
+
+  require are_accounts_for(usual, case.payroll.periods_in_order())
+  require are_lines_for(lines, case.payroll.periods_in_order(), case.agreement.policy.protects_pay)
+  claim add_up_to_dues(lines, case, placements, today)
+  claim pay_dues_once(lines, case, placements, today)
+
+  periods = case.payroll.periods_in_order()
+  prove every year in case.agreement.years {
+    if is_settled(year, case, today) {
+      own(year, case).sum(index => lines[index].corrected.units)
+        == if case.agreement.policy.protects_pay {
+          max(
+            cents_due(year, case, placements),
+            own(year, case).sum(index => max(existing_pay(periods[index]).units, 0)),
+          )
+        } else {
+          cents_due(year, case, placements)
+        }
+    }
+  } by {
+    due_is_paid_once(
+      cents_due(year, case, placements),
+      own(year, case),
+      lines,
+      usual,
+      periods,
+      case.agreement.policy.protects_pay,
+    )
+  }
+}
+
+// A year's periods are all raised or all lowered, so protection keeps all their pay or none.
+proof fn due_is_paid_once(
+  due: Int,
+  positions: [Int],
+  lines: [Line],
+  usual: [Account],
+  periods: [Period],
+  protects_pay: Bool,
+) {
+  require are_accounts_for(usual, periods), are_lines_for(lines, periods, protects_pay)
+  require every index in positions { 0 <= index < periods.size }
+  require lines.size == periods.size
+  require sharing.is_shared(
+    due,
+    positions.map(index => lines[index].proper),
+    positions.map(index => usual[index]),
+  )
+
+  spec existing = positions.sum(index => max(existing_pay(periods[index]).units, 0))
+  claim positions.sum(index => lines[index].corrected.units)
+    == if protects_pay { max(due, existing) } else { due }
+
+  starts = positions.map(index => usual[index]).sum(account => sharing.start(account)).units
+  prove starts == positions.sum(index => max(existing_pay(periods[index]).units, 0))
+  prove due == positions.sum(index => lines[index].proper.units)
+  if protects_pay and due < starts {
+    prove every at, index in positions { lines[index].proper <= sharing.start(usual[index]) } by {
+      prove positions.map(each => lines[each].proper)[at]
+        <= sharing.start(positions.map(each => usual[each])[at])
+    }
+
+    prove every index in positions {
+      lines[index].corrected.units == max(existing_pay(periods[index]).units, 0)
+    }
+  } else {
+    prove every at, index in positions { lines[index].corrected == lines[index].proper } by {
+      prove if protects_pay {
+        positions.map(each => lines[each].proper)[at]
+          >= sharing.start(positions.map(each => usual[each])[at])
+      }
+    }
+  }
+}
+
+spec fn shows(row: YearLine, year: Reckoning, lines: [Line]) -> Bool {
+  row.from == year.span.from
+    and row.to == year.span.to
+    and row.working_days == year.earnings.working_days
+    and row.days_worked == year.earnings.days_worked
+    and row.earned == year.earnings.earned
+    and row.is_settled == (year.due is not none)
+    and if every index in year.own { index < lines.size } {
+      row.paid == year.own.sum(index => lines[index].paid)
+        and row.back_pay == year.own.sum(index => lines[index].back_pay)
+    }
+}
+
+proof fn year_lines_are_right(
+  rows: [YearLine],
+  reckonings: [Reckoning],
+  lines: [Line],
+  case: Case,
+  placements: [Stretch],
+  today: Date,
+) {
+  require are_reckonings_of(reckonings, case, placements, today)
+  require lines.size == case.payroll.periods_in_order().size
+  require rows.size == reckonings.size
+    and every index, row in rows { shows(row, reckonings[index], lines) }
+  claim are_year_lines_for(rows, lines, case, placements, today)
+}
