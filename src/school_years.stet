@@ -176,18 +176,12 @@ pub fn share_dues(edit accounts: [Account], reckonings: [Reckoning]) {
 
   for count, year in reckonings {
     invariant every done in 0..count { reckonings[done].is_shared(accounts, old accounts) }
-    invariant every index, account in accounts {
-      account.paid == (old accounts)[index].paid
-        and account.issued == (old accounts)[index].issued
-        and (account.proper == (old accounts)[index].proper or any done in 0..count {
-          reckonings[done].due is not none and reckonings[done].own.has(index)
-        })
-    }
 
     due = year.due else continue
     spec before = accounts
+
+    // No earlier year has touched this one's accounts.
     prove every index in year.own { accounts[index] == (old accounts)[index] }
-    prove year.own.map(index => accounts[index]) == year.own.map(index => (old accounts)[index])
     shares = sharing.share(due, year.own.map(index => accounts[index]))
     for at, index in year.own {
       invariant every done in 0..at { accounts[year.own[done]].proper == shares[done] }
@@ -198,14 +192,6 @@ pub fn share_dues(edit accounts: [Account], reckonings: [Reckoning]) {
       }
 
       accounts[index].proper = shares[at]
-    }
-
-    prove year.own.map(index => accounts[index].proper) == shares
-    prove year.is_shared(accounts, old accounts)
-    prove every done in 0..count { reckonings[done].is_shared(accounts, old accounts) } by {
-      prove every index in reckonings[done].own { accounts[index].proper == before[index].proper }
-      prove reckonings[done].own.map(index => accounts[index].proper)
-        == reckonings[done].own.map(index => before[index].proper)
     }
   }
 }

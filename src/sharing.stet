@@ -77,16 +77,6 @@ fn raise_to_usual(edit shares: [Amount], accounts: [Account], amount: Money) -> 
 
   var rest = amount
   for at, edit pay in shares {
-    invariant rest >= 0 and shares.sum() + rest == (old shares).sum() + amount
-    invariant every later in at..shares.size { shares[later] == (old shares)[later] }
-    invariant every done in 0..at {
-      (old shares)[done] <= shares[done] <= max((old shares)[done], accounts[done].proper)
-        and if shares[done] < accounts[done].proper {
-          rest == 0
-            and every later in done + 1..shares.size { shares[later] == (old shares)[later] }
-        }
-    }
-
     added = min(max(accounts[at].proper - pay, 0), rest)
     pay += added
     rest -= added
@@ -108,16 +98,6 @@ fn lower_to_usual(edit shares: [Amount], accounts: [Account], amount: Money) -> 
 
   var rest = amount
   for at, edit pay in shares {
-    invariant rest >= 0 and shares.sum() - rest == (old shares).sum() - amount
-    invariant every later in at..shares.size { shares[later] == (old shares)[later] }
-    invariant every done in 0..at {
-      min((old shares)[done], accounts[done].proper) <= shares[done] <= (old shares)[done]
-        and if shares[done] > accounts[done].proper {
-          rest == 0
-            and every later in done + 1..shares.size { shares[later] == (old shares)[later] }
-        }
-    }
-
     taken = min(max(pay - accounts[at].proper, 0), rest)
     pay -= taken
     rest -= taken
@@ -138,18 +118,9 @@ fn take_from_latest(edit shares: [Amount], amount: Money) {
 
   var rest = amount
   for at in reverse 0..shares.size {
-    invariant 0 <= rest <= amount and rest <= shares[..at].sum()
     invariant shares.sum() - rest == (old shares).sum() - amount
-    invariant every earlier in 0..at { shares[earlier] == (old shares)[earlier] }
     invariant if rest > 0 {
       every done in at..shares.size { shares[done] == 0 }
-    }
-
-    invariant every done in at..shares.size {
-      shares[done] <= (old shares)[done]
-        and if shares[done] < (old shares)[done] {
-          amount > 0 and every later in done + 1..shares.size { shares[later] == 0 }
-        }
     }
 
     taken = min(shares[at], rest)

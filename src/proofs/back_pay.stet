@@ -192,6 +192,7 @@ proof fn placement_is_in_highest_column(
   require is_career_of(career, case), career.is_proper(placement, day)
   claim is_highest_column(placement.column, day, case)
 
+  // The placement is the career's place in the day's own year, whose column is the highest.
   proper_in_own_year(career, placement, day)
   column_is_highest(career, year_index(career, day), day)
   prove every column in case.agreement.columns {
@@ -366,7 +367,6 @@ proof fn lines_are_paid(
   prove every year in case.agreement.years {
     if is_settled(year, case, today) { is_shared(year, lines, usual, case, placements) }
   } by {
-    prove has_row(year, case)
     prove own(year, case).map(index => lines[index].proper)
       == own(year, case).map(index => accounts[index].proper)
   }
@@ -437,23 +437,12 @@ proof fn due_is_paid_once(
 
   starts = positions.map(index => usual[index]).sum(account => sharing.start(account)).units
   prove starts == positions.sum(index => max(existing_pay(periods[index]).units, 0))
-  prove due == positions.sum(index => lines[index].proper.units)
   if protects_pay and due < starts {
-    prove every at, index in positions { lines[index].proper <= sharing.start(usual[index]) } by {
-      prove positions.map(each => lines[each].proper)[at]
-        <= sharing.start(positions.map(each => usual[each])[at])
-    }
-
     prove every index in positions {
       lines[index].corrected.units == max(existing_pay(periods[index]).units, 0)
     }
   } else {
-    prove every at, index in positions { lines[index].corrected == lines[index].proper } by {
-      prove if protects_pay {
-        positions.map(each => lines[each].proper)[at]
-          >= sharing.start(positions.map(each => usual[each])[at])
-      }
-    }
+    prove every at, index in positions { lines[index].corrected == lines[index].proper }
   }
 }
 

@@ -17,7 +17,6 @@ proof fn listed_days_are_in_periods(history: History, periods: [Period], today: 
     }
   } by {
     prove history.works_on(time.epoch_day(day))
-    prove is_listed(day, periods) == payroll.has_day(periods, time.epoch_day(day))
   }
 }
 
@@ -79,7 +78,6 @@ pub proof fn years_share_no_period(
     found.due is none or any period in periods { period.has_year(found.span) }
   }
 
-  prove every found in reckonings { found.due is none or found.own.size > 0 }
   prove every later in 0..reckonings.size {
     every earlier in 0..later {
       every period in periods {
