@@ -132,6 +132,13 @@ test "each figure has its own name in JSON" with scenarios {
   })
 }
 
+test "a statement that was saved without its years can still be read" with scenarios {
+  with_tool(() => {
+    saved = run_command("--today 2025-11-03 --json", input: small_case).stdout
+    expect json.decode<Statement>(saved.replace(`"years":[],`, "")) == json.decode<Statement>(saved)
+  })
+}
+
 const june_leaver: [u8] = embed "../examples/june_leaver.json"
 
 test "the June leaver's case has a table of years, before the summary" with scenarios {

@@ -37,3 +37,29 @@ PYTHON
 # Each week is owed 100. With no --today, this also reads the real clock and time zone.
 "$PROGRAM" case.json --json > out
 grep -qF '"back_pay":250000.00,"contributions":{"employee":20000.00,"employer":25000.00}' out
+
+# The same career with calendars. A week belongs to the year that it begins in, and the last year's
+# weeks stop in June, so deferred pay settles it.
+python3 - > settled.json <<'PYTHON'
+import json
+
+case = json.load(open("case.json"))
+years = case["agreement"]["years"]
+for first, year in enumerate(years, 1975):
+    year["calendar"] = {
+        "terms": [
+            {"from": f"{first}-09-01", "to": f"{first}-12-20"},
+            {"from": f"{first + 1}-01-06", "to": f"{first + 1}-06-20"},
+        ],
+        "holidays": [f"{first + 1}-04-{day}" for day in range(10, 20)],
+    }
+for week in case["payroll"]["periods"]:
+    week["school_year"] = max(year["from"] for year in years if year["from"] <= week["from"])
+case["payroll"]["deferred_pay"] = 5000
+print(json.dumps(case))
+PYTHON
+
+# Each year earns 57,200, whether it has 43, 52 or 53 paychecks.
+"$PROGRAM" settled.json --today 2025-07-01 --json > out
+test "$(grep -oF '"earned":57200.00,"is_settled":true' out | wc -l)" -eq 50
+grep -qF '"back_pay":245000.00,"contributions":{"employee":19600.00,"employer":24500.00}' out
