@@ -1,6 +1,6 @@
 # Salary Step Back Pay
 
-A Stet library that corrects a teacher's place on a salary grid when experience or qualifications are recognized late. From each year's grid and the corrected history, it replays every placement, through freezes, top steps and promotions. It returns the back pay for each pay period, the retirement contributions on it, and the proper placement today.
+A Stet library that corrects a teacher's place on a salary grid when experience or qualifications are recognized late. From each year's grid and the corrected history, it replays every placement, through freezes, top steps and promotions. It returns the back pay for each pay period, the retirement contributions on it, and the proper placement today. A school year that has a calendar is [settled by its working days](#settling-a-year-by-its-working-days).
 
 ## The command
 
@@ -44,13 +44,13 @@ Start from [the example](examples/curriculum_writer.json). A field with `?` may 
 |-|-|
 | `agreement.policy` | `protects_pay` says whether existing pay stands even if it's too high. `days_for_step` is the calendar days of employment in one school year that earn a step in the next. `max_prior_years?` limits the credit for earlier teaching. |
 | `agreement.columns` | From lowest to highest. Each has a `name`, an `entry?` rule, and `waits_for_new_year?` if a move into it waits for a school year's first day. |
-| `agreement.years` | Consecutive school years: `from`, `to`, and a `grid` of each column's full-time annual salaries from step 1 up. `is_frozen?` withholds the step that's due on its first day, until `restored_from?`. |
+| `agreement.years` | Consecutive school years: `from`, `to`, and a `grid` of each column's full-time annual salaries from step 1 up. `is_frozen?` withholds the step that's due on its first day, until `restored_from?`. A `calendar?` has `terms`, each with `from` and `to`, and `holidays?`, a list of dates. |
 | `retirement` | The `employee` and `employer` rates, such as 0.085, each `from` a date. |
 | `history.employment` | Spells with `from`, `to?` and `load?`, which is 0.5 for half time. |
 | `history.prior_experience?` | All earlier teaching that counts: `years`, and `counts_from?` if it doesn't count from the start. |
 | `history.qualifications?` | Degrees, certificates and promotions: the `column` that each gives, `from` a date. |
-| `payroll` | `periods_per_year`, such as 12 or 26. `current_salary` is the full-time annual salary being paid today. `lump_sums_issued?` is the total of back pay that was issued for no one period. |
-| `payroll.periods` | `from`, `to`, the gross salary `paid` at the time, and `back_pay_issued?` for it since, which is negative if pay was recovered. A period may have its own `periods_per_year?`, or `is_recess?` if no salary is due. |
+| `payroll` | `periods_per_year`, such as 12 or 26. `current_salary` is the full-time annual salary being paid today. `lump_sums_issued?` is the total of back pay that was issued for no one period. `deferred_pay?` is earned pay that's held for later paychecks of the last period's year. |
+| `payroll.periods` | `from`, `to`, the gross salary `paid` at the time, and `back_pay_issued?` for it since, which is negative if pay was recovered. A period may have its own `periods_per_year?`, or `is_recess?` if no salary is due. `school_year?` is the first day of its year, and is needed if it overlaps several and any has a calendar. |
 
 List the payroll's whole period, even if the teacher was hired or left within it, and leave out one that hasn't ended. A period is *ordinary* if it isn't a recess and doesn't give its own `periods_per_year`. **A case is refused if its longest ordinary period has more than three days more than its shortest.** Months, half months and fortnights all pass. Give an odd period its own `periods_per_year`, such as 24 for half a month or 6 for two months. Such a period, or a recess, is taken as meant at any length and is compared with nothing, even if its number is the payroll's own.
 
@@ -73,6 +73,39 @@ The `entry` decides even where it lands on a lower salary, as when the new colum
 
 [NOTES.md](NOTES.md) has the finer rules.
 
+## Settling a year by its working days
+Teachers earn their salary on working days, but are paid through the summer. Give a school year a `calendar`, and its pay follows what was earned, however the paychecks were spread:
+
+```json
+"calendar": {
+  "terms": [
+    {"from": "2024-09-02", "to": "2024-12-20"},
+    {"from": "2025-01-06", "to": "2025-06-27"}
+  ],
+  "holidays": ["2025-02-17", "2025-04-18", "2025-04-21", "2025-05-26", "2025-06-19"]
+}
+```
+The working days are the Mondays to Fridays in the terms, except holidays. Each one that's a day of employment in a listed period earns that day's salary times its load, divided by the year's working days.
+
+The teacher in [this example](examples/june_leaver.json) left on 30 June, and was paid 4,000 a month through August, on a proper salary of 51,600:
+
+    tmp/main examples/june_leaver.json --today 2025-09-15
+
+The statement has one more table, which is `years` in JSON:
+
+    From        To          Working days  Days worked     Earned  Settled       Paid  Back pay
+    2024-09-01  2025-08-31           200          200  51,600.00  yes      48,000.00  3,600.00
+
+The summer's paychecks stand, and 3,600.00 is owed: 300.00 for each month to June, and 600.00 for August. Without the calendar, the teacher would be told to repay 5,000.00.
+
+A year is *settled* once it has ended, if it has a period of its own and all its days of employment are in listed periods. Its *due* is then what it earned. To settle the last period's year sooner, give the `deferred_pay` that the payroll holds for its later paychecks, even if that's 0, and its due is that much less. The due is shared among the year's own periods, starting from what each one paid, so a large paycheck is set against a small one even where pay is protected.
+
+It has these limits:
+- **An unsettled year's figures are provisional.** Its periods are paid by their calendar days, as if it had no calendar, so its back pay can change when it's settled.
+- **An unlisted summer paycheck counts as unpaid.** List a leaver's paychecks after their last day too, or that money is owed again.
+- **A school year's dates must include its summer paychecks.** If it ends in June, July's paycheck belongs to the next year or to none, and doesn't count toward it.
+- **A period that straddles two years isn't split.** Its whole paycheck goes to the year that it names. If only one of the two is settled, its days in the other year can be paid twice or not at all.
+
 ## What's proved, and what's tested
 These are proved of `correct`, for every case and date. The claims are at its top, and src/promises.stet defines their terms.
 
@@ -89,20 +122,29 @@ These are proved of `correct`, for every case and date. The claims are at its to
 
 **Pay**
 - Each pay period has one line, with its own dates and what it paid. From the first period to the last, each day of employment is in exactly one. The statement counts the days of employment outside them.
-- A period's pay by the grid comes from its days, each at its own salary and load, and is right to the nearest cent. A recess pays nothing. The corrected pay is that amount, or what was paid and not recovered if that's more and pay is protected.
+- Outside a settled year, a period's pay by the grid is its *usual share*. That comes from its days, each at its own salary and load, and is right to the nearest cent. A recess's is nothing.
+- A period's corrected pay is its pay by the grid, or what was paid and not recovered if that's more and pay is protected.
 - Where pay is protected, no period's back pay is negative.
 - Back pay never takes all that a period has had past its pay by the grid.
 - The back pay is the periods' corrected pay, less all that was paid and all the back pay that was issued. The one exception is when that's below 0 and pay is protected: then nothing is owed, and the excess is reported.
 - No period gets more than it's still owed. A lump sum comes off the oldest debts first, and only the last period is charged for what's left of it.
 - Each period's contributions are its back pay at the rates of its last day, to the nearest cent. The totals are the periods' sums.
 
+**Years with a calendar**
+- Each year that has a calendar and overlaps a listed period has exactly one row, by date, and there's no other row. Its working days, days worked and earnings are what the rules give a day at a time, rounded once to the nearest cent. Its paid and back pay are the totals of its own periods.
+- A year is settled just when the rules above say so.
+- A settled year's pay by the grid adds up to exactly what it earned, less any deferred pay, whatever its paychecks were.
+- That due is shared in the order that NOTES.md gives.
+- A settled year's corrected pay adds up to its due. If pay is protected and its existing pay comes to more, it adds up to just that. So nobody gets the whole due and keeps the large paychecks on top. Here a period that had more recovered than it paid counts as 0.
+
 **Where the proofs stop**
 - They begin at a `Case` and end at a `Statement`. Reading JSON, printing, the command's options and exit codes, and which fault a refusal names are only tested.
 - They say nothing of a call that panics. Indexes and overflow are checked at run time wherever the compiler doesn't rule them out, and tests try the largest amounts.
 
 **Only tested, on generated cases**
-- Whole statements agree with a separate model that goes a day and a cent at a time, with breaks, loads, lump sums and recoveries together.
+- Whole statements agree with a separate model that goes a day at a time, with breaks, loads, lump sums, recoveries, calendars and deferred pay together.
 - Once a statement has been paid, the next one owes nothing.
+- Where nothing was recovered, moving pay between a settled year's paychecks doesn't change the total back pay.
 - More experience never lowers a salary or the back pay, and lifting a freeze never lowers a salary.
 - A refusal for unlike lengths names the earliest shortest and longest ordinary periods.
 - The order in which a case lists its years, rates, history and periods changes nothing, and placements are listed by date.
