@@ -56,7 +56,7 @@ List the payroll's whole period, even if the teacher was hired or left within it
 
 Four mistakes give a wrong statement and aren't refused:
 - **A wrong length that the rule can't see.** It can't see a period that's cut by only a few days, or a case whose ordinary periods are all cut alike, as when it has only one. Each still gets a whole period's pay.
-- **A late paycheck that's listed in the period when it came.** A paycheck that was made up later goes under `back_pay_issued` for its own period, and not in the later period's `paid`. Otherwise, where pay is protected, it's owed again.
+- **A late paycheck that's listed in the period when it came.** A paycheck that was made up later goes under `back_pay_issued` for its own period, and not in the later period's `paid`. Otherwise, where pay is protected, it's owed again, unless both periods are in one settled year.
 - **A school year that's split in two,** as for a raise in the middle of it. A year has one grid. Each part is taken as a year, so a step can be gained or lost.
 - **A lump sum that was for periods which aren't listed.** All of it is subtracted from those that are.
 
