@@ -1,14 +1,13 @@
 # Notes
 
 ## Open questions
-1. Should a period that straddles two years be split when only one of them is settled? Today it goes
-   whole to the year that it names. If that's the unsettled one, it's paid for all its calendar days,
-   though its working days in the settled year are in that year's earnings too. If it's the settled
-   one, nothing pays for its days in the other year until that's settled too, which never happens
-   without a calendar and a period of its own.
+1. Should a revision's new top step be given in a frozen year? The ticket that added revisions makes
+   no exception for a freeze, but rule 2 and SPEC.md say that a frozen year gives no step. So today
+   that step is withheld until the year is restored. The revision's salaries apply either way.
 
 ## Rules that must always hold
-1. Each day that I was employed has exactly one step and column, from that year's grid.
+1. Each day that I was employed has exactly one step and column. They and the day's salary come from
+   the grid that's in force on that day.
 2. A frozen year gives me no step, unless a later agreement restores it.
 3. Where the policy protects my pay, a correction never lowers it.
 4. Back pay that I've already had is always subtracted, so nobody is paid twice.
@@ -20,27 +19,38 @@
 8. A settled year's pay by the grid adds up to exactly what my working days earned, less any deferred
    pay, however the payroll spread my paychecks.
 9. A case with no `calendar`, `school_year` or `deferred_pay` gets just the figures, or the refusal,
-   that it got before there were such fields.
+   that it got before there were such fields, unless it has a `revision`.
+10. A revision changes no placement before its date, and a case without one gets just what it got
+    before there were revisions.
 
 ## Other rules
 Placement
 - A new hire starts in the highest column that they already qualify for, at step 1 plus their whole
   years of earlier teaching. Parts of years are added up, and what's left over is dropped.
-- Steps come on a school year's first day. Part-time days count in full toward one.
+- Yearly steps come on a school year's first day. Part-time days count in full toward one.
 - A teacher who returns from a break keeps their place. Unpaid leave is entered as a break.
-- If a column gains steps, a teacher at its old top climbs one a year. If it loses theirs, they take
-  its new top.
+- If a new year's grid gives a column more steps, a teacher at its old top climbs one a year. If it
+  loses theirs, they take its new top.
 - A freeze doesn't stop a move between columns, or a rise in the grid's own salaries. The step that
   it withholds doesn't count as experience until it's restored. Work in the frozen year itself still
   earns the next year's step.
 - From the date of a restoration, the teacher stands where they would have if that year had never
   been frozen. Earlier days don't change. For full back pay, give the frozen year's first day.
 - Experience with `counts_from` leaves earlier days alone, and then acts as if it had always counted.
-- Moves only go up, so a demotion can't be entered. On one day, the yearly step comes first, and
-  then moves from the lowest column up.
+- Moves only go up, so a demotion can't be entered. On one day, the yearly step or the revision
+  comes first, and then moves from the lowest column up.
 - A column's `entry` decides the step, even where it lands on a lower salary. Protection covers only
   existing pay, so recognizing a qualification can reduce the back pay.
-- A school year has one grid, so a raise in the middle of it can't be entered.
+
+Revisions
+- From its date to the year's end, a revision's grid is the year's grid: for salaries, for a new
+  hire's step and for moves between columns. A move that waits for a new year still waits.
+- On that date a teacher keeps their column and step. But if the column gains steps, a teacher at its
+  old top goes up one, even during a break, if their years of experience are at least that old top
+  step's number. The years are those that `by_experience` counts, and this step adds none.
+- A frozen year withholds that step too, until it's restored.
+- A later restoration, or experience with a later `counts_from`, can bring that step from its own
+  date, since the teacher then stands where they would have all along.
 
 Pay
 - A period's usual share is the annual salary, times the load, divided by the periods in a year. If
@@ -92,6 +102,8 @@ A case is refused as it's read if
   in none of them
 - a grid lacks a column, or a step pays less than the one before it. For a column that was
   introduced later, give earlier grids any salary, and date the qualification from its introduction.
+- a revision is dated on its year's first day or outside the year, gives a column fewer steps than
+  the year began with, or has a grid with any fault that a year's own grid is refused for
 - a restoration is for a year that isn't frozen, or is dated before that year
 - a term ends before it starts, overlaps another or leaves its year, or a calendar has no working day
 - there's no employment, or spells of it overlap
