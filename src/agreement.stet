@@ -39,11 +39,13 @@ pub type Entry =
   | steps_back(Size)           // but not below step 1
   | raise_of_at_least(Amount)  // the lowest step that gives such a raise, as for a promotion
 
+// Each column's full-time annual salaries, from step 1 to its top step.
+pub type WrittenGrid = Map<Text, List<Amount>>
+
 pub data SchoolYear {
   from: Date,
   to: Date,
-  // Each column's full-time annual salaries, from step 1 to its top step.
-  grid: Map<Text, List<Amount>>,
+  grid: WrittenGrid,
   // A frozen year doesn't grant the step that's due on its first day.
   is_frozen: Bool = false,
   // The day from which a later agreement gives that step back.
@@ -54,17 +56,15 @@ pub data SchoolYear {
 
 pub fn SchoolYear.span(self) -> Span { Span { from: @from, to: @to } }
 
-// One column of one year's grid.
+// One column of one grid.
 pub type Scale = List<Amount> where it.size >= 1
 
-// A checked year. It has a scale for each of the agreement's columns, in their order.
-pub data Year {
-  span: Span,
-  scales: List<Scale>,
-  is_frozen: Bool,
-  restored_from: Date?,
-  calendar: Calendar?,
-}
+// A checked grid, and the days when it's in force. It has a scale for each of the agreement's
+// columns, in their order.
+pub data Grid { span: Span, scales: List<Scale> }
+
+// A checked year.
+pub data Year { span: Span, grid: Grid, is_frozen: Bool, restored_from: Date?, calendar: Calendar? }
 
 // Says whether this year's step is withheld from the placement on `day`.
 pub fn Year.withholds_step(self, day: Date) -> Bool {
@@ -79,7 +79,7 @@ pub type Agreement {
 }
   claim @columns.size > 0 and has_distinct_names(@columns)
   claim are_consecutive(@years)
-  claim every year in @years { year.scales.size == @columns.size }
+  claim every year in @years { year.has_whole_grids(@columns.size) }
 
 pub fn Agreement.new(terms: Terms) -> Agreement {
   claim succeeds == terms.is_valid()
@@ -161,26 +161,36 @@ fn checked_year(year: SchoolYear, columns: [Column]) -> Year {
     fail Problem.nothing_to_restore(year.from, restored)
   }
 
-  for name, _ in year.grid {
+  grid = checked_grid(year.grid, year.span(), columns)
+  if year.calendar is some(calendar) { calendar.check(year.span()) }
+  Year {
+    span: year.span(),
+    grid,
+    is_frozen: year.is_frozen,
+    restored_from: year.restored_from,
+    calendar: year.calendar,
+  }
+}
+
+fn checked_grid(written: WrittenGrid, span: Span, columns: [Column]) -> Grid {
+  claim succeeds == is_valid_grid(written, columns)
+  claim if succeeds {
+    result.span == span and result.is_read_from(written, columns)
+  }
+
+  for name, _ in written {
     if not columns.any(column => column.name == name) { fail Problem.unknown_column(name) }
   }
 
   var scales = List<Scale>()
   for column in columns {
-    salaries = year.grid.get(column.name) else fail Problem.missing_column(year.from, column.name)
-    if salaries.is_empty() { fail Problem.missing_column(year.from, column.name) }
+    salaries = written.get(column.name) else fail Problem.missing_column(span.from, column.name)
+    if salaries.is_empty() { fail Problem.missing_column(span.from, column.name) }
 
     // Otherwise a mistyped salary would turn a recognized year of experience into a pay cut.
-    if not salaries.is_sorted() { fail Problem.falling_salary(year.from, column.name) }
+    if not salaries.is_sorted() { fail Problem.falling_salary(span.from, column.name) }
     scales.push(salaries)
   }
 
-  if year.calendar is some(calendar) { calendar.check(year.span()) }
-  Year {
-    span: year.span(),
-    scales,
-    is_frozen: year.is_frozen,
-    restored_from: year.restored_from,
-    calendar: year.calendar,
-  }
+  Grid { span, scales }
 }

@@ -5,7 +5,7 @@ test "years may be listed in any order" {
   reversed.years.reverse()
   agreement = Agreement.new(reversed)
   expect agreement.years[0].span == span("2020-09-01", "2021-08-31")
-  expect agreement.years[5].scales[1][0] == 57_000
+  expect agreement.years[5].grid.scales[1][0] == 57_000
 }
 
 test "a day with no grid or with two is refused" {
@@ -41,7 +41,7 @@ test "a grid has every column and no other" {
 test "a step may pay the same as the one before, but not less" {
   var changed = terms()
   changed.years[0].grid["BA"] = [50_000, 50_000]
-  expect Agreement.new(changed).years[0].scales[0].size == 2
+  expect Agreement.new(changed).years[0].grid.scales[0].size == 2
   changed.years[0].grid["BA"] = [50_000, 49_999.99]
   expect Agreement.new(changed) fails :falling_salary(_, "BA")
 }

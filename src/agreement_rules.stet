@@ -57,12 +57,22 @@ pub spec fn SchoolYear.is_valid(self, columns: [Column]) -> Bool {
   @from <= @to
     and (if @restored_from is some(restored) { @is_frozen and @from <= restored })
     and (if @calendar is some(calendar) { calendar.is_valid(@from, @to) })
-    and (every name, _ in @grid {
-      any column in columns { column.name == name }
-    })
+    and is_valid_grid(@grid, columns)
+}
+
+pub spec fn is_valid_grid(grid: WrittenGrid, columns: [Column]) -> Bool {
+  opaque
+  (every name, _ in grid {
+    any column in columns { column.name == name }
+  })
     and every column in columns {
-      @grid.get(column.name) is some(salaries) and salaries.size > 0 and salaries.is_sorted()
+      grid.get(column.name) is some(salaries) and salaries.size > 0 and salaries.is_sorted()
     }
+}
+
+// Each day of the year has one grid, with that many columns.
+pub spec fn Year.has_whole_grids(self, columns: Int) -> Bool {
+  @grid.span == @span and @grid.scales.size == columns
 }
 
 // Says that nothing was lost, added or changed in reading the terms, apart from the years' order.
@@ -96,10 +106,15 @@ pub spec fn Year.is_read_from(self, written: SchoolYear, columns: [Column]) -> B
     and @is_frozen == written.is_frozen
     and @restored_from == written.restored_from
     and @calendar == written.calendar
-    and @scales.size == columns.size
-    and every index, column in columns {
-      written.grid.get(column.name) is some(salaries) and @scales[index] == salaries
-    }
+    and @has_whole_grids(columns.size)
+    and @grid.is_read_from(written.grid, columns)
+}
+
+pub spec fn Grid.is_read_from(self, written: WrittenGrid, columns: [Column]) -> Bool {
+  opaque
+  @scales.size == columns.size and every index, column in columns {
+    written.get(column.name) is some(salaries) and @scales[index] == salaries
+  }
 }
 
 // Says that the year begins after one day and by another, and isn't still frozen then.

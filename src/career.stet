@@ -2,7 +2,7 @@
 part career_rules, proofs/career
 
 import time { Date }
-import ./agreement { Agreement, Column, Year }
+import ./agreement { Agreement, Column, Grid }
 import ./history { History, Qualification }
 import ./money { Amount }
 import ./places { Place }
@@ -85,7 +85,7 @@ pub fn Career.placement_on(self, day: Date) -> Placement? {
   Placement {
     column: @agreement.columns[standing.column].name,
     step: standing.step,
-    salary: standing.salary(@agreement.years[year]),
+    salary: standing.salary(@agreement.years[year].grid),
   }
 }
 
@@ -99,15 +99,15 @@ fn Career.standing_on(self, day: Date, current_year: Size) -> Standing {
   claim result.experience == @credited_years(day) + @steps_granted(day, current_year)
 
   years = @agreement.years
-  at_hire = by_experience(years[@first_year], @first_column, @credited_years(day))
-  var standing = @after_moves(at_hire, years[@first_year], day)
+  at_hire = by_experience(years[@first_year].grid, @first_column, @credited_years(day))
+  var standing = @after_moves(at_hire, years[@first_year].grid, day)
   for index in @first_year + 1..current_year + 1 {
     invariant standing.experience == @credited_years(day) + @steps_granted(day, index - 1)
     invariant standing.place() == @place_in(index - 1, day)
 
     year = years[index]
     is_step_granted = @earned_step[index - 1] and not year.withholds_step(day)
-    standing = @after_moves(standing.in_new_year(year, is_step_granted), year, day)
+    standing = @after_moves(standing.in_new_year(year.grid, is_step_granted), year.grid, day)
   }
 
   standing
@@ -121,18 +121,18 @@ spec fn Career.steps_granted(self, day: Date, last_year: Int) -> Int {
   )
 }
 
-// Makes the moves that fall in a school year, as far as `day`.
-fn Career.after_moves(self, start: Standing, year: Year, day: Date) -> Standing {
-  claim result.place() == @place_after(@moves.size, start.place(), year, day)
+// Makes the moves that fall while a grid is in force, as far as `day`.
+fn Career.after_moves(self, start: Standing, grid: Grid, day: Date) -> Standing {
+  claim result.place() == @place_after(@moves.size, start.place(), grid, day)
   claim result.experience == start.experience
 
   var standing = start
   for at, move in @moves {
-    invariant standing.place() == @place_after(at, start.place(), year, day)
+    invariant standing.place() == @place_after(at, start.place(), grid, day)
 
     // A lower qualification that's earned later doesn't move anyone down.
-    if move.column > standing.column and year.span.covers(move.on) and move.on <= day {
-      standing = standing.in_new_column(year, move.column, @agreement.columns[move.column].entry)
+    if move.column > standing.column and grid.span.covers(move.on) and move.on <= day {
+      standing = standing.in_new_column(grid, move.column, @agreement.columns[move.column].entry)
     }
   }
 

@@ -5,15 +5,15 @@ part of career
 pub spec fn Career.is_proper(self, placement: Placement, day: Date) -> Bool {
   opaque
   @hired <= day and any index, year in @agreement.years {
-    year.span.from <= day <= year.span.to and @is_at(placement, @place_in(index, day), year)
+    year.span.from <= day <= year.span.to and @is_at(placement, @place_in(index, day), year.grid)
   }
 }
 
-pub spec fn Career.is_at(self, placement: Placement, place: Place, year: Year) -> Bool {
+pub spec fn Career.is_at(self, placement: Placement, place: Place, grid: Grid) -> Bool {
   @agreement.columns.get(place.column) is some(column)
     and column.name == placement.column
     and place.step == placement.step
-    and year.scales.get(place.column) is some(scale)
+    and grid.scales.get(place.column) is some(scale)
     and scale.get(placement.step - 1) == placement.salary
 }
 
@@ -24,15 +24,15 @@ pub spec fn Career.place_in(self, index: Int, day: Date) -> Place {
   year = @agreement.years.get(index) else return Place { column: 0, step: 1, experience: 0 }
   start = if index <= @first_year {
     places.at_hire(
-      year,
+      year.grid,
       @first_column,
       @history.years_credited(@agreement.policy.max_prior_years, day),
     )
   } else {
-    places.carried(@place_in(index - 1, day), year, @gain_in(index, day))
+    places.carried(@place_in(index - 1, day), year.grid, @gain_in(index, day))
   }
 
-  @place_after(@moves.size, start, year, day)
+  @place_after(@moves.size, start, year.grid, day)
 }
 
 // A year gives one step if the one before was worked for long enough, unless it's still frozen.
@@ -42,16 +42,17 @@ pub spec fn Career.gain_in(self, index: Int, day: Date) -> Int {
   if is_open and @earned_step.get(index - 1) == true { 1 } else { 0 }
 }
 
-// The place after those of the first `count` moves that go up, and fall in the year by `day`.
-pub spec fn Career.place_after(self, count: Int, start: Place, year: Year, day: Date) -> Place {
+// The place after those of the first `count` moves that go up, and fall on the grid's days by
+// `day`.
+pub spec fn Career.place_after(self, count: Int, start: Place, grid: Grid, day: Date) -> Place {
   decreases count
 
   move = @moves.get(count - 1) else return start
-  before = @place_after(count - 1, start, year, day)
+  before = @place_after(count - 1, start, grid, day)
   column = @agreement.columns.get(move.column) else return before
-  is_due = year.span.from <= move.on <= year.span.to and move.on <= day
+  is_due = grid.span.from <= move.on <= grid.span.to and move.on <= day
   if is_due and move.column > before.column {
-    places.moved(before, year, move.column, column.entry)
+    places.moved(before, grid, move.column, column.entry)
   } else {
     before
   }

@@ -1,11 +1,11 @@
 // The rules that move a teacher on the grid, one change at a time.
-import ./agreement { Entry, Scale, Year }
+import ./agreement { Entry, Grid, Scale }
 import ./money { Amount, Money }
 import ./places { Place }
 
 pub type Step = Int where it >= 1
 
-// Where a teacher stands on a year's grid.
+// Where a teacher stands on a grid.
 pub data Standing {
   column: Size,
   step: Step,
@@ -17,37 +17,37 @@ pub spec fn Standing.place(self) -> Place {
   Place { column: @column, step: @step, experience: @experience }
 }
 
-pub fn Standing.salary(self, year: Year) -> Amount { year.scales[@column][@step - 1] }
+pub fn Standing.salary(self, grid: Grid) -> Amount { grid.scales[@column][@step - 1] }
 
 // A new teacher starts at step 1, and a step higher for each year of experience.
-pub fn by_experience(year: Year, column: Size, experience: Size) -> Standing {
-  claim result.place() == places.at_hire(year, column, experience)
+pub fn by_experience(grid: Grid, column: Size, experience: Size) -> Standing {
+  claim result.place() == places.at_hire(grid, column, experience)
 
-  Standing { column, step: min(experience + 1, year.scales[column].size), experience }
+  Standing { column, step: min(experience + 1, grid.scales[column].size), experience }
 }
 
 // Carries a teacher onto the next year's grid, where their column may have a new top step.
-pub fn Standing.in_new_year(self, year: Year, is_step_granted: Bool) -> Standing {
-  claim result.place() == places.carried(@place(), year, if is_step_granted { 1 } else { 0 })
+pub fn Standing.in_new_year(self, grid: Grid, is_step_granted: Bool) -> Standing {
+  claim result.place() == places.carried(@place(), grid, if is_step_granted { 1 } else { 0 })
 
   gain = if is_step_granted { 1 } else { 0 }
   Standing {
     column: @column,
-    step: min(@step + gain, year.scales[@column].size),
+    step: min(@step + gain, grid.scales[@column].size),
     experience: @experience + gain,
   }
 }
 
-// Moves a teacher to another column of the same year's grid.
-pub fn Standing.in_new_column(self, year: Year, column: Size, entry: Entry) -> Standing {
-  claim result.place() == places.moved(@place(), year, column, entry)
+// Moves a teacher to another column of the same grid.
+pub fn Standing.in_new_column(self, grid: Grid, column: Size, entry: Entry) -> Standing {
+  claim result.place() == places.moved(@place(), grid, column, entry)
 
-  scale = year.scales[column]
+  scale = grid.scales[column]
   step = match entry {
     :same_step => min(@step, scale.size)
-    :by_experience => by_experience(year, column, @experience).step
+    :by_experience => by_experience(grid, column, @experience).step
     :steps_back(steps) => (@step - steps).clamp(1, scale.size)
-    :raise_of_at_least(raise) => lowest_step_paying(@salary(year) + raise, scale)
+    :raise_of_at_least(raise) => lowest_step_paying(@salary(grid) + raise, scale)
   }
 
   Standing { column, step, experience: @experience }

@@ -79,7 +79,7 @@ proof fn proper_in_own_year(career: Career, placement: Placement, day: Date) {
   spec years = career.agreement.years
   claim career.first_year <= index < years.size
   claim years[index].span.covers(day)
-    and career.is_at(placement, career.place_in(index, day), years[index])
+    and career.is_at(placement, career.place_in(index, day), years[index].grid)
   claim every other, year in years {
     if year.span.covers(day) { other == index }
   }

@@ -9,15 +9,15 @@ pub spec fn Career.counts_the_same(self, one_day: Date, other_day: Date, last_ye
 }
 
 // Moves leave a place alone unless they raise its column.
-proof fn moves_only_go_up(career: Career, count: Int, start: Place, year: Year, day: Date) {
-  spec end = career.place_after(count, start, year, day)
+proof fn moves_only_go_up(career: Career, count: Int, start: Place, grid: Grid, day: Date) {
+  spec end = career.place_after(count, start, grid, day)
 
   decreases count
 
   claim end.column > start.column or end == start
   claim end.experience == start.experience
 
-  if 0 < count <= career.moves.size { moves_only_go_up(career, count - 1, start, year, day) }
+  if 0 < count <= career.moves.size { moves_only_go_up(career, count - 1, start, grid, day) }
 }
 
 // The moves that are due by a later day come after those that are due by an earlier one.
@@ -25,25 +25,25 @@ proof fn later_moves_only_go_up(
   career: Career,
   count: Int,
   start: Place,
-  year: Year,
+  grid: Grid,
   early: Date,
   late: Date,
 ) {
   require early <= late
 
-  spec before = career.place_after(count, start, year, early)
-  spec after = career.place_after(count, start, year, late)
+  spec before = career.place_after(count, start, grid, early)
+  spec after = career.place_after(count, start, grid, late)
 
   decreases count
 
   claim after.column > before.column or after == before
-  claim if year.span.to <= early
+  claim if grid.span.to <= early
       or (career.moves.get(count - 1) is some(move) and move.on <= early) {
     after == before
   }
 
   if 0 < count <= career.moves.size {
-    later_moves_only_go_up(career, count - 1, start, year, early, late)
+    later_moves_only_go_up(career, count - 1, start, grid, early, late)
   }
 }
 
@@ -64,12 +64,13 @@ proof fn past_years_stand(career: Career, index: Int, early: Date, late: Date) {
   year = career.agreement.years[index]
   if index == career.first_year {
     credited = career.history.years_credited(career.agreement.policy.max_prior_years, early)
-    start = places.at_hire(year, career.first_column, credited)
-    later_moves_only_go_up(career, career.moves.size, start, year, early, late)
+    start = places.at_hire(year.grid, career.first_column, credited)
+    later_moves_only_go_up(career, career.moves.size, start, year.grid, early, late)
   } else {
     past_years_stand(career, index - 1, early, late)
-    start = places.carried(career.place_in(index - 1, early), year, career.gain_in(index, early))
-    later_moves_only_go_up(career, career.moves.size, start, year, early, late)
+    start =
+      places.carried(career.place_in(index - 1, early), year.grid, career.gain_in(index, early))
+    later_moves_only_go_up(career, career.moves.size, start, year.grid, early, late)
   }
 }
 
@@ -95,29 +96,32 @@ pub proof fn steps_come_yearly(career: Career, first: Int, last: Int, early: Dat
 
   claim if after.column == before.column and last == first { after.step == before.step }
   claim if after.column == before.column and last == first + 1 {
-    after.step
-      == min(before.step + career.gain_in(last, late), places.top_step(years[last], before.column))
+    after.step == min(
+      before.step + career.gain_in(last, late),
+      places.top_step(years[last].grid, before.column),
+    )
   }
 
   if last == first {
     past_years_stand(career, first, early, late)
   } else {
     steps_come_yearly(career, first, last - 1, early, late)
-    start = places.carried(career.place_in(last - 1, late), years[last], career.gain_in(last, late))
-    moves_only_go_up(career, career.moves.size, start, years[last], late)
+    start =
+      places.carried(career.place_in(last - 1, late), years[last].grid, career.gain_in(last, late))
+    moves_only_go_up(career, career.moves.size, start, years[last].grid, late)
   }
 }
 
-proof fn moves_keep_to_experience(career: Career, count: Int, start: Place, year: Year, day: Date) {
+proof fn moves_keep_to_experience(career: Career, count: Int, start: Place, grid: Grid, day: Date) {
   require not career.history.is_promoted(career.agreement.columns, day),
     0 <= start.experience,
     start.step <= start.experience + 1
   decreases count
-  claim career.place_after(count, start, year, day).step <= start.experience + 1
+  claim career.place_after(count, start, grid, day).step <= start.experience + 1
 
   move = career.moves.get(count - 1) else return
-  moves_keep_to_experience(career, count - 1, start, year, day)
-  moves_only_go_up(career, count - 1, start, year, day)
+  moves_keep_to_experience(career, count - 1, start, grid, day)
+  moves_only_go_up(career, count - 1, start, grid, day)
   prove career.moves.has(move)
 }
 
@@ -141,13 +145,13 @@ pub proof fn steps_keep_to_experience(career: Career, index: Int, day: Date) {
 
   year = years[index]
   if index == career.first_year {
-    start = places.at_hire(year, career.first_column, credited)
-    moves_only_go_up(career, career.moves.size, start, year, day)
-    moves_keep_to_experience(career, career.moves.size, start, year, day)
+    start = places.at_hire(year.grid, career.first_column, credited)
+    moves_only_go_up(career, career.moves.size, start, year.grid, day)
+    moves_keep_to_experience(career, career.moves.size, start, year.grid, day)
   } else {
     steps_keep_to_experience(career, index - 1, day)
-    start = places.carried(career.place_in(index - 1, day), year, career.gain_in(index, day))
-    moves_only_go_up(career, career.moves.size, start, year, day)
+    start = places.carried(career.place_in(index - 1, day), year.grid, career.gain_in(index, day))
+    moves_only_go_up(career, career.moves.size, start, year.grid, day)
   }
 }
 
@@ -163,10 +167,10 @@ pub spec fn Career.is_entitled(self, column: Column, day: Date) -> Bool {
   }
 }
 
-proof fn moves_reach_highest(career: Career, count: Int, start: Place, year: Year, day: Date) {
+proof fn moves_reach_highest(career: Career, count: Int, start: Place, grid: Grid, day: Date) {
   require 0 <= count <= career.moves.size
 
-  spec column = career.place_after(count, start, year, day).column
+  spec column = career.place_after(count, start, grid, day).column
 
   decreases count
 
@@ -175,10 +179,10 @@ proof fn moves_reach_highest(career: Career, count: Int, start: Place, year: Yea
     or any move in career.moves { move.on <= day and move.column == column }
   claim every at in 0..count {
     move = career.moves[at]
-    if year.span.covers(move.on) and move.on <= day { move.column <= column }
+    if grid.span.covers(move.on) and move.on <= day { move.column <= column }
   }
 
-  if count > 0 { moves_reach_highest(career, count - 1, start, year, day) }
+  if count > 0 { moves_reach_highest(career, count - 1, start, grid, day) }
 }
 
 proof fn move_is_later(career: Career, move: Move) {
@@ -211,16 +215,16 @@ proof fn years_reach_highest(career: Career, index: Int, day: Date) {
     moves_reach_highest(
       career,
       career.moves.size,
-      places.at_hire(year, career.first_column, credited),
-      year,
+      places.at_hire(year.grid, career.first_column, credited),
+      year.grid,
       day,
     )
     prove every move in career.moves { move.on > career.hired } by { move_is_later(career, move) }
   } else {
     years_reach_highest(career, index - 1, day)
     prove time.days_between(career.agreement.years[index - 1].span.to, year.span.from) == 1
-    start = places.carried(career.place_in(index - 1, day), year, career.gain_in(index, day))
-    moves_reach_highest(career, career.moves.size, start, year, day)
+    start = places.carried(career.place_in(index - 1, day), year.grid, career.gain_in(index, day))
+    moves_reach_highest(career, career.moves.size, start, year.grid, day)
   }
 }
 
