@@ -52,7 +52,11 @@ pub data SchoolYear {
   restored_from: Date? = none,
   // Its working days. Only a year that has them can be settled.
   calendar: Calendar? = none,
+  revision: Revision? = none,
 }
+
+// A grid that replaces a year's own, from a day in the year to its end.
+pub data Revision { from: Date, grid: WrittenGrid }
 
 pub fn SchoolYear.span(self) -> Span { Span { from: @from, to: @to } }
 
@@ -64,7 +68,19 @@ pub type Scale = List<Amount> where it.size >= 1
 pub data Grid { span: Span, scales: List<Scale> }
 
 // A checked year.
-pub data Year { span: Span, grid: Grid, is_frozen: Bool, restored_from: Date?, calendar: Calendar? }
+pub data Year {
+  span: Span,
+  grid: Grid,      // from its first day until any revision
+  revised: Grid?,  // from its revision to its last day
+  is_frozen: Bool,
+  restored_from: Date?,
+  calendar: Calendar?,
+}
+
+// Returns the grid that's in force on one of the year's days.
+pub fn Year.grid_on(self, day: Date) -> read Grid {
+  if @revised is some(revised) and revised.span.from <= day { revised } else { @grid }
+}
 
 // Says whether this year's step is withheld from the placement on `day`.
 pub fn Year.withholds_step(self, day: Date) -> Bool {
@@ -161,15 +177,42 @@ fn checked_year(year: SchoolYear, columns: [Column]) -> Year {
     fail Problem.nothing_to_restore(year.from, restored)
   }
 
-  grid = checked_grid(year.grid, year.span(), columns)
+  var grid = checked_grid(year.grid, year.span(), columns), revised: Grid? = none
+  if year.revision is some(revision) {
+    revised = checked_revision(revision, grid, columns)
+    grid.span.to = revision.from.plus_days(-1) else panic("the year's first day is earlier")
+  }
+
   if year.calendar is some(calendar) { calendar.check(year.span()) }
   Year {
     span: year.span(),
     grid,
+    revised,
     is_frozen: year.is_frozen,
     restored_from: year.restored_from,
     calendar: year.calendar,
   }
+}
+
+// `first` is the grid that the year began with, and still spans all of it.
+fn checked_revision(revision: Revision, first: Grid, columns: [Column]) -> Grid {
+  year = first.span
+  if not (year.from < revision.from <= year.to) {
+    fail Problem.misdated_revision(year, revision.from)
+  }
+
+  rest_of_year = Span { from: revision.from, to: year.to }
+  revised = checked_grid(revision.grid, rest_of_year, columns) catch fault {
+    fail Problem.faulty_revision(year.from, fault)
+  }
+
+  for index, column in columns {
+    if revised.scales[index].size < first.scales[index].size {
+      fail Problem.steps_removed(year.from, column.name)
+    }
+  }
+
+  revised
 }
 
 fn checked_grid(written: WrittenGrid, span: Span, columns: [Column]) -> Grid {

@@ -2,7 +2,7 @@
 part career_rules, proofs/career
 
 import time { Date }
-import ./agreement { Agreement, Column, Grid }
+import ./agreement { Agreement, Column, Grid, Year }
 import ./history { History, Qualification }
 import ./money { Amount }
 import ./places { Place }
@@ -85,7 +85,7 @@ pub fn Career.placement_on(self, day: Date) -> Placement? {
   Placement {
     column: @agreement.columns[standing.column].name,
     step: standing.step,
-    salary: standing.salary(@agreement.years[year].grid),
+    salary: standing.salary(@agreement.years[year].grid_on(day)),
   }
 }
 
@@ -99,15 +99,15 @@ fn Career.standing_on(self, day: Date, current_year: Size) -> Standing {
   claim result.experience == @credited_years(day) + @steps_granted(day, current_year)
 
   years = @agreement.years
-  at_hire = by_experience(years[@first_year].grid, @first_column, @credited_years(day))
-  var standing = @after_moves(at_hire, years[@first_year].grid, day)
+  at_hire = by_experience(years[@first_year].grid_on(@hired), @first_column, @credited_years(day))
+  var standing = @through_year(at_hire, years[@first_year], day)
   for index in @first_year + 1..current_year + 1 {
     invariant standing.experience == @credited_years(day) + @steps_granted(day, index - 1)
     invariant standing.place() == @place_in(index - 1, day)
 
     year = years[index]
     is_step_granted = @earned_step[index - 1] and not year.withholds_step(day)
-    standing = @after_moves(standing.in_new_year(year.grid, is_step_granted), year.grid, day)
+    standing = @through_year(standing.in_new_year(year.grid, is_step_granted), year, day)
   }
 
   standing
@@ -119,6 +119,16 @@ spec fn Career.steps_granted(self, day: Date, last_year: Int) -> Int {
       and @agreement.years.get(index) is some(year)
       and (not year.is_frozen or (year.restored_from is some(restored) and restored <= day))
   )
+}
+
+// Follows a school year as far as `day`. A revision comes before the moves of its own day.
+fn Career.through_year(self, start: Standing, year: Year, day: Date) -> Standing {
+  standing = @after_moves(start, year.grid, day)
+  if year.revised is some(revised) and revised.span.from <= day {
+    return @after_moves(standing, revised, day)
+  }
+
+  standing
 }
 
 // Makes the moves that fall while a grid is in force, as far as `day`.

@@ -12,6 +12,9 @@ pub type Problem =
   | missing_column(year: Date, column: Text)
   | falling_salary(year: Date, column: Text)
   | nothing_to_restore(year: Date, restored: Date)
+  | misdated_revision(year: Span, from: Date)
+  | faulty_revision(year: Date, fault: Problem)
+  | steps_removed(year: Date, column: Text)
   | backwards_term(year: Date, term: Span)
   | term_outside_year(year: Span, term: Span)
   | terms_overlap(year: Date, one: Span, other: Span)
@@ -46,6 +49,13 @@ pub Problem is Shown {
         "in the grid from {year}, a step of column {column} pays less than the one before it"
       :nothing_to_restore(year, restored) =>
         "the year from {year} has no frozen step to restore on {restored}"
+      :misdated_revision(year, from) =>
+        "the revision from {from} has to be within its year, {year}, and after its first day"
+      :faulty_revision(year, fault) =>
+        "the revision of the year from {year} has a fault: {fault.text()}"
+      :steps_removed(year, column) =>
+        "the revision of the year from {year} gives column {column} fewer steps than the year "
+          + "began with"
       :backwards_term(year, term) =>
         "in the year from {year}, the term {term} ends before it starts"
       :term_outside_year(year, term) => "the term {term} isn't within its year, {year}"

@@ -1,0 +1,123 @@
+// The examples, with a revision of their first year, from September 2024 to August 2025.
+import json
+import ./agreement { Revision }
+import ./back_pay { Case, Statement, correct }
+import ./history { Qualification }
+import ./money { Money }
+import ./samples { date }
+
+const writer_bytes: [u8] = embed "../examples/curriculum_writer.json"
+const leaver_bytes: [u8] = embed "../examples/june_leaver.json"
+
+fn writer() -> Case { json.decode_strict<Case>(writer_bytes) }
+
+// Returns a revision that adds the same amount to each of the first year's salaries.
+fn raise(case: Case, from: Str, amount: Money) -> Revision {
+  var grid = copy case.agreement.years[0].grid
+  for _, edit salaries in grid {
+    for edit salary in salaries { salary += amount }
+  }
+
+  Revision { from: date(from), grid }
+}
+
+fn revised(take case: Case, revision: Revision) -> Case {
+  case.agreement.years[0].revision = revision
+  case
+}
+
+fn raised(case: Case, from: Str, amount: Money) -> Case { revised(case, raise(case, from, amount)) }
+
+fn statement(case: Case, today: Str = "2027-01-08") -> Statement { correct(case, date(today)) }
+
+// Returns the placements that begin in the first year.
+fn first_year(found: Statement) -> List<Text> {
+  found.placements.filter(stretch => stretch.from <= date("2025-08-31")).map(stretch => {
+    placement = stretch.placement
+    "{stretch.span()}: {placement.column} {placement.step}, {placement.salary}"
+  })
+}
+
+test "a raise is paid from its date to the year's end" {
+  found = statement(raised(writer(), "2025-02-01", 600))
+  expect first_year(found) == [
+    "2024-09-01 to 2025-01-31: BA+Cert 3, 54600.00",
+    "2025-02-01 to 2025-08-31: BA+Cert 3, 55200.00",
+  ]
+  expect found.placements[2..] == statement(writer()).placements[1..]
+  expect found.back_pay == 13_950
+}
+
+test "a raise in the middle of a period is paid for its days" {
+  found = statement(raised(writer(), "2025-02-15", 600))
+  expect found.periods[5].proper == 4575
+  expect found.back_pay == 13_925
+}
+
+test "a raise in a settled year is earned on the working days that are left" {
+  found = statement(raised(json.decode_strict<Case>(leaver_bytes), "2025-03-01", 600), "2025-09-15")
+  expect found.years[0].earned == 51_843
+  expect found.back_pay == 3843
+}
+
+test "a revision may lower salaries, but not protected pay" {
+  var case = raised(writer(), "2025-02-01", -7200)  // to 3,950 a month, where 4,000 was paid
+  expect statement(case).periods[5].proper == 3950
+  expect statement(case).back_pay == 13_600 - 7 * 550
+
+  case.agreement.policy.protects_pay = false
+  expect statement(case).back_pay == 13_600 - 7 * 600
+}
+
+test "a promotion is a raise on the grid that's in force on its day" {
+  var revision = raise(writer(), "2025-02-01", 0)
+  for edit salary in revision.grid["BA+Cert"] { salary += 2400 }
+  var case = revised(writer(), revision)
+  case.history.qualifications[1].from = date("2025-02-01")
+  expect first_year(statement(case))[1..] == ["2025-02-01 to 2025-08-31: Lead 4, 60600.00"]
+
+  case.history.qualifications[1].from = date("2025-01-31")
+  expect first_year(statement(case))[1..] == ["2025-01-31 to 2025-08-31: Lead 3, 58800.00"]
+}
+
+test "a move that waits for a new year doesn't come with a revision" {
+  var case = raised(writer(), "2025-02-01", 600)
+  case.history.qualifications = [Qualification { column: "BA+Cert", from: date("2024-10-01") }]
+  expect first_year(statement(case))[1..] == ["2025-02-01 to 2025-08-31: BA 3, 52200.00"]
+}
+
+fn refusal(revision: Revision) -> Text {
+  _ = statement(revised(writer(), revision)) catch problem { return "{problem}" }
+  "accepted"
+}
+
+test "a revision is dated in its year, after the first day" {
+  from = each("2024-08-31", "2024-09-01", "2025-09-01")
+  expect refusal(raise(writer(), from, 600))
+    == "the revision from {from} has to be within its year, 2024-09-01 to 2025-08-31, and after "
+      + "its first day"
+  expect refusal(raise(writer(), each("2024-09-02", "2025-08-31"), 600)) == "accepted"
+}
+
+test "a revision can't take steps from a column, even one that the teacher is never in" {
+  var revision = raise(writer(), "2025-02-01", 600)
+  revision.grid["BA"].truncate(4)
+  expect refusal(revision)
+    == "the revision of the year from 2024-09-01 gives column BA fewer steps than the year began with"
+}
+
+test "a revision's grid is refused for the faults of any grid, and its year is named" {
+  fault = "the revision of the year from 2024-09-01 has a fault: "
+  var revision = raise(writer(), "2025-02-01", 600)
+  revision.grid["Lead"] = []
+  expect refusal(revision) == fault + "the grid from 2025-02-01 has no steps for column Lead"
+  _ = revision.grid.swap_remove("Lead")
+  expect refusal(revision) == fault + "the grid from 2025-02-01 has no steps for column Lead"
+
+  revision = raise(writer(), "2025-02-01", 600)
+  revision.grid["BA"].push(50_000)
+  expect refusal(revision)
+    == fault + "in the grid from 2025-02-01, a step of column BA pays less than the one before it"
+  revision.grid["Head"] = [70_000]
+  expect refusal(revision) == fault + "the agreement has no column named Head"
+}
