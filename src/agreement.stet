@@ -46,9 +46,9 @@ pub data SchoolYear {
   from: Date,
   to: Date,
   grid: WrittenGrid,
-  // A frozen year doesn't grant the step that's due on its first day.
+  // A frozen year doesn't grant the step that's due on its first day, or one that a revision adds.
   is_frozen: Bool = false,
-  // The day from which a later agreement gives that step back.
+  // The day from which a later agreement gives those steps back.
   restored_from: Date? = none,
   // Its working days. Only a year that has them can be settled.
   calendar: Calendar? = none,
@@ -82,7 +82,7 @@ pub fn Year.grid_on(self, day: Date) -> read Grid {
   if @revised is some(revised) and revised.span.from <= day { revised } else { @grid }
 }
 
-// Says whether this year's step is withheld from the placement on `day`.
+// Says whether this year's steps are withheld from the placement on `day`.
 pub fn Year.withholds_step(self, day: Date) -> Bool {
   @is_frozen and not (@restored_from is some(restored) and restored <= day)
 }

@@ -123,9 +123,11 @@ spec fn Career.steps_granted(self, day: Date, last_year: Int) -> Int {
 
 // Follows a school year as far as `day`. A revision comes before the moves of its own day.
 fn Career.through_year(self, start: Standing, year: Year, day: Date) -> Standing {
-  standing = @after_moves(start, year.grid, day)
+  var standing = @after_moves(start, year.grid, day)
   if year.revised is some(revised) and revised.span.from <= day {
-    return @after_moves(standing, revised, day)
+    // A frozen year gives no step, even a new top one.
+    if not year.withholds_step(day) { standing = standing.on_revised_grid(year.grid, revised) }
+    standing = @after_moves(standing, revised, day)
   }
 
   standing

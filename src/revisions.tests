@@ -2,8 +2,8 @@
 import json
 import ./agreement { Revision }
 import ./back_pay { Case, Statement, correct }
-import ./history { Qualification }
-import ./money { Money }
+import ./history { Credit, Qualification, Spell, Years }
+import ./money { Amount, Money }
 import ./samples { date }
 
 const writer_bytes: [u8] = embed "../examples/curriculum_writer.json"
@@ -84,6 +84,92 @@ test "a move that waits for a new year doesn't come with a revision" {
   var case = raised(writer(), "2025-02-01", 600)
   case.history.qualifications = [Qualification { column: "BA+Cert", from: date("2024-10-01") }]
   expect first_year(statement(case))[1..] == ["2025-02-01 to 2025-08-31: BA 3, 52200.00"]
+}
+
+// The first year alone, with no qualifications. BA's top step is 5, on 55,200, until 1 February.
+fn with_new_steps(salaries: [Amount], years: Years) -> Case {
+  var case = writer(), revision = raise(writer(), "2025-02-01", 0)
+  revision.grid["BA"].extend(salaries)
+  case.history.prior_experience = [Credit { years }]
+  case.history.qualifications = []
+  case.payroll.lump_sums_issued = 0
+  case.payroll.periods.truncate(12)
+  revised(case, revision)
+}
+
+fn steps(case: Case, today: Str = "2025-08-31") -> List<Text> {
+  statement(case, today).placements.map(stretch => "{stretch.from}: {stretch.placement.step}")
+}
+
+test "a teacher at the old top takes a new top step, if they have the experience" {
+  var case = with_new_steps([57_000], 5)
+  expect steps(case) == ["2024-09-01: 5", "2025-02-01: 6"]
+  expect statement(case, "2025-08-31").back_pay == 8250
+
+  case = with_new_steps([57_000], 4)
+  expect steps(case) == ["2024-09-01: 5"]
+  expect statement(case, "2025-08-31").back_pay == 7200
+}
+
+test "a revision gives only one step, but a new hire starts by their experience" {
+  var case = with_new_steps([57_000, 58_800], 9)
+  case.agreement.policy.max_prior_years = none
+  expect steps(case) == ["2024-09-01: 5", "2025-02-01: 6"]
+  expect statement(case, "2025-08-31").back_pay == 8250
+
+  case.history.employment[0].from = date("2025-02-01")
+  case.payroll.periods.remove_range(0, 5)
+  expect steps(case) == ["2025-02-01: 7"]
+  expect statement(case, "2025-08-31").back_pay == 6300
+}
+
+test "experience past the policy's limit doesn't count toward a new top step" {
+  var case = with_new_steps([57_000], 9)
+  case.agreement.policy.max_prior_years = 4
+  expect steps(case) == ["2024-09-01: 5"]
+}
+
+test "experience that counts from after a revision brings its step from then" {
+  var case = with_new_steps([57_000], 4)
+  case.history.prior_experience.push(Credit { years: 1, counts_from: date("2025-05-01") })
+  expect steps(case) == ["2024-09-01: 5", "2025-05-01: 6"]
+}
+
+test "a new top step comes even during a break" {
+  var case = with_new_steps([57_000], 5)
+  case.history.employment[0].to = date("2024-12-31")
+  case.history.employment.push(Spell { from: date("2025-04-01") })
+  expect steps(case) == ["2024-09-01: 5", "2025-04-01: 6"]
+}
+
+test "a new top step comes before that day's move, and adds no experience" {
+  var case = with_new_steps([57_000], 5)
+  case.history.qualifications = [Qualification { column: "BA+Cert", from: date("2025-02-01") }]
+  case.agreement.columns[1].waits_for_new_year = false
+  case.agreement.columns[1].entry = each(:same_step, :by_experience)
+  expect first_year(statement(case))[1..] == ["2025-02-01 to 2025-08-31: BA+Cert 6, 60000.00"]
+}
+
+test "later steps go on from a new top step, as far as each year's own grid goes" {
+  var case = with_new_steps([57_000], 5)
+  case.agreement.years[1].restored_from = date("2025-09-01")
+  expect steps(case, "2025-09-01").last() == "2025-09-01: 5"
+  case.agreement.years[1].grid["BA"].extend([58_200, 60_000, 61_800])
+  expect steps(case, "2025-09-01").last() == "2025-09-01: 7"
+}
+
+test "a frozen year withholds a new top step until it's restored, but not a raise" {
+  var case = with_new_steps([57_000], 5)
+  case.agreement.years[0].is_frozen = true
+  expect steps(case) == ["2024-09-01: 5"]
+  case.agreement.years[0].restored_from = date("2025-05-01")
+  expect steps(case) == ["2024-09-01: 5", "2025-05-01: 6"]
+  case.agreement.years[0].restored_from = date("2024-11-01")
+  expect steps(case) == ["2024-09-01: 5", "2025-02-01: 6"]
+
+  case = raised(writer(), "2025-02-01", 600)
+  case.agreement.years[0].is_frozen = true
+  expect statement(case).back_pay == 13_950
 }
 
 fn refusal(revision: Revision) -> Text {
