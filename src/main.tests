@@ -224,6 +224,19 @@ test "a calendar with a field that isn't known is refused" with scenarios {
   })
 }
 
+test "a year's one revision is read from JSON" with scenarios {
+  with_tool(() => {
+    revision = `{"from": "2025-02-01", "grid": {"BA": [1, 1, 1, 1, 1], "Lead": [1, 1, 1, 1, 1], `
+      + `"BA+Cert": [51600, 53400, 55200, 57000, 58800, 60600, 62400]}}`
+    first_year = `"from": "2024-09-01", "to": "2025-08-31",`
+    printed = run_changed(first_year, first_year + `"revision": ` + revision + ",").stdout
+    expect printed.contains("2025-02-01  2025-08-31  BA+Cert     3  55,200.00     1\n")
+    expect summary(printed)[0] == "Back pay owed 13,950.00"
+    expect run_changed(first_year, first_year + (`"revision": ` + revision + ",").repeat(2))
+      == refusal(`"agreement.years[0].revision": appears twice`)
+  })
+}
+
 test "deferred pay below 0 is refused" with scenarios {
   with_tool(() => {
     expect run_changed(`"lump_sums_issued"`, `"deferred_pay": -0.01, "lump_sums_issued"`)

@@ -28,7 +28,8 @@ test "a teacher who has left needs no later grids" {
   expect replay(Career.new(Agreement.new(terms()), history), date("2040-01-01")).size == 1
 }
 
-test "each day has the placement that a day-by-day model gives" (world: World) {
+test "each day has the placement that a day-by-day model gives" (drawn: World) {
+  world = each(drawn, drawn.unrevised())
   stretches = replay(world.career(), on(23))
   for day in 0..24 {
     found = stretches.filter(stretch => stretch.from <= on(day) <= stretch.to)
@@ -56,4 +57,26 @@ test "more experience, or a freeze that's lifted, never lowers any day's salary"
     placement = before.placement_on(on(day)) else continue
     expect after.placement_on(on(day)) is some(improved) and improved.salary >= placement.salary
   }
+}
+
+test "a revision changes no placement before its date" (world: World) {
+  revised = world.career()
+  for index, year in world.years {
+    revision = year.revision else continue
+    var without = copy world
+    without.years[index].revision = none
+    day_before = on(4 * index + revision.after_days - 1)
+    expect replay(revised, day_before) == replay(without.career(), day_before)
+  }
+}
+
+test "a revision that repeats its year's grid changes no placement at all" (drawn: World) {
+  var world = copy drawn
+  for edit year in world.years {
+    edit revision = year.revision else continue
+    revision.new_steps = [0; 3]
+    revision.changes = [0; 3]
+  }
+
+  expect replay(world.career(), on(23)) == replay(world.unrevised().career(), on(23))
 }

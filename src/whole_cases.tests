@@ -1,5 +1,5 @@
-// Sends generated cases through `correct`, with breaks, loads, lump sums, recoveries and calendars
-// together.
+// Sends generated cases through `correct`, with breaks, loads, lump sums, recoveries, calendars and
+// revisions together.
 import random
 import ./back_pay { Case, Line, Statement, Today, YearLine, correct }
 import ./calendar { Span }
@@ -98,8 +98,10 @@ fn Drawn.current_salary(self) -> Amount {
   @world.model_placement(@today()).salary + Money.units(@salary_overpaid)
 }
 
-// Returns the drawn case with all its calendars, and then with none.
-fn Drawn.each_way(self) -> Drawn { each(self, Drawn { ..self, calendars: [none; 6] }) }
+// Returns the drawn case with all its calendars and with none, and the same for its revisions.
+fn Drawn.each_way(self) -> Drawn {
+  Drawn { ..self, calendars: each(@calendars, [none; 6]), world: each(@world, @world.unrevised()) }
+}
 
 // Day 0 is a Thursday.
 fn Drawn.is_working_day(self, day: Int) -> Bool {

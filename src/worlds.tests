@@ -1,6 +1,6 @@
 // Generated careers, and a model of their placements that shares no code with the library.
 import time { Date }
-import ./agreement { Agreement, Column, Entry, Policy, SchoolYear, Terms }
+import ./agreement { Agreement, Column, Entry, Policy, Revision, SchoolYear, Terms }
 import ./career { Career, Placement }
 import ./history { Credit, History, Qualification, Spell, Years }
 import ./money { Amount }
@@ -12,7 +12,17 @@ pub type Few = Int where 0 <= it <= 3
 pub type Rank = Int where 0 <= it <= 2
 pub type Rule = same | experience | back(Few) | raise(Few)
 
-pub data DrawnYear { extra_steps: [Few; 3], is_frozen: Bool, restored_after: Day? }
+pub type LaterDay = Int where 1 <= it <= 3
+pub type Change = Int where -2 <= it <= 2
+
+pub data DrawnRevision { after_days: LaterDay, new_steps: [Few; 3], changes: [Change; 3] }
+
+pub data DrawnYear {
+  extra_steps: [Few; 3],
+  is_frozen: Bool,
+  restored_after: Day?,
+  revision: DrawnRevision?,
+}
 
 pub data World {
   years: [DrawnYear; 6],
@@ -30,8 +40,21 @@ pub fn on(day: Int) -> Date {
   date("2020-02-20").plus_days(day) else panic("that's in 2020")
 }
 
-fn World.salaries(self, year: Int, column: Int) -> List<Amount> {
-  scale(40_000 + 1500 * column + 100 * year, 1 + 2 * @years[year].extra_steps[column])
+fn World.salaries(self, day: Int, column: Int) -> List<Amount> {
+  year = @years[day / 4]
+  var first = 40_000 + 1500 * column + 100 * (day / 4), steps = 1 + 2 * year.extra_steps[column]
+  if year.revision is some(revision) and revision.after_days <= day % 4 {
+    first += 700 * revision.changes[column]
+    steps += revision.new_steps[column]
+  }
+
+  scale(first, steps)
+}
+
+pub fn World.unrevised(self) -> World {
+  var world = copy self
+  for edit year in world.years { year.revision = none }
+  world
 }
 
 pub fn World.terms(self) -> Terms {
@@ -58,7 +81,14 @@ pub fn World.terms(self) -> Terms {
 
   for index, drawn in @years {
     var year = SchoolYear { from: on(4 * index), to: on(4 * index + 3), grid: Map() }
-    for column, name in names { year.grid[name] = @salaries(index, column) }
+    for column, name in names { year.grid[name] = @salaries(4 * index, column) }
+    if drawn.revision is some(drawn_revision) {
+      day = 4 * index + drawn_revision.after_days
+      var revision = Revision { from: on(day), grid: Map() }
+      for column, name in names { revision.grid[name] = @salaries(day, column) }
+      year.revision = revision
+    }
+
     year.is_frozen = drawn.is_frozen
     if drawn.is_frozen {
       year.restored_from = drawn.restored_after.map(days => on(4 * index + days))
@@ -108,41 +138,45 @@ pub fn World.model_placement(self, asked: Int) -> Placement {
     if day <= hired and held > column { column = held }
   }
 
-  var step = min(1 + experience, @salaries(hired / 4, column).size)
+  var step = min(1 + experience, @salaries(hired, column).size)
   for day in hired + 1..asked + 1 {
-    year = day / 4
+    year = @years[day / 4]
+    is_restored = year.restored_after is some(days) and day - day % 4 + days <= asked
+    gives_steps = is_restored or not year.is_frozen
     if day % 4 == 0 {
       var worked = 0
       for earlier in day - 4..day {
         if not @days_off.has(earlier) { worked += 1 }
       }
 
-      is_restored = @years[year].restored_after is some(days) and day + days <= asked
-      if worked > @days_for_step and (is_restored or not @years[year].is_frozen) {
+      if worked > @days_for_step and gives_steps {
         step += 1
         experience += 1
       }
 
-      step = min(step, @salaries(year, column).size)
+      step = min(step, @salaries(day, column).size)
+    } else if year.revision is some(revision) and revision.after_days == day % 4 and gives_steps {
+      old_top = @salaries(day - 1, column).size
+      if revision.new_steps[column] > 0 and step == old_top and experience >= old_top { step += 1 }
     }
 
     for higher in 1..3 {
       (rule, waits) = @rules[higher]
       is_qualified = @qualifications.any(((held, from)) => held == higher and from <= day)
       if higher <= column or not is_qualified or (waits and day % 4 != 0) { continue }
-      pay = @salaries(year, column)[step - 1]
+      pay = @salaries(day, column)[step - 1]
       column = higher
       step = match rule {
         :same => step
         :experience => experience + 1
         :back(steps) => max(step - steps, 1)
         :raise(size) =>
-          1 + @salaries(year, column).count(salary => salary < pay + Amount(900 * size))
+          1 + @salaries(day, column).count(salary => salary < pay + Amount(900 * size))
       }
 
-      step = min(step, @salaries(year, column).size)
+      step = min(step, @salaries(day, column).size)
     }
   }
 
-  Placement { column: names[column], step, salary: @salaries(asked / 4, column)[step - 1] }
+  Placement { column: names[column], step, salary: @salaries(asked, column)[step - 1] }
 }
