@@ -4,6 +4,7 @@ part agreement_rules, proofs/agreement
 import time { Date }
 import ./calendar { Span, is_day_before }
 import ./money { Amount }
+import ./places
 import ./problem { Problem }
 import ./school_calendar { Calendar }
 
@@ -196,6 +197,20 @@ fn checked_year(year: SchoolYear, columns: [Column]) -> Year {
 
 // `first` is the grid that the year began with, and still spans all of it.
 fn checked_revision(revision: Revision, first: Grid, columns: [Column]) -> Grid {
+  proved require first.scales.size == columns.size
+  claim succeeds
+    == (first.span.from < revision.from <= first.span.to
+      and is_valid_grid(revision.grid, columns)
+      and every index, column in columns {
+        first.scales[index].size <= steps_in(revision.grid, column.name)
+      })
+
+  claim if succeeds {
+    result.span.from == revision.from
+      and result.span.to == first.span.to
+      and result.is_read_from(revision.grid, columns)
+  }
+
   year = first.span
   if not (year.from < revision.from <= year.to) {
     fail Problem.misdated_revision(year, revision.from)

@@ -58,6 +58,22 @@ pub spec fn SchoolYear.is_valid(self, columns: [Column]) -> Bool {
     and (if @restored_from is some(restored) { @is_frozen and @from <= restored })
     and (if @calendar is some(calendar) { calendar.is_valid(@from, @to) })
     and is_valid_grid(@grid, columns)
+    and if @revision is some(revision) {
+      @from < revision.from <= @to
+        and is_valid_grid(revision.grid, columns)
+        and every column in columns {
+          steps_in(@grid, column.name) <= steps_in(revision.grid, column.name)
+        }
+    }
+}
+
+pub spec fn steps_in(grid: WrittenGrid, column: Text) -> Int {
+  if grid.get(column) is some(salaries) { salaries.size } else { 0 }
+}
+
+// The grid that's in force on one of the year's days.
+pub spec fn SchoolYear.grid_on(self, day: Date) -> WrittenGrid {
+  if @revision is some(revision) and revision.from <= day { revision.grid } else { @grid }
 }
 
 pub spec fn is_valid_grid(grid: WrittenGrid, columns: [Column]) -> Bool {
@@ -72,7 +88,16 @@ pub spec fn is_valid_grid(grid: WrittenGrid, columns: [Column]) -> Bool {
 
 // Each day of the year has one grid, with that many columns.
 pub spec fn Year.has_whole_grids(self, columns: Int) -> Bool {
-  @grid.span == @span and @grid.scales.size == columns
+  @grid.span.from == @span.from
+    and @grid.scales.size == columns
+    and if @revised is some(revised) {
+      @span.from < revised.span.from <= @span.to
+        and time.days_between(@grid.span.to, revised.span.from) == 1
+        and revised.span.to == @span.to
+        and revised.scales.size == columns
+    } else {
+      @grid.span.to == @span.to
+    }
 }
 
 // Says that nothing was lost, added or changed in reading the terms, apart from the years' order.
@@ -94,7 +119,11 @@ pub spec fn Agreement.offers_steps_of(self, terms: Terms) -> Bool {
   every after: Date {
     every until: Date {
       @years.count(year => year.offers_step(after, until))
-        == terms.years.count(year => year.offers_step(after, until))
+          == terms.years.count(year => year.offers_step(after, until))
+        and every index, column in @columns {
+          @years.count(year => year.offers_top_step(index, after, until))
+            == terms.years.count(year => year.offers_top_step(column.name, after, until))
+        }
     }
   }
 }
@@ -108,6 +137,13 @@ pub spec fn Year.is_read_from(self, written: SchoolYear, columns: [Column]) -> B
     and @calendar == written.calendar
     and @has_whole_grids(columns.size)
     and @grid.is_read_from(written.grid, columns)
+    and if written.revision is some(revision) {
+      @revised is some(revised)
+        and revised.span.from == revision.from
+        and revised.is_read_from(revision.grid, columns)
+    } else {
+      @revised is none
+    }
 }
 
 pub spec fn Grid.is_read_from(self, written: WrittenGrid, columns: [Column]) -> Bool {
@@ -125,6 +161,22 @@ pub spec fn SchoolYear.offers_step(self, after: Date, until: Date) -> Bool {
 
 pub spec fn Year.offers_step(self, after: Date, until: Date) -> Bool {
   after < @span.from <= until
+    and (not @is_frozen or (@restored_from is some(restored) and restored <= until))
+}
+
+// Says that the year's revision gives a column more steps after one day and by another, and that
+// the year isn't still frozen then.
+pub spec fn SchoolYear.offers_top_step(self, column: Text, after: Date, until: Date) -> Bool {
+  @revision is some(revision)
+    and after < revision.from <= until
+    and steps_in(@grid, column) < steps_in(revision.grid, column)
+    and (not @is_frozen or (@restored_from is some(restored) and restored <= until))
+}
+
+pub spec fn Year.offers_top_step(self, column: Int, after: Date, until: Date) -> Bool {
+  @revised is some(revised)
+    and after < revised.span.from <= until
+    and places.top_step(@grid, column) < places.top_step(revised, column)
     and (not @is_frozen or (@restored_from is some(restored) and restored <= until))
 }
 

@@ -3,14 +3,15 @@ part promises, proofs/back_pay
 
 import json { Json }
 import time { Date }
-import ./agreement { Agreement, Column, SchoolYear, Terms }
+import ./agreement { Agreement, Column, SchoolYear, Terms, Year }
 import ./calendar { Span }
 import ./career {
-  Career, Placement, column_is_highest, steps_come_yearly, steps_keep_to_experience,
+  Career, Placement, column_is_highest, past_revision, steps_come_yearly, steps_keep_to_experience,
 }
 import ./history { History }
 import ./money { Amount, Money }
 import ./payroll { Payroll, Period }
+import ./places { Place }
 import ./retirement { Contributions, Rates }
 import ./school_years { Reckoning }
 import ./settlement { Account, corrected_pay }
@@ -93,7 +94,7 @@ pub fn correct(case: Case, today: Date) -> Statement {
     every stretch in result.placements { stretch.from <= stretch.to }
   }
 
-  // A day's placement is on the grid that the case gives for its school year.
+  // A day's placement is on the grid that the case puts in force on that day.
   claim if succeeds { are_on_grid(result.placements, case.agreement) }
 
   // It's just where the rules put it.

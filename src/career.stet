@@ -123,6 +123,9 @@ spec fn Career.steps_granted(self, day: Date, last_year: Int) -> Int {
 
 // Follows a school year as far as `day`. A revision comes before the moves of its own day.
 fn Career.through_year(self, start: Standing, year: Year, day: Date) -> Standing {
+  claim result.place() == @place_through(start.place(), year, day)
+  claim result.experience == start.experience
+
   var standing = @after_moves(start, year.grid, day)
   if year.revised is some(revised) and revised.span.from <= day {
     // A frozen year gives no step, even a new top one.

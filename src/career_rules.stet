@@ -1,11 +1,12 @@
 // What a proper placement is. None of this runs.
 part of career
 
-// The placement is on the grid of the day's own school year, just where the rules put it.
+// The placement is on the grid that's in force on its day, just where the rules put it.
 pub spec fn Career.is_proper(self, placement: Placement, day: Date) -> Bool {
   opaque
   @hired <= day and any index, year in @agreement.years {
-    year.span.from <= day <= year.span.to and @is_at(placement, @place_in(index, day), year.grid)
+    year.span.from <= day <= year.span.to
+      and @is_at(placement, @place_in(index, day), places.in_force(year, day))
   }
 }
 
@@ -24,7 +25,7 @@ pub spec fn Career.place_in(self, index: Int, day: Date) -> Place {
   year = @agreement.years.get(index) else return Place { column: 0, step: 1, experience: 0 }
   start = if index <= @first_year {
     places.at_hire(
-      year.grid,
+      places.in_force(year, @hired),
       @first_column,
       @history.years_credited(@agreement.policy.max_prior_years, day),
     )
@@ -32,14 +33,23 @@ pub spec fn Career.place_in(self, index: Int, day: Date) -> Place {
     places.carried(@place_in(index - 1, day), year.grid, @gain_in(index, day))
   }
 
-  @place_after(@moves.size, start, year.grid, day)
+  @place_through(start, year, day)
+}
+
+// First come the moves before any revision, then the revision, and then the moves from its day on.
+pub spec fn Career.place_through(self, start: Place, year: Year, day: Date) -> Place {
+  before = @place_after(@moves.size, start, year.grid, day)
+  revised = year.revised else return before
+  if day < revised.span.from { return before }
+
+  after = if places.is_open(year, day) { places.lifted(before, year.grid, revised) } else { before }
+  @place_after(@moves.size, after, revised, day)
 }
 
 // A year gives one step if the one before was worked for long enough, unless it's still frozen.
 pub spec fn Career.gain_in(self, index: Int, day: Date) -> Int {
   year = @agreement.years.get(index) else return 0
-  is_open = not year.is_frozen or (year.restored_from is some(restored) and restored <= day)
-  if is_open and @earned_step.get(index - 1) == true { 1 } else { 0 }
+  if places.is_open(year, day) and @earned_step.get(index - 1) == true { 1 } else { 0 }
 }
 
 // The place after those of the first `count` moves that go up, and fall on the grid's days by

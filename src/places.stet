@@ -1,10 +1,21 @@
 // The rules of placement, as claims state them. None of this runs, and it calls none of the code
 // that it checks. A lookup that's off the grid gives an arbitrary answer, since the code panics
 // there.
-import ./agreement { Entry, Grid }
+import time { Date }
+import ./agreement { Entry, Grid, Year }
 
 // A standing, with no limits on its numbers.
 pub spec data Place { column: Int, step: Int, experience: Int }
+
+pub spec fn in_force(year: Year, day: Date) -> Grid {
+  revised = year.revised else return year.grid
+  if day < revised.span.from { year.grid } else { revised }
+}
+
+// Says that the year gives its steps, by what counts on `day`.
+pub spec fn is_open(year: Year, day: Date) -> Bool {
+  not year.is_frozen or (year.restored_from is some(restored) and restored <= day)
+}
 
 pub spec fn top_step(grid: Grid, column: Int) -> Int {
   if grid.scales.get(column) is some(scale) { scale.size } else { 1 }
@@ -19,6 +30,16 @@ pub spec fn carried(place: Place, grid: Grid, gain: Int) -> Place {
     column: place.column,
     step: min(place.step + gain, top_step(grid, place.column)),
     experience: place.experience + gain,
+  }
+}
+
+// A revision lifts just those whom the old top step was holding back, and by one step.
+pub spec fn lifted(place: Place, first: Grid, revised: Grid) -> Place {
+  old_top = top_step(first, place.column)
+  if place.step != old_top or place.experience < old_top { return place }
+  Place {
+    ..place,
+    step: if top_step(revised, place.column) > old_top { old_top + 1 } else { old_top },
   }
 }
 

@@ -66,7 +66,7 @@ pub spec fn have_rates(periods: [Period], plan: [Rates]) -> Bool {
   }
 }
 
-// Each day's column, step and salary are on the grid of that day's school year.
+// Each day's column, step and salary are on the grid that's in force on that day.
 pub spec fn are_on_grid(placements: [Stretch], terms: Terms) -> Bool {
   opaque
   every stretch in placements {
@@ -74,7 +74,7 @@ pub spec fn are_on_grid(placements: [Stretch], terms: Terms) -> Bool {
       if stretch.from <= day <= stretch.to {
         any year in terms.years {
           year.from <= day <= year.to
-            and year.grid.get(stretch.placement.column) is some(salaries)
+            and year.grid_on(day).get(stretch.placement.column) is some(salaries)
             and salaries.get(stretch.placement.step - 1) == stretch.placement.salary
         }
       }
@@ -157,8 +157,9 @@ pub spec fn backdates(case: Case, early: Date, late: Date) -> Bool {
     }
 }
 
-// The step rises by at most one for each year that isn't frozen, so never in a frozen one. It holds
-// still within a year, and a step that's been earned is never lost, short of the top.
+// The step rises by at most one for each new year, and each revision that gives the column more
+// steps, and by none for a frozen year or its revision. Otherwise it holds still within a year, and
+// a step that's been earned is never lost, short of the top.
 pub spec fn is_yearly_rise(
   before: Placement,
   early: Date,
@@ -168,25 +169,50 @@ pub spec fn is_yearly_rise(
 ) -> Bool {
   opaque
   years = case.agreement.years
-  after.step <= before.step + years.count(year => year.offers_step(early, late))
+  column = after.column
+  after.step
+      <= before.step
+        + years.count(year => year.offers_step(early, late))
+        + years.count(year => year.offers_top_step(column, early, late))
     and every year in years {
       every next in years {
         if year.from <= early <= year.to and next.from <= late <= next.to {
-          (if year.from == next.from { after.step == before.step })
+          (if year.from == next.from {
+            is_kept_or_lifted(before.step, after.step, column, year, early, late)
+          })
             and if time.days_between(year.to, next.from) == 1 {
               is_earned =
                 case.history.days_worked(year.from, year.to) >= case.agreement.policy.days_for_step
               gain = if is_earned and next.offers_step(early, late) { 1 } else { 0 }
-              next.grid.get(after.column) is some(salaries)
-                and after.step == min(before.step + gain, salaries.size)
+              next.grid.get(column) is some(salaries)
+                and any at_end in before.step..before.step + 2 {
+                  at_start = min(at_end + gain, salaries.size)
+                  is_kept_or_lifted(before.step, at_end, column, year, early, late)
+                    and is_kept_or_lifted(at_start, after.step, column, next, early, late)
+                }
             }
         }
       }
     }
 }
 
-// Until a promotion, no move gets round a freeze: each step past the first is for a year of earlier
-// teaching, or for a year since the hire that isn't frozen.
+// Within a year a step stays the same, unless a revision takes it from the old top to the next.
+pub spec fn is_kept_or_lifted(
+  before: Int,
+  after: Int,
+  column: Text,
+  year: SchoolYear,
+  early: Date,
+  late: Date,
+) -> Bool {
+  after == before
+    or (year.offers_top_step(column, early, late)
+      and before == agreement.steps_in(year.grid, column)
+      and after == before + 1)
+}
+
+// Until a promotion, no move or revision gets round a freeze: each step past the first is for a
+// year of earlier teaching, or for a year since the hire that isn't frozen.
 pub spec fn keep_to_experience(placements: [Stretch], case: Case) -> Bool {
   opaque
   every stretch in placements {

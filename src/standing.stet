@@ -41,6 +41,8 @@ pub fn Standing.in_new_year(self, grid: Grid, is_step_granted: Bool) -> Standing
 // Carries a teacher onto a year's revised grid. If their column gains steps, one who is at its old
 // top goes up a step, provided that they have the experience for it.
 pub fn Standing.on_revised_grid(self, first: Grid, revised: Grid) -> Standing {
+  claim result.place() == places.lifted(@place(), first, revised)
+
   old_top = first.scales[@column].size
   climbs = @step == old_top and revised.scales[@column].size > old_top and @experience >= old_top
   Standing { ..self, step: if climbs { @step + 1 } else { @step } }

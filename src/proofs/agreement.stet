@@ -25,6 +25,10 @@ proof fn reading_keeps_offers(
   decreases years.size
   claim years.count(year => year.offers_step(after, until))
     == written.count(year => year.offers_step(after, until))
+  claim every index, column in columns {
+    years.count(year => year.offers_top_step(index, after, until))
+      == written.count(year => year.offers_top_step(column.name, after, until))
+  }
 
   last = years.size - 1
   if last >= 0 {
@@ -69,7 +73,11 @@ proof fn reading_keeps_all_offers(years: [Year], written: [SchoolYear], terms: T
   claim every after: Date {
     every until: Date {
       years.count(year => year.offers_step(after, until))
-        == terms.years.count(year => year.offers_step(after, until))
+          == terms.years.count(year => year.offers_step(after, until))
+        and every index, column in terms.columns {
+          years.count(year => year.offers_top_step(index, after, until))
+            == terms.years.count(year => year.offers_top_step(column.name, after, until))
+        }
     }
   } by {
     reading_keeps_offers(years, written, terms.columns, after, until)

@@ -10,7 +10,7 @@ proof fn placements_are_on_grid(career: Career, terms: Terms, placements: [Stret
       if stretch.from <= day <= stretch.to {
         any year in terms.years {
           year.from <= day <= year.to
-            and year.grid.get(stretch.placement.column) is some(salaries)
+            and year.grid_on(day).get(stretch.placement.column) is some(salaries)
             and salaries.get(stretch.placement.step - 1) == stretch.placement.salary
         }
       }
@@ -24,7 +24,7 @@ proof fn placement_is_on_grid(career: Career, terms: Terms, placement: Placement
   require career.agreement.is_read_from(terms), career.is_proper(placement, day)
   claim any year in terms.years {
     year.from <= day <= year.to
-      and year.grid.get(placement.column) is some(salaries)
+      and year.grid_on(day).get(placement.column) is some(salaries)
       and salaries.get(placement.step - 1) == placement.salary
   }
 }
@@ -79,7 +79,7 @@ proof fn proper_in_own_year(career: Career, placement: Placement, day: Date) {
   spec years = career.agreement.years
   claim career.first_year <= index < years.size
   claim years[index].span.covers(day)
-    and career.is_at(placement, career.place_in(index, day), years[index].grid)
+    and career.is_at(placement, career.place_in(index, day), places.in_force(years[index], day))
   claim every other, year in years {
     if year.span.covers(day) { other == index }
   }
@@ -91,11 +91,29 @@ proof fn nothing_backdated(career: Career, case: Case, early: Date, late: Date, 
   claim career.counts_the_same(early, late, last)
 
   prove every index in 0..last + 1 {
-    career.gain_in(index, early) == career.gain_in(index, late)
+    places.is_open(career.agreement.years[index], early)
+      == places.is_open(career.agreement.years[index], late)
   } by {
     year = career.agreement.years[index]
     prove any written in case.agreement.years { year.is_read_from(written, case.agreement.columns) }
   }
+}
+
+proof fn lift_is_as_written(
+  place: Place,
+  year: Year,
+  written: SchoolYear,
+  columns: [Column],
+  early: Date,
+  late: Date,
+) {
+  require year.is_read_from(written, columns), 0 <= place.column < columns.size
+
+  spec name = columns[place.column].name
+  spec end = past_revision(place, year, early, late)
+  claim is_kept_or_lifted(place.step, end.step, name, written, early, late)
+  claim written.grid.get(name) is some(salaries)
+    and salaries.size == places.top_step(year.grid, place.column)
 }
 
 proof fn rise_is_yearly(
@@ -122,8 +140,12 @@ proof fn rise_is_yearly(
   prove career.place_in(last, late).column == column
   prove years[..last + 1].count(year => year.offers_step(early, late))
     <= years.count(year => year.offers_step(early, late))
+  prove years[..last + 1].count(year => year.offers_top_step(column, early, late))
+    <= years.count(year => year.offers_top_step(column, early, late))
   prove after.step
-    <= before.step + case.agreement.years.count(year => year.offers_step(early, late))
+    <= before.step
+      + case.agreement.years.count(year => year.offers_step(early, late))
+      + case.agreement.years.count(year => year.offers_top_step(after.column, early, late))
   prove every year in case.agreement.years {
     if year.from <= early <= year.to { years[first].is_read_from(year, case.agreement.columns) }
   }
@@ -153,6 +175,31 @@ proof fn rise_is_yearly(
           } else {
             0
           }
+  }
+
+  columns = case.agreement.columns
+  at_end = past_revision(career.place_in(first, early), years[first], early, late)
+  at_start = places.carried(at_end, years[last].grid, career.gain_in(last, late))
+  prove every year in case.agreement.years {
+    if year.from <= early <= year.to {
+      is_kept_or_lifted(before.step, at_end.step, after.column, year, early, late)
+    }
+  } by {
+    if year.from <= early <= year.to {
+      lift_is_as_written(career.place_in(first, early), years[first], year, columns, early, late)
+    }
+  }
+
+  prove every next in case.agreement.years {
+    if last == first + 1 and next.from <= late <= next.to {
+      is_kept_or_lifted(at_start.step, after.step, after.column, next, early, late)
+        and next.grid.get(after.column) is some(salaries)
+        and at_start.step == min(at_end.step + career.gain_in(last, late), salaries.size)
+    }
+  } by {
+    if next.from <= late <= next.to {
+      lift_is_as_written(at_start, years[last], next, columns, early, late)
+    }
   }
 }
 

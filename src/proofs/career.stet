@@ -5,7 +5,11 @@ part of career
 pub spec fn Career.counts_the_same(self, one_day: Date, other_day: Date, last_year: Int) -> Bool {
   most = @agreement.policy.max_prior_years
   @history.years_credited(most, one_day) == @history.years_credited(most, other_day)
-    and every index in 0..last_year + 1 { @gain_in(index, one_day) == @gain_in(index, other_day) }
+    and every index, year in @agreement.years {
+      if index <= last_year {
+        places.is_open(year, one_day) == places.is_open(year, other_day)
+      }
+    }
 }
 
 // Moves leave a place alone unless they raise its column.
@@ -47,6 +51,63 @@ proof fn later_moves_only_go_up(
   }
 }
 
+// What a year's revision makes of a place, if it comes after one day and by another.
+pub spec fn past_revision(place: Place, year: Year, early: Date, late: Date) -> Place {
+  if year.revised is some(revised)
+      and early < revised.span.from <= late
+      and places.is_open(year, late) {
+    places.lifted(place, year.grid, revised)
+  } else {
+    place
+  }
+}
+
+// The place from which a year's moves on its revised grid begin.
+spec fn Career.place_at_revision(
+  self,
+  start: Place,
+  year: Year,
+  revised: Grid,
+  day: Date,
+) -> Place {
+  before = @place_after(@moves.size, start, year.grid, day)
+  if places.is_open(year, day) { places.lifted(before, year.grid, revised) } else { before }
+}
+
+// Unless a year raises the column, only its revision changes the place.
+proof fn year_only_goes_up(career: Career, start: Place, year: Year, early: Date, late: Date) {
+  require year.has_whole_grids(career.agreement.columns.size), early < year.span.from
+
+  spec end = career.place_through(start, year, late)
+  claim end.column > start.column or end == past_revision(start, year, early, late)
+
+  moves_only_go_up(career, career.moves.size, start, year.grid, late)
+  revised = year.revised else return
+  moves_only_go_up(
+    career,
+    career.moves.size,
+    career.place_at_revision(start, year, revised, late),
+    revised,
+    late,
+  )
+}
+
+proof fn later_days_only_go_up(career: Career, start: Place, year: Year, early: Date, late: Date) {
+  require year.has_whole_grids(career.agreement.columns.size), early <= late
+  require places.is_open(year, early) == places.is_open(year, late)
+
+  spec before = career.place_through(start, year, early)
+  spec after = career.place_through(start, year, late)
+  claim after.column > before.column or after == past_revision(before, year, early, late)
+  claim if year.span.to <= early { after == before }
+
+  later_moves_only_go_up(career, career.moves.size, start, year.grid, early, late)
+  revised = year.revised else return
+  place = career.place_at_revision(start, year, revised, late)
+  moves_only_go_up(career, career.moves.size, place, revised, late)
+  later_moves_only_go_up(career, career.moves.size, place, revised, early, late)
+}
+
 // A later day's replay passes through the place that an earlier day's ended at.
 proof fn past_years_stand(career: Career, index: Int, early: Date, late: Date) {
   require career.first_year <= index < career.agreement.years.size
@@ -58,23 +119,24 @@ proof fn past_years_stand(career: Career, index: Int, early: Date, late: Date) {
 
   decreases index
 
-  claim after.column > before.column or after == before
+  claim after.column > before.column
+    or after == past_revision(before, career.agreement.years[index], early, late)
   claim if career.agreement.years[index].span.to <= early { after == before }
 
   year = career.agreement.years[index]
   if index == career.first_year {
     credited = career.history.years_credited(career.agreement.policy.max_prior_years, early)
-    start = places.at_hire(year.grid, career.first_column, credited)
-    later_moves_only_go_up(career, career.moves.size, start, year.grid, early, late)
+    start = places.at_hire(places.in_force(year, career.hired), career.first_column, credited)
+    later_days_only_go_up(career, start, year, early, late)
   } else {
     past_years_stand(career, index - 1, early, late)
     start =
       places.carried(career.place_in(index - 1, early), year.grid, career.gain_in(index, early))
-    later_moves_only_go_up(career, career.moves.size, start, year.grid, early, late)
+    later_days_only_go_up(career, start, year, early, late)
   }
 }
 
-// In one column, a step only comes with a year that offers one.
+// In one column, a step only comes with a year or a revision that offers one.
 pub proof fn steps_come_yearly(career: Career, first: Int, last: Int, early: Date, late: Date) {
   spec years = career.agreement.years
 
@@ -91,14 +153,20 @@ pub proof fn steps_come_yearly(career: Career, first: Int, last: Int, early: Dat
 
   claim after.column >= before.column
   claim if after.column == before.column {
-    after.step <= before.step + years[..last + 1].count(year => year.offers_step(early, late))
+    after.step
+      <= before.step
+        + years[..last + 1].count(year => year.offers_step(early, late))
+        + years[..last + 1].count(year => year.offers_top_step(before.column, early, late))
   }
 
-  claim if after.column == before.column and last == first { after.step == before.step }
+  spec at_end = past_revision(before, years[first], early, late)
+  claim if after.column == before.column and last == first { after == at_end }
   claim if after.column == before.column and last == first + 1 {
-    after.step == min(
-      before.step + career.gain_in(last, late),
-      places.top_step(years[last].grid, before.column),
+    after == past_revision(
+      places.carried(at_end, years[last].grid, career.gain_in(last, late)),
+      years[last],
+      early,
+      late,
     )
   }
 
@@ -108,7 +176,7 @@ pub proof fn steps_come_yearly(career: Career, first: Int, last: Int, early: Dat
     steps_come_yearly(career, first, last - 1, early, late)
     start =
       places.carried(career.place_in(last - 1, late), years[last].grid, career.gain_in(last, late))
-    moves_only_go_up(career, career.moves.size, start, years[last].grid, late)
+    year_only_goes_up(career, start, years[last], early, late)
   }
 }
 
@@ -125,7 +193,23 @@ proof fn moves_keep_to_experience(career: Career, count: Int, start: Place, grid
   prove career.moves.has(move)
 }
 
-// Short of a promotion, no move takes a step past the years that count.
+proof fn year_keeps_to_experience(career: Career, start: Place, year: Year, day: Date) {
+  require not career.history.is_promoted(career.agreement.columns, day),
+    0 <= start.experience,
+    start.step <= start.experience + 1
+
+  spec end = career.place_through(start, year, day)
+  claim end.experience == start.experience and end.step <= end.experience + 1
+
+  moves_only_go_up(career, career.moves.size, start, year.grid, day)
+  moves_keep_to_experience(career, career.moves.size, start, year.grid, day)
+  revised = year.revised else return
+  place = career.place_at_revision(start, year, revised, day)
+  moves_only_go_up(career, career.moves.size, place, revised, day)
+  moves_keep_to_experience(career, career.moves.size, place, revised, day)
+}
+
+// Short of a promotion, no move or revision takes a step past the years that count.
 pub proof fn steps_keep_to_experience(career: Career, index: Int, day: Date) {
   spec years = career.agreement.years
 
@@ -145,13 +229,12 @@ pub proof fn steps_keep_to_experience(career: Career, index: Int, day: Date) {
 
   year = years[index]
   if index == career.first_year {
-    start = places.at_hire(year.grid, career.first_column, credited)
-    moves_only_go_up(career, career.moves.size, start, year.grid, day)
-    moves_keep_to_experience(career, career.moves.size, start, year.grid, day)
+    start = places.at_hire(places.in_force(year, career.hired), career.first_column, credited)
+    year_keeps_to_experience(career, start, year, day)
   } else {
     steps_keep_to_experience(career, index - 1, day)
     start = places.carried(career.place_in(index - 1, day), year.grid, career.gain_in(index, day))
-    moves_only_go_up(career, career.moves.size, start, year.grid, day)
+    year_keeps_to_experience(career, start, year, day)
   }
 }
 
@@ -185,6 +268,28 @@ proof fn moves_reach_highest(career: Career, count: Int, start: Place, grid: Gri
   if count > 0 { moves_reach_highest(career, count - 1, start, grid, day) }
 }
 
+proof fn year_reaches_highest(career: Career, start: Place, year: Year, day: Date) {
+  require year.has_whole_grids(career.agreement.columns.size)
+
+  spec column = career.place_through(start, year, day).column
+  claim column >= start.column
+  claim column == start.column
+    or any move in career.moves { move.on <= day and move.column == column }
+  claim every move in career.moves {
+    if year.span.covers(move.on) and move.on <= day { move.column <= column }
+  }
+
+  moves_reach_highest(career, career.moves.size, start, year.grid, day)
+  revised = year.revised else return
+  moves_reach_highest(
+    career,
+    career.moves.size,
+    career.place_at_revision(start, year, revised, day),
+    revised,
+    day,
+  )
+}
+
 proof fn move_is_later(career: Career, move: Move) {
   require career.moves.has(move)
   claim move.on > career.hired and move.column < career.agreement.columns.size
@@ -212,19 +317,14 @@ proof fn years_reach_highest(career: Career, index: Int, day: Date) {
   year = career.agreement.years[index]
   if index == career.first_year {
     credited = career.history.years_credited(career.agreement.policy.max_prior_years, day)
-    moves_reach_highest(
-      career,
-      career.moves.size,
-      places.at_hire(year.grid, career.first_column, credited),
-      year.grid,
-      day,
-    )
+    start = places.at_hire(places.in_force(year, career.hired), career.first_column, credited)
+    year_reaches_highest(career, start, year, day)
     prove every move in career.moves { move.on > career.hired } by { move_is_later(career, move) }
   } else {
     years_reach_highest(career, index - 1, day)
     prove time.days_between(career.agreement.years[index - 1].span.to, year.span.from) == 1
     start = places.carried(career.place_in(index - 1, day), year.grid, career.gain_in(index, day))
-    moves_reach_highest(career, career.moves.size, start, year.grid, day)
+    year_reaches_highest(career, start, year, day)
   }
 }
 
