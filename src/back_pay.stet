@@ -6,7 +6,8 @@ import time { Date }
 import ./agreement { Agreement, Column, SchoolYear, Terms, Year }
 import ./calendar { Span }
 import ./career {
-  Career, Placement, column_is_highest, past_revision, steps_come_yearly, steps_keep_to_experience,
+  Career, Placement, column_is_highest, has_years_of, past_revision, places_are_alike,
+  years_agree_until, steps_come_yearly, steps_keep_to_experience,
 }
 import ./history { History }
 import ./money { Amount, Money }
@@ -247,6 +248,22 @@ pub fn correct(case: Case, today: Date) -> Statement {
     },
     excess_kept,
     days_outside_periods: days_outside(periods, career, today),
+  }
+}
+
+// A revision changes no placement before its date, whether it's added, altered or taken away.
+pub proof fn revisions_leave_earlier_days_alone(one: Case, other: Case, today: Date, day: Date) {
+  require differ_in_later_revisions(one, other, day)
+  claim if correct(one, today) succeeds and correct(other, today) succeeds {
+    place_alike(correct(one, today).placements, correct(other, today).placements, day)
+  } by {
+    placements_are_alike(
+      one,
+      other,
+      correct(one, today).placements,
+      correct(other, today).placements,
+      day,
+    )
   }
 }
 

@@ -1,5 +1,5 @@
 // Replays a history against an agreement, to find the proper placement on any day.
-part career_rules, proofs/career
+part career_rules, proofs/career, proofs/earlier_days
 
 import time { Date }
 import ./agreement { Agreement, Column, Grid, Year }
