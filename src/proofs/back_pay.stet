@@ -488,8 +488,6 @@ proof fn due_is_paid_once(
     prove every index in positions {
       lines[index].corrected.units == max(existing_pay(periods[index]).units, 0)
     }
-  } else {
-    prove every at, index in positions { lines[index].corrected == lines[index].proper }
   }
 }
 

@@ -206,6 +206,8 @@ proof fn year_keeps_to_experience(career: Career, start: Place, year: Year, day:
   revised = year.revised else return
   place = career.place_at_revision(start, year, revised, day)
   moves_only_go_up(career, career.moves.size, place, revised, day)
+
+  // A revision only lifts a step that's behind the experience, so the later moves start within it.
   moves_keep_to_experience(career, career.moves.size, place, revised, day)
 }
 
@@ -230,6 +232,8 @@ pub proof fn steps_keep_to_experience(career: Career, index: Int, day: Date) {
   year = years[index]
   if index == career.first_year {
     start = places.at_hire(places.in_force(year, career.hired), career.first_column, credited)
+
+    // A new hire starts within their experience, on whichever grid is in force.
     year_keeps_to_experience(career, start, year, day)
   } else {
     steps_keep_to_experience(career, index - 1, day)

@@ -73,7 +73,6 @@ pub proof fn years_share_no_period(
   require every year in years { year.span.from <= year.span.to }
   claim have_own_periods(reckonings, periods.size)
 
-  prove every found in reckonings { found.own == own_positions(found.span, periods) }
   prove every found in reckonings {
     found.due is none or any period in periods { period.has_year(found.span) }
   }
