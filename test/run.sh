@@ -63,3 +63,21 @@ PYTHON
 "$PROGRAM" settled.json --today 2025-07-01 --json > out
 test "$(grep -oF '"earned":57200.00,"is_settled":true' out | wc -l)" -eq 50
 grep -qF '"back_pay":245000.00,"contributions":{"employee":19600.00,"employer":24500.00}' out
+
+# The same again, with a revision on 1 February of each year. It gives MA a step 31, which the next
+# year's grid lacks.
+python3 - > revised.json <<'PYTHON'
+import json
+
+case = json.load(open("settled.json"))
+for first, year in enumerate(case["agreement"]["years"], 1975):
+    grid = {**year["grid"], "MA": [57200] * 30 + [60000]}
+    year["revision"] = {"from": f"{first + 1}-02-01", "grid": grid}
+print(json.dumps(case))
+PYTHON
+
+# The teacher has 30 years of experience from September 2005, so they take it in the last 20 years.
+"$PROGRAM" revised.json --today 2025-07-01 > out
+test "$(grep -cE '^20..-02-01 .* MA +31  60,000.00' out)" -eq 20
+test "$(grep -cE ' MA +31 ' out)" -eq 20
+grep -qE '^2006-02-01  2006-08-31  MA +31 ' out
