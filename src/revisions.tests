@@ -189,7 +189,8 @@ test "a revision can't take steps from a column, even one that the teacher is ne
   var revision = raise(writer(), "2025-02-01", 600)
   revision.grid["BA"].truncate(4)
   expect refusal(revision)
-    == "the revision of the year from 2024-09-01 gives column BA fewer steps than the year began with"
+    == "the revision of the year from 2024-09-01 gives column BA fewer steps than the year "
+      + "began with"
 }
 
 test "a revision's grid is refused for the faults of any grid, and its year is named" {
