@@ -1,6 +1,6 @@
 # Salary Step Back Pay
 
-A Stet library that corrects a teacher's place on a salary grid when experience or qualifications are recognized late. From each year's grid and the corrected history, it replays every placement, through freezes, top steps and promotions. It returns the back pay for each pay period, the retirement contributions on it, and the proper placement today. A school year that has a calendar is [settled by its working days](#settling-a-year-by-its-working-days).
+A Stet library that corrects a teacher's place on a salary grid when experience or qualifications are recognized late. From each year's grid and the corrected history, it replays every placement, through freezes, top steps, promotions and [revised grids](#revising-a-grid-in-the-middle-of-a-year). It returns the back pay for each pay period, the retirement contributions on it, and the proper placement today. A school year that has a calendar is [settled by its working days](#settling-a-year-by-its-working-days).
 
 ## The command
 
@@ -44,7 +44,7 @@ Start from [the example](examples/curriculum_writer.json). A field with `?` may 
 |-|-|
 | `agreement.policy` | `protects_pay` says whether existing pay stands even if it's too high. `days_for_step` is the calendar days of employment in one school year that earn a step in the next. `max_prior_years?` limits the credit for earlier teaching. |
 | `agreement.columns` | From lowest to highest. Each has a `name`, an `entry?` rule, and `waits_for_new_year?` if a move into it waits for a school year's first day. |
-| `agreement.years` | Consecutive school years: `from`, `to`, and a `grid` of each column's full-time annual salaries from step 1 up. `is_frozen?` withholds the step that's due on its first day, until `restored_from?`. A `calendar?` has `terms`, each with `from` and `to`, and `holidays?`, a list of dates. |
+| `agreement.years` | Consecutive school years: `from`, `to`, and a `grid` of each column's full-time annual salaries from step 1 up. `is_frozen?` withholds the step that's due on its first day, until `restored_from?`. A `calendar?` has `terms`, each with `from` and `to`, and `holidays?`, a list of dates. A `revision?` has `from`, a date, and the `grid` for the rest of the year. |
 | `retirement` | The `employee` and `employer` rates, such as 0.085, each `from` a date. |
 | `history.employment` | Spells with `from`, `to?` and `load?`, which is 0.5 for half time. |
 | `history.prior_experience?` | All earlier teaching that counts: `years`, and `counts_from?` if it doesn't count from the start. |
@@ -57,7 +57,7 @@ List the payroll's whole period, even if the teacher was hired or left within it
 Four mistakes give a wrong statement and aren't refused:
 - **A wrong length that the rule can't see.** It can't see a period that's cut by only a few days, or a case whose ordinary periods are all cut alike, as when it has only one. Each still gets a whole period's pay.
 - **A late paycheck that's listed in the period when it came.** A paycheck that was made up later goes under `back_pay_issued` for its own period, and not in the later period's `paid`. Otherwise, where pay is protected, it's owed again, unless both periods are in one settled year.
-- **A school year that's split in two,** as for a raise in the middle of it. A year has one grid. Each part is taken as a year, so a step can be gained or lost.
+- **A school year that's split in two.** Each part is taken as a year, so a step can be gained or lost. For a raise in the middle of a year, give it a `revision`.
 - **A lump sum that was for periods which aren't listed.** All of it is subtracted from those that are.
 
 A column's `entry` chooses the step of a teacher who moves into it, and never goes past its top step:
@@ -72,6 +72,26 @@ A column's `entry` chooses the step of a teacher who moves into it, and never go
 The `entry` decides even where it lands on a lower salary, as when the new column's top step is too low. Protection covers only existing pay, which is what was really paid and not recovered, and today's salary. It doesn't hold the salary that the old column would have given.
 
 [NOTES.md](NOTES.md) has the finer rules.
+
+## Revising a grid in the middle of a year
+If an agreement changes salaries or adds a top step partway through a school year, give that year a `revision` with the whole new grid. This one adds 600 to each salary in [the June leaver's example](examples/june_leaver.json), and a step 6:
+
+```json
+"revision": {
+  "from": "2025-03-01",
+  "grid": {"BA": [48600, 50400, 52200, 54000, 55800, 57600]}
+}
+```
+From that day to the year's end, it's the year's grid: for salaries, for a new hire's step and for moves between columns. Its salaries may be higher or lower. Pay and earnings follow each day's salary, so that teacher earns 51,843.00 in place of 51,600.00.
+
+On that day a teacher keeps their column and step, with one exception. If their column gains steps, a teacher at its old top goes up one step, even during a break, if their years of experience are at least that old top step's number. The years are counted as for `by_experience`. The step adds no experience, and comes before any move between columns on the same day.
+
+A revision is refused if it's dated on the year's first day or outside the year, if it gives a column fewer steps than the year began with, or if its grid has a fault that a year's own would be refused for. The message names the year.
+
+It has these limits:
+- **A year can have only one revision.**
+- **It ends with its year.** Put a lasting raise or top step in the later years' own grids too.
+- **A frozen year withholds the new top step** until the year is restored. The revised salaries still apply.
 
 ## Settling a year by its working days
 Teachers earn their salary on working days, but are paid through the summer. Give a school year a `calendar`, and its pay follows what was earned, however the paychecks were spread:
@@ -107,16 +127,17 @@ It has these limits:
 - **A period that straddles two years isn't split.** Its whole paycheck goes to the year that it names. If only one of the two is settled, its days in the other year can be paid twice or not at all.
 
 ## What's proved, and what's tested
-These are proved of `correct`, for every case and date. The claims are at its top, and src/promises.stet defines their terms.
+These are proved of `correct`, for every case and date. The claims are at its top, apart from one on revisions that follows it, and src/promises.stet defines their terms.
 
 **Refusals**
 - A case gets a statement if it has none of the faults that NOTES.md lists for `correct`, and is refused if it has any. So a case whose ordinary periods differ in length by more than three days never gets one.
 
 **Placements**
-- Each day of employment up to today has exactly one placement, and no other day has any. Its column, step and salary are on the grid that the case gives for that day's school year, and its load is that day's spell's.
+- Each day of employment up to today has exactly one placement, and no other day has any. Its column, step and salary are on the grid that's in force on that day, which is the year's revision from its date on. Its load is that day's spell's.
+- A revision changes no placement before its date. Two cases that differ only in revisions dated after a day place the teacher alike on that day.
 - The column is the highest that the teacher is entitled to by that day.
-- A frozen year gives no step. Between two days in one column, the step rises by at most one for each new year that isn't frozen or has been restored. Within a year it holds still, and the next year adds the step that was earned, as far as the top. This leaves out two days between which earlier teaching begins to count, or the step of a year that had already begun is restored.
-- Until a teacher qualifies for a `raise_of_at_least` column, no move gets round a freeze. Each step past the first is for a year of earlier teaching, or a year since the hire that isn't frozen or has been restored.
+- A frozen year gives no step. Between two days in one column, the step rises by at most one for each new year, and one for each revision that gives the column more steps, counting only years that aren't frozen or have been restored. Within a year it holds still, unless such a revision takes it from the old top to the next step. The next year adds the step that was earned, as far as the top. This leaves out two days between which earlier teaching begins to count, or the step of a year that had already begun is restored.
+- Until a teacher qualifies for a `raise_of_at_least` column, no move or revision gets round a freeze. Each step past the first is for a year of earlier teaching, or a year since the hire that isn't frozen or has been restored.
 - On every day, including those that the last two leave out, the step is exactly what the rules of placement give. For this, src/places.stet and src/career_rules.stet state those rules a second time, so a rule that's wrong in both would pass.
 - Today's placement is the one that's listed for today. Its salary is the grid's, or the current one if that's higher and pay is protected.
 
@@ -142,7 +163,8 @@ These are proved of `correct`, for every case and date. The claims are at its to
 - They say nothing of a call that panics. Indexes and overflow are checked at run time wherever the compiler doesn't rule them out, and tests try the largest amounts.
 
 **Only tested, on generated cases**
-- Whole statements agree with a separate model that goes a day at a time, with breaks, loads, lump sums, recoveries, calendars and deferred pay together.
+- Whole statements agree with a separate model that goes a day at a time, with breaks, loads, lump sums, recoveries, revisions, calendars and deferred pay together.
+- A revision that repeats its year's grid changes no placement.
 - Once a statement has been paid, the next one owes nothing.
 - Where nothing was recovered, moving pay between a settled year's paychecks doesn't change the total back pay.
 - More experience never lowers a salary or the back pay, and lifting a freeze never lowers a salary.
