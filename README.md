@@ -136,30 +136,34 @@ These are proved of `correct`, for every case and date. The claims are at its to
 - Each day of employment up to today has exactly one placement, and no other day has any. Its column, step and salary are on the grid that's in force on that day, which is the year's revision from its date on. Its load is that day's spell's.
 - A revision changes no placement before its date. Two cases that differ only in revisions dated after a day place the teacher alike on that day.
 - The column is the highest that the teacher is entitled to by that day.
-- A frozen year gives no step. Between two days in one column, the step rises by at most one for each new year, and one for each revision that gives the column more steps, counting only years that aren't frozen or have been restored. Within a year it holds still, unless such a revision takes it from the old top to the next step. The next year adds the step that was earned, as far as the top. This leaves out two days between which earlier teaching begins to count, or the step of a year that had already begun is restored.
-- Until a teacher qualifies for a `raise_of_at_least` column, no move or revision gets round a freeze. Each step past the first is for a year of earlier teaching, or a year since the hire that isn't frozen or has been restored.
-- On every day, including those that the last two leave out, the step is exactly what the rules of placement give. For this, src/places.stet and src/career_rules.stet state those rules a second time, so a rule that's wrong in both would pass.
+- While a teacher stays in one column, a frozen year gives no step until it's restored. Any other year gives at most one, and one more if its revision gives the column more steps.
+- Within a year, the step in a column holds still, unless a revision takes it from the old top to the next step. The next year adds the step that was earned, as far as the top, unless it's frozen.
+- Those two rules don't cover the day when earlier teaching begins to count, or when the step of a year that had already begun is restored. The step can jump then.
+- A move between columns can raise the step, even in a frozen year. But until the teacher qualifies for a `raise_of_at_least` column, the step is at most 1, plus their years of earlier teaching, plus the years begun since the hire that aren't frozen or have been restored.
+- On every day, with no exception, the step is exactly what the rules of placement give. That includes who gets a revision's new top step, and where a move lands. This is proved against a second copy of the rules, in src/places.stet and src/career_rules.stet, so a rule that's wrong in both would pass.
 - Today's placement is the one that's listed for today. Its salary is the grid's, or the current one if that's higher and pay is protected.
 
 **Pay**
 - Each pay period has one line, with its own dates and what it paid. From the first period to the last, each day of employment is in exactly one. The statement counts the days of employment outside them.
 - Outside a settled year, a period's pay by the grid is its *usual share*. That comes from its days, each at its own salary and load, and is right to the nearest cent. A recess's is nothing.
-- A period's corrected pay is its pay by the grid, or what was paid and not recovered if that's more and pay is protected.
+- A period's corrected pay is its pay by the grid, or its *existing pay* if that's more and pay is protected. Existing pay is its `paid` less any recovery, and doesn't include back pay that was issued for it.
 - Where pay is protected, no period's back pay is negative.
-- Back pay never takes all that a period has had past its pay by the grid.
+- Back pay never takes a period above its pay by the grid, counting its paycheck and its earlier back pay.
 - The back pay is the periods' corrected pay, less all that was paid and all the back pay that was issued. The one exception is when that's below 0 and pay is protected: then nothing is owed, and the excess is reported.
 - No period gets more than it's still owed. A lump sum comes off the oldest debts first, and only the last period is charged for what's left of it.
-- Each period's contributions are its back pay at the rates of its last day, to the nearest cent. The totals are the periods' sums.
+- Each period's contributions are its back pay times the rates on its last day, to the nearest cent. The totals are the periods' sums.
 
 **Years with a calendar**
 - Each year that has a calendar and overlaps a listed period has exactly one row, by date, and there's no other row. Its working days, days worked and earnings are what the rules give a day at a time, rounded once to the nearest cent. Its paid and back pay are the totals of its own periods.
 - A year is settled just when the rules above say so.
 - A settled year's pay by the grid adds up to exactly what it earned, less any deferred pay, whatever its paychecks were.
-- That due is shared in the order that NOTES.md gives.
-- A settled year's corrected pay adds up to its due. If pay is protected and its existing pay comes to more, it adds up to just that. So nobody gets the whole due and keeps the large paychecks on top. Here a period that had more recovered than it paid counts as 0.
+- That amount, its due, is shared in the order that NOTES.md gives.
+- A settled year's corrected pay adds up to its due, or to its existing pay if that's more and is protected. So within that year, nobody gets the whole due and keeps the large paychecks on top. Here a period that had more recovered than it paid counts as 0.
 
 **Where the proofs stop**
 - They begin at a `Case` and end at a `Statement`. Reading JSON, printing, the command's options and exit codes, and which fault a refusal names are only tested.
+- They take the case as it's written, so they don't catch a mistake in it, such as an unlisted summer paycheck or a wrong `periods_per_year`.
+- Pay is proved for each period and each settled year, and not for each day across years. Where a period straddles two years and either is settled, its days can be paid twice or not at all. Even if both are settled, protection lets one year keep an extra paycheck while the other is owed it again.
 - They say nothing of a call that panics. Indexes and overflow are checked at run time wherever the compiler doesn't rule them out, and tests try the largest amounts.
 
 **Only tested, on generated cases**
