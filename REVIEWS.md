@@ -54,3 +54,62 @@ examples/curriculum_writer.json on 2027-01-08, who is owed 13,600.00.
 9. **A promotion can cut pay, even under protection.** Give the writer five years of earlier teaching,
    and Lead only its first two steps in the last year. The promotion puts them on 59,400 in place of
    64,200, and lowers the back pay from 24,200.00 to 22,600.00.
+
+## 2027-01-09, at 6769acb
+**No bug was found.** This review looked where the one above didn't.
+
+### What was tried
+- Rules 9 and 10 of NOTES.md, against builds from before calendars and before revisions. On 3,000
+  generated cases, many with several faults, each printed statement and refusal was the same.
+- 2,729 generated statements. A payroll that was short of the grid by a known amount was owed just
+  that. Splitting spells or credits, repeating qualifications and adding an unused column changed
+  nothing. The placements, periods, years and totals were printed as the JSON gave them.
+- Paying those statements in two rounds. The total was never less than one statement gives, and a
+  third round owed nothing in any period. Under protection it can be more, as in 11 below.
+- The ticket's seven cases through the built command, and `Career.placement_on` and `replay` from a
+  caller of their own, on every day of 456 cases.
+- Malformed `entry` rules, escaped repeats of a field, other ways to write numbers and dates, column
+  names in other scripts, odd options, and closed input and output.
+- One size at a time on a 45-year career: 180 years, 300 columns, 1,000 steps or qualifications, and
+  thousands of credits, rates, terms or holidays. None took a second.
+
+### For the owner to decide
+These go on from the list above, with the same leaver and writer. Each follows README.md or NOTES.md,
+and gets a statement with no warning. Should any be refused, flagged or worked out differently?
+
+10. **A recovery that's listed in the period when it was taken is paid out again,** under protection.
+    README.md warns of this for a late paycheck, but not for a recovery.
+    - The writer's first September paid 8,000, and 4,000 was recovered. Listed under September, that
+      leaves 13,600.00 owed. Listed under October, it gives 17,050.00.
+    - Settling the year doesn't cure it if the recovery is more than that period paid. Protect the
+      leaver, pay them 5,000 a month, and recover 8,400 under August. They've had just the 51,600.00
+      that they earned, and are owed 3,400.00. With 700 recovered under each month, it's 0.00.
+11. **Protection makes a provisional overpayment final.** Protect the leaver, but hire them on
+    2025-06-01 with no end, and list 1,520 a month from June. On 31 July they're owed 5,560.00, though
+    the whole year earns 4,902.00. If that's paid, they keep 5,218.00 too much when the year is settled
+    on 31 August. Had the school waited, it would have owed 342.00.
+12. **A calendar that lists only the terms so far earns the whole salary in them.** Let the leaver go
+    on 2024-12-20, with four periods and `deferred_pay` of 0, on 2025-01-15. With only the autumn
+    term, they earn 51,600.00 in place of 20,640.00, and are owed 35,600.00.
+13. **`deferred_pay` is easy to get wrong.**
+    - If the leaver's 8,000 is left in the case once July and August are listed, they're told to
+      repay 4,400.00.
+    - Protect the leaver and let them stay. On 2025-06-30, with ten periods and 8,000 deferred, the
+      3,600.00 already covers the whole year, but the summary gives today's salary as 51,600.00. If the
+      payroll then pays that rate in July and August, they keep 600.00 too much.
+14. **A promotion can pass over a move that's waiting, for good.** Date the writer's certificate
+    2025-01-15. Promoted on 2025-09-01, they're at Lead step 5 today, and are owed 14,800.00. Promoted
+    a day sooner, they're at step 3, and are owed 10,009.68.
+15. **A demotion is taken and ignored.** Make the writer Lead from 2025-09-01, and BA+Cert again from
+    2026-09-01. They're still Lead today, on 64,800.00.
+16. **Steps go by calendar days, even with a calendar.** In the leaver's year, a spell from 1 March to
+    31 August has 81 working days and earns a step. One from 6 January to 27 June has 120, and doesn't.
+17. **A missed paycheck is made up at the grid's rate, not the protected one.** Pay the writer 6,000 a
+    month from September 2026, on a current salary of 72,000, but nothing in December. That month is
+    owed 5,400.00, though the summary says to pay 72,000.00 a year.
+18. **Contributions can be due with no back pay to take them from,** when the rates have changed. Pay
+    the writer just the grid, with no protection or lump sum, but 4,000 more in the first period and
+    4,000 less in the last. The back pay is 0.00, and their contribution is 20.00.
+19. **More mistakes that README.md's four don't name,** tried on the writer: the earlier teaching
+    listed twice gives 20,800.00, and Lead listed before BA+Cert loses the promotion and
+    gives 12,200.00.
