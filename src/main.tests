@@ -1,9 +1,11 @@
 // These tests run the real main on a simulated machine.
 import server/scenarios { CommandResult, run_command, start_command }
+import ./agreement { SchoolYear }
 import ./back_pay { Statement }
-import ./money { Amount }
+import ./money { Amount, Money }
 import ./payroll { Period }
-import ./samples { date }
+import ./samples { date, span }
+import ./school_calendar { Calendar }
 
 const example_bytes: [u8] = embed "../examples/curriculum_writer.json"
 
@@ -337,6 +339,89 @@ test "a paycheck that came late isn't owed again if it's issued back pay" with s
     case.payroll.periods[0].paid = 0
     case.payroll.periods[0].back_pay_issued = 4000
     expect statement_of(case).back_pay == 13_600
+  })
+}
+
+fn leaver_case() -> Case { json.decode_strict<Case>(june_leaver) }
+
+// The warnings have to come just after the summary's last row, and JSON has to agree with them.
+fn expect_warnings(case: Case, today: Str, back_pay: Money, warnings: [Str]) {
+  printed = run_command("--today {today}", input: json.encode(case)).stdout
+  expect printed.ends_with("not employed\n" + warnings.map(line => "{line}\n").join(""))
+
+  written = run_command("--today {today} --json", input: json.encode(case)).stdout
+  expect json.decode<Statement>(written).back_pay == back_pay
+  expect written.contains(`"is_provisional":` + "{not warnings.is_empty()}")
+}
+
+test "a figure is provisional while its year has days of employment that aren't listed"
+    with scenarios {
+  with_tool(() => {
+    var case = leaver_case()
+    expect_warnings(case, "2025-09-15", 3600, [])
+    case.payroll.periods[0].from = date("2024-09-02")
+    expect_warnings(case, "2025-09-15", -5000, [
+      "Provisional: the year from 2024-09-01 isn't settled, because it has days of employment "
+        + "outside the listed periods.",
+    ])
+  })
+}
+
+test "a figure is provisional until its year ends, or deferred pay settles it" with scenarios {
+  with_tool(() => {
+    var case = leaver_case()
+    case.payroll.periods.truncate(11)
+    expect_warnings(case, "2025-08-15", -1000, [
+      "Provisional: the year from 2024-09-01 isn't settled, because it hasn't ended.",
+    ])
+    case.payroll.deferred_pay = 4000
+    expect_warnings(case, "2025-08-15", 3600, [])
+  })
+}
+
+// The leaver's last period runs two days into a second year, and belongs to the first.
+fn leaver_with_second_year() -> Case {
+  var case = leaver_case()
+  case.agreement.years.push(SchoolYear {
+    ..case.agreement.years[0],
+    from: date("2025-09-01"),
+    to: date("2026-08-31"),
+    calendar: Calendar { terms: [span("2025-09-01", "2026-06-30")] },
+  })
+
+  case.payroll.periods[11] = Period {
+    ..period("2025-08-01", "2025-09-02", 4000),
+    periods_per_year: 12,
+    school_year: date("2024-09-01"),
+  }
+
+  case
+}
+
+test "a year with no period of its own is provisional only if it has a day worked" with scenarios {
+  with_tool(() => {
+    var case = leaver_with_second_year()
+    expect_warnings(case, "2025-09-15", 3600, [])
+    case.history.employment[0].to = date("2025-09-02")
+    expect_warnings(case, "2025-09-15", 3600, [
+      "Provisional: the year from 2025-09-01 isn't settled, because it has no pay period of its own.",
+    ])
+  })
+}
+
+test "each provisional year has a line, by date, with the first reason that applies"
+    with scenarios {
+  with_tool(() => {
+    var case = leaver_with_second_year()
+    case.agreement.years.reverse()
+    case.history.employment[0].to = date("2025-09-10")
+    case.payroll.periods[0].from = date("2024-09-02")
+    case.payroll.periods[11].school_year = date("2025-09-01")
+    expect_warnings(case, "2025-09-15", 3609.09, [
+      "Provisional: the year from 2024-09-01 isn't settled, because it has days of employment "
+        + "outside the listed periods.",
+      "Provisional: the year from 2025-09-01 isn't settled, because it hasn't ended.",
+    ])
   })
 }
 
