@@ -14,7 +14,7 @@ import ./money { Amount, Money }
 import ./payroll { Payroll, Period }
 import ./places { Place }
 import ./retirement { Contributions, Rates }
-import ./school_years { Reckoning }
+import ./school_years { Reckoning, Unsettled }
 import ./settlement { Account, corrected_pay }
 import ./sharing
 import ./timeline { Stretch }
@@ -36,6 +36,8 @@ pub data Statement {
   excess_kept: Money,
   // Days of employment before the first pay period or after the last, which have no back pay here.
   days_outside_periods: Int,
+  // Whether any of `years` is provisional, so that the back pay can change when it's settled.
+  is_provisional: Bool = false,
 }
 
 pub Statement is Json { writes_null = true }
@@ -68,7 +70,11 @@ pub data YearLine {
   is_settled: Bool,  // whether its periods are paid by what it earned
   paid: Money,       // in its own periods
   back_pay: Money,   // for its own periods
+  // none if it's settled, or has neither a period of its own nor a day worked
+  provisional_because: Unsettled? = none,
 }
+
+pub YearLine is Json { skip provisional_because }
 
 // Replays a teacher's placements up to `today`, and works out what they're owed.
 pub fn correct(case: Case, today: Date) -> Statement {
@@ -161,6 +167,11 @@ pub fn correct(case: Case, today: Date) -> Statement {
   // Each year that has a calendar and overlaps a period has one row, with its own figures.
   claim if succeeds {
     are_year_lines_for(result.years, result.periods, case, result.placements, today)
+  }
+
+  // A figure that rests on an unsettled year never reads as final, and no other is provisional.
+  claim if succeeds {
+    result.is_provisional == any year in case.agreement.years { is_provisional(year, case, today) }
   }
 
   // All the back pay that was issued is subtracted.

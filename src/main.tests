@@ -128,7 +128,7 @@ test "each figure has its own name in JSON" with scenarios {
         `"paid":2000.00,"already_issued":150.00,"back_pay":250.00,`,
         `"contributions":{"employee":20.00,"employer":25.00}}],`,
         `"years":[],"back_pay":250.00,"contributions":{"employee":20.00,"employer":25.00},`,
-        `"excess_kept":0.00,"days_outside_periods":3}`,
+        `"excess_kept":0.00,"days_outside_periods":3,"is_provisional":false}`,
         "\n",
       ].join("")
   })

@@ -308,6 +308,28 @@ pub spec fn is_settled(year: SchoolYear, case: Case, today: Date) -> Bool {
     )
 }
 
+// Such a year overlaps a period, so it has a row.
+pub spec fn is_provisional(year: SchoolYear, case: Case, today: Date) -> Bool {
+  periods = case.payroll.periods_in_order()
+  year.calendar is some(calendar)
+    and not is_settled(year, case, today)
+    and ((any period in periods { period.has_year(year.span()) })
+      or school_years.days_worked(year.span(), calendar, case.history, periods) > 0)
+}
+
+// The reason is the first that applies.
+pub spec fn is_true_reason(reason: Unsettled, year: SchoolYear, case: Case, today: Date) -> Bool {
+  periods = case.payroll.periods_in_order()
+  has_own_period = any period in periods { period.has_year(year.span()) }
+  match reason {
+    :no_own_period => not has_own_period
+    :not_ended => has_own_period and today < year.to
+    :unlisted_employment => has_own_period
+      and year.to <= today
+      and not school_years.is_all_listed(year.span(), case.history, periods)
+  }
+}
+
 pub spec fn cents_earned(year: SchoolYear, case: Case, placements: [Stretch]) -> Int {
   calendar = year.calendar else return 0
   school_years.cents_earned(
@@ -450,6 +472,8 @@ pub spec fn YearLine.is_for(
     and @days_worked == school_years.days_worked(year.span(), calendar, case.history, periods)
     and @earned.units == cents_earned(year, case, placements)
     and @is_settled == is_settled(year, case, today)
+    and (@provisional_because is not none) == is_provisional(year, case, today)
+    and (if @provisional_because is some(reason) { is_true_reason(reason, year, case, today) })
     and lines.size == periods.size
     and @paid == own(year, case).sum(index => lines[index].paid)
     and @back_pay == own(year, case).sum(index => lines[index].back_pay)

@@ -15,6 +15,9 @@ import ./settlement { Account }
 import ./sharing
 import ./timeline { Stretch }
 
+// Why a year isn't settled.
+pub type Unsettled = no_own_period | not_ended | unlisted_employment
+
 // A school year that has a calendar, as far as the listed periods cover it.
 pub data Reckoning {
   span: Span,

@@ -8,6 +8,7 @@ import ./money { Amount, Money }
 import ./payroll { Payroll, Period, PeriodsPerYear }
 import ./retirement { Contributions, Rate, Rates }
 import ./school_calendar { Calendar }
+import ./school_years { Unsettled }
 import ./worlds { Day, Few, World, on }
 
 // Payments differ from the proper ones by little, so that they often cancel out or tie.
@@ -338,6 +339,15 @@ fn Drawn.model_lines(self) -> (List<Line>, Money) {
   (lines, kept)
 }
 
+fn Drawn.provisional_because(self, year: Int) -> Unsettled? {
+  if not @has_calendar(year) or @due(year) is not none { return none }
+  if @own(year).is_empty() {
+    return if @days_worked(year).is_empty() { none } else { :no_own_period }
+  }
+
+  if 4 * year + 3 > @today() { :not_ended } else { :unlisted_employment }
+}
+
 fn Drawn.model_years(self, lines: [Line]) -> List<YearLine> {
   [0, 1, 2, 3, 4, 5]
     .filter(year => @has_calendar(year) and [0, 1, 2, 3].any(day => @is_listed(4 * year + day)))
@@ -350,6 +360,7 @@ fn Drawn.model_years(self, lines: [Line]) -> List<YearLine> {
       is_settled: @due(year) is not none,
       paid: @own(year).sum(index => lines[index].paid),
       back_pay: @own(year).sum(index => lines[index].back_pay),
+      provisional_because: @provisional_because(year),
     })
 }
 
@@ -370,6 +381,8 @@ test "a whole statement is what a model gives" (both: Drawn) {
   expect found.today == drawn.model_today()
   expect found.periods == lines
   expect found.years == drawn.model_years(lines)
+  expect found.is_provisional
+    == [0, 1, 2, 3, 4, 5].any(year => drawn.provisional_because(year) is not none)
   expect found.excess_kept == kept
   expect found.back_pay == lines.sum(line => line.back_pay)
   expect found.contributions.employee == lines.sum(line => line.contributions.employee)
@@ -403,6 +416,14 @@ test "once a statement has been paid, the next one owes nothing" (both: Drawn) {
   expect second.periods.all(line => line.back_pay == 0)
   expect second.contributions == Contributions { employee: 0, employer: 0 }
   expect second.excess_kept == first.excess_kept
+}
+
+// This is the clerk's side of the rule, so it doesn't ask which years are settled.
+test "a figure that isn't provisional doesn't change as time passes" (drawn: Drawn) {
+  found = drawn.statement(drawn.case())
+  if not found.is_provisional {
+    expect correct(drawn.case(), on(23)).periods == found.periods
+  }
 }
 
 test "the order in which a case lists things changes nothing" (both: Drawn, seed: u64) {
