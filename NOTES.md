@@ -1,9 +1,7 @@
 # Notes
 
 ## Open questions
-1. Should a revision's new top step be given in a frozen year? The ticket that added revisions makes
-   no exception for a freeze, but rule 2 and SPEC.md say that a frozen year gives no step. So today
-   that step is withheld until the year is restored. The revision's salaries apply either way.
+None.
 
 ## Rules that must always hold
 1. Each day that I was employed has exactly one step and column. They and the day's salary come from
@@ -18,10 +16,9 @@
    period is ordinary if it isn't a recess and doesn't give its own `periods_per_year`.
 8. A settled year's pay by the grid adds up to exactly what my working days earned, less any deferred
    pay, however the payroll spread my paychecks.
-9. A case with no `calendar`, `school_year` or `deferred_pay` gets just the figures, or the refusal,
-   that it got before there were such fields, unless it has a `revision`.
-10. A revision changes no placement before its date, and a case without one gets just what it got
-    before there were revisions.
+9. A revision changes no placement before its date.
+10. A statement is marked provisional exactly when its table of years has an unsettled year with a
+    period of its own or a day worked.
 
 ## Other rules
 Placement

@@ -120,8 +120,14 @@ The summer's paychecks stand, and 3,600.00 is owed: 300.00 for each month to Jun
 
 A year is *settled* once it has ended, if it has a period of its own and all its days of employment are in listed periods. Its *due* is then what it earned. To settle the last period's year sooner, give the `deferred_pay` that the payroll holds for its later paychecks, even if that's 0, and its due is that much less. The due is shared among the year's own periods, starting from what each one paid, so a large paycheck is set against a small one even where pay is protected.
 
+An unsettled year's periods are paid by their calendar days, as if it had no calendar, so its back pay can change when it's settled. If such a year has a period of its own or a day worked, the statement is *provisional*, and the summary ends with a line for each one, by date:
+
+    Provisional: the year from 2024-09-01 isn't settled, because it hasn't ended.
+
+The reason is the first that applies: it has no pay period of its own, it hasn't ended, or it has days of employment outside the listed periods. JSON always has `is_provisional`, true or false, but not the reasons. The library gives each as its year's `provisional_because`.
+
 It has these limits:
-- **An unsettled year's figures are provisional.** Its periods are paid by their calendar days, as if it had no calendar, so its back pay can change when it's settled.
+- **Protection keeps whatever a provisional statement overpays.** If one is paid, and the year then settles for less, the difference isn't taken back.
 - **An unlisted summer paycheck counts as unpaid.** List a leaver's paychecks after their last day too, or that money is owed again.
 - **A school year's dates must include its summer paychecks.** If it ends in June, July's paycheck belongs to the next year or to none, and doesn't count toward it.
 - **A period that straddles two years isn't split.** Its whole paycheck goes to the year that it names. If only one of the two is settled, its days in the other year can be paid twice or not at all.
@@ -156,6 +162,7 @@ These are proved of `correct`, for every case and date. The claims are at its to
 **Years with a calendar**
 - Each year that has a calendar and overlaps a listed period has exactly one row, by date, and there's no other row. Its working days, days worked and earnings are what the rules give a day at a time, rounded once to the nearest cent. Its paid and back pay are the totals of its own periods.
 - A year is settled just when the rules above say so.
+- A statement is provisional exactly when it has an unsettled year with a period of its own or a day worked. Just those years have a reason, which is the first that applies.
 - A settled year's pay by the grid adds up to exactly what it earned, less any deferred pay, whatever its paychecks were.
 - That amount, its due, is shared in the order that NOTES.md gives.
 - A settled year's corrected pay adds up to its due, or to its existing pay if that's more and is protected. So within that year, nobody gets the whole due and keeps the large paychecks on top. Here a period that had more recovered than it paid counts as 0.
@@ -170,6 +177,7 @@ These are proved of `correct`, for every case and date. The claims are at its to
 - Whole statements agree with a separate model that goes a day at a time, with breaks, loads, lump sums, recoveries, revisions, calendars and deferred pay together.
 - A revision that repeats its year's grid changes no placement.
 - Once a statement has been paid, the next one owes nothing.
+- If a statement isn't provisional, the same case gives the same pay on a later date.
 - Where nothing was recovered, moving pay between a settled year's paychecks doesn't change the total back pay.
 - More experience never lowers a salary or the back pay, and lifting a freeze never lowers a salary.
 - A refusal for unlike lengths names the earliest shortest and longest ordinary periods.

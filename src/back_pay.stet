@@ -241,7 +241,7 @@ pub fn correct(case: Case, today: Date) -> Statement {
 
   // This comes last, so that any other fault is named first. A wrong date often causes both.
   payroll.check_lengths(periods)
-  year_lines = years.map(year => year_line(year, lines))
+  year_lines = years.map(year => year_line(year, lines, today))
   proof year_lines_are_right(year_lines, years, lines, case, placements, today)
   Statement {
     as_of: today,
@@ -259,6 +259,7 @@ pub fn correct(case: Case, today: Date) -> Statement {
     },
     excess_kept,
     days_outside_periods: days_outside(periods, career, today),
+    is_provisional: year_lines.any(line => line.provisional_because is not none),
   }
 }
 
@@ -364,8 +365,8 @@ fn line_for(case: Case, period: Period, account: Account, back_pay: Money) -> Li
   }
 }
 
-fn year_line(year: Reckoning, lines: [Line]) -> YearLine {
-  claim shows(result, year, lines)
+fn year_line(year: Reckoning, lines: [Line], today: Date) -> YearLine {
+  claim shows(result, year, lines, today)
 
   YearLine {
     from: year.span.from,
@@ -376,5 +377,6 @@ fn year_line(year: Reckoning, lines: [Line]) -> YearLine {
     is_settled: year.due is not none,
     paid: year.own.sum(index => lines[index].paid),
     back_pay: year.own.sum(index => lines[index].back_pay),
+    provisional_because: year.provisional_because(today),
   }
 }

@@ -134,10 +134,11 @@ test "each figure has its own name in JSON" with scenarios {
   })
 }
 
-test "a statement that was saved without its years can still be read" with scenarios {
+test "a statement that was saved without its newer fields can still be read" with scenarios {
   with_tool(() => {
     saved = run_command("--today 2025-11-03 --json", input: small_case).stdout
-    expect json.decode<Statement>(saved.replace(`"years":[],`, "")) == json.decode<Statement>(saved)
+    older = saved.replace(`"years":[],`, "").replace(`,"is_provisional":false`, "")
+    expect json.decode<Statement>(older) == json.decode<Statement>(saved)
   })
 }
 

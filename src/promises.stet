@@ -310,6 +310,7 @@ pub spec fn is_settled(year: SchoolYear, case: Case, today: Date) -> Bool {
 
 // Such a year overlaps a period, so it has a row.
 pub spec fn is_provisional(year: SchoolYear, case: Case, today: Date) -> Bool {
+  opaque
   periods = case.payroll.periods_in_order()
   year.calendar is some(calendar)
     and not is_settled(year, case, today)
@@ -319,6 +320,7 @@ pub spec fn is_provisional(year: SchoolYear, case: Case, today: Date) -> Bool {
 
 // The reason is the first that applies.
 pub spec fn is_true_reason(reason: Unsettled, year: SchoolYear, case: Case, today: Date) -> Bool {
+  opaque
   periods = case.payroll.periods_in_order()
   has_own_period = any period in periods { period.has_year(year.span()) }
   match reason {

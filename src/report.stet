@@ -2,12 +2,13 @@
 import unicode { Align }
 import ./back_pay { Line, Statement, YearLine }
 import ./money { Money }
+import ./school_years { Unsettled }
 import ./timeline { Stretch }
 
 pub fn text(statement: Statement) -> Text {
   var tables: List<Text> = [placements(statement.placements), periods(statement.periods)]
   if not statement.years.is_empty() { tables.push(years(statement.years)) }
-  tables.push(summary(statement))
+  tables.push(summary(statement) + warnings(statement.years))
   tables.join("\n")
 }
 
@@ -99,6 +100,22 @@ fn summary(statement: Statement) -> Text {
   }
 
   unicode.format_table(rows, [:left, :right])
+}
+
+fn warnings(lines: [YearLine]) -> Text {
+  var written = ""
+  for line in lines {
+    reason = line.provisional_because else continue
+    written.add("Provisional: the year from {line.from} isn't settled, because {words(reason)}.\n")
+  }
+
+  written
+}
+
+table words(reason: Unsettled) -> Str {
+  :no_own_period       => "it has no pay period of its own"
+  :not_ended           => "it hasn't ended"
+  :unlisted_employment => "it has days of employment outside the listed periods"
 }
 
 fn amount(money: Money) -> Text { money.text().with_commas() }

@@ -26,6 +26,13 @@ pub data Reckoning {
   due: Amount?,  // none if it isn't settled
 }
 
+// Returns none if the year is settled, or has nothing to settle.
+pub fn Reckoning.provisional_because(self, today: Date) -> Unsettled? {
+  if @due is not none or (@own.is_empty() and @earnings.days_worked == 0) { return none }
+  if @own.is_empty() { return :no_own_period }
+  if today < @span.to { :not_ended } else { :unlisted_employment }
+}
+
 // Reckons each year that has a calendar and overlaps a period, by date. The periods are checked.
 pub fn reckon(
   career: Career,

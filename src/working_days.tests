@@ -247,6 +247,7 @@ test "a year with no period of its own has a row, and isn't settled" {
     is_settled: false,
     paid: 0,
     back_pay: 0,
+    provisional_because: :no_own_period,
   }
 }
 
