@@ -275,6 +275,18 @@ test "a real payroll is accepted, but not with a week cut from a period or two p
   }
 }
 
+// Nor does this use the rule's 384 days, or its one period to spare.
+test "no periods_per_year makes a real payroll's year pay a tenth more or less than the salary" {
+  var case = uncorrected()
+  case.payroll.periods = whole_periods(each(12, 24, 26), 2023)
+  for number in 1..=366 {
+    case.payroll.periods_per_year = number
+    found = correct(case, date("2024-08-31")) catch _ { continue }
+    salary = found.today?.placement.salary else panic("the teacher hasn't left")
+    expect 9 * salary < 10 * found.periods.sum(line => line.proper) < 11 * salary
+  }
+}
+
 // The proofs leave out overflow, which is checked at run time.
 test "the largest amounts, at either end of the calendar, don't overflow" {
   (first, last) =

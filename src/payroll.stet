@@ -182,6 +182,23 @@ pub fn check_lengths(periods: [Period]) {
   if longest.days() - shortest.days() > 3 { fail Problem.unlike_lengths(shortest, longest) }
 }
 
+// Says that this many ordinary periods of the average length do.
+pub spec fn last_at_most_384_days(periods: [Period], periods_per_year: Int) -> Bool {
+  opaque
+  ordinary = periods.filter(period => not period.is_recess and period.periods_per_year is none)
+  periods_per_year * ordinary.sum(period => epoch_day(period.to) - epoch_day(period.from) + 1)
+    <= 384 * ordinary.size
+}
+
+pub spec fn ordinary_starts(periods: [Period], year: Span) -> Int {
+  opaque
+  periods.count(
+    period => not period.is_recess
+      and period.periods_per_year is none
+      and year.from <= period.from <= year.to
+  )
+}
+
 // The annual salary times the load on a day, which is given by its number, or 0 if it has no
 // stretch.
 pub spec fn annual_pay_on(day: Int, stretches: [Stretch]) -> Int {

@@ -13,6 +13,7 @@ pub spec fn is_valid(case: Case, today: Date) -> Bool {
     and retirement.has_distinct_days(case.retirement)
     and have_rates(case.payroll.periods_in_order(), case.retirement)
     and payroll.have_like_lengths(case.payroll.periods)
+    and fits_its_periods(case)
 }
 
 // The day of the hire, and each day of employment up to today, is in a school year.
@@ -57,6 +58,17 @@ pub spec fn may_defer(case: Case, placements: [Stretch]) -> Bool {
       and school_years.is_listed_from_start(year.span(), case.history, periods)
       and cents_due(year, case, placements) >= 0
   }
+}
+
+// A year's worth of ordinary periods lasts at most 384 days, and no school year has more than one
+// to spare.
+pub spec fn fits_its_periods(case: Case) -> Bool {
+  opaque
+  periods = case.payroll.periods_in_order()
+  payroll.last_at_most_384_days(periods, case.payroll.periods_per_year)
+    and every year in case.agreement.years {
+      payroll.ordinary_starts(periods, year.span()) <= case.payroll.periods_per_year + 1
+    }
 }
 
 pub spec fn have_rates(periods: [Period], plan: [Rates]) -> Bool {
