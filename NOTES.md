@@ -19,6 +19,7 @@ None.
 9. A revision changes no placement before its date.
 10. A statement is marked provisional exactly when its table of years has an unsettled year with a
     period of its own or a day worked.
+11. A case with any mistake in the last list below never gets a statement.
 
 ## Other rules
 Placement
@@ -111,4 +112,9 @@ A case is refused as it's read if
   before the first listed period, or earned less than that
 - a period has no retirement rates, or two sets of rates begin on one day
 - its ordinary periods differ in length by more than three days. The message gives the dates and the
-  days of the shortest and the longest, taking the earliest on a tie. Any other fault is named first.
+  days of the shortest and the longest, taking the earliest on a tie. Any fault above is named first.
+
+If it has none of those faults, `correct` refuses it for the first of these mistakes
+- the payroll's `periods_per_year`, times the ordinary periods' exact average length, is over 384 days
+- more than `periods_per_year` plus one ordinary periods start in one school year, whichever year
+  they belong to

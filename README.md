@@ -54,7 +54,11 @@ Start from [the example](examples/curriculum_writer.json). A field with `?` may 
 
 List the payroll's whole period, even if the teacher was hired or left within it, and leave out one that hasn't ended. A period is *ordinary* if it isn't a recess and doesn't give its own `periods_per_year`. **A case is refused if its longest ordinary period has more than three days more than its shortest.** Months, half months and fortnights all pass. Give an odd period its own `periods_per_year`, such as 24 for half a month or 6 for two months. Such a period, or a recess, is taken as meant at any length and is compared with nothing, even if its number is the payroll's own.
 
-Four mistakes give a wrong statement and aren't refused:
+A case is also refused for these mistakes, if it has no other fault:
+- **A `periods_per_year` that doesn't fit the periods.** The payroll's number, times the ordinary periods' average length, can't be over 384 days. And no more ordinary periods than that number plus one can start in one school year.
+
+Other mistakes give a wrong statement and aren't refused. These are some of them:
+- **A `periods_per_year` that's slightly wrong, or too low for a short list of periods.** Months pass with 11, and with 6 if only seven are listed.
 - **A wrong length that the rule can't see.** It can't see a period that's cut by only a few days, or a case whose ordinary periods are all cut alike, as when it has only one. Each still gets a whole period's pay.
 - **A late paycheck that's listed in the period when it came.** A paycheck that was made up later goes under `back_pay_issued` for its own period, and not in the later period's `paid`. Otherwise, where pay is protected, it's owed again, unless both periods are in one settled year.
 - **A school year that's split in two.** Each part is taken as a year, so a step can be gained or lost. For a raise in the middle of a year, give it a `revision`.
@@ -169,7 +173,7 @@ These are proved of `correct`, for every case and date. The claims are at its to
 
 **Where the proofs stop**
 - They begin at a `Case` and end at a `Statement`. Reading JSON, printing, the command's options and exit codes, and which fault a refusal names are only tested.
-- They take the case as it's written, so they don't catch a mistake in it, such as an unlisted summer paycheck or a wrong `periods_per_year`.
+- They take the case as it's written, so they don't catch a mistake in it, such as an unlisted summer paycheck or a slightly wrong `periods_per_year`.
 - Pay is proved for each period and each settled year, and not for each day across years. Where a period straddles two years and either is settled, its days can be paid twice or not at all. Even if both are settled, protection lets one year keep an extra paycheck while the other is owed it again.
 - They say nothing of a call that panics. Indexes and overflow are checked at run time wherever the compiler doesn't rule them out, and tests try the largest amounts.
 

@@ -239,8 +239,10 @@ pub fn correct(case: Case, today: Date) -> Statement {
   proof lines_are_paid(lines, accounts, usual, years, case, placements, today)
   proof dues_are_paid_once(lines, usual, case, placements, today)
 
-  // This comes last, so that any other fault is named first. A wrong date often causes both.
+  // These come last, so that any other fault is named first. A wrong date often causes both.
   payroll.check_lengths(periods)
+  check_mistakes(case, career, periods)
+
   year_lines = years.map(year => year_line(year, lines, today))
   proof year_lines_are_right(year_lines, years, lines, case, placements, today)
   Statement {
@@ -277,6 +279,18 @@ pub proof fn revisions_leave_earlier_days_alone(one: Case, other: Case, today: D
       day,
     )
   }
+}
+
+// Fails if the case could be worked out, but can't be what its writer meant.
+fn check_mistakes(case: Case, career: Career, periods: [Period]) {
+  proved require career.agreement.is_read_from(case.agreement)
+  proved require periods == case.payroll.periods_in_order()
+  proved require every period in periods { period.from <= period.to }
+  claim succeeds == has_no_mistake(case)
+
+  proof years_match(career, case)
+  years = career.agreement.years
+  payroll.check_number(periods, case.payroll.periods_per_year, years)
 }
 
 fn days_outside(periods: [Period], career: Career, today: Date) -> Int {

@@ -305,9 +305,14 @@ test "the largest amounts, at either end of the calendar, don't overflow" {
     qualifications: [Qualification { column: "Lead", from: last }],
   }
 
-  case.payroll.periods_per_year = 1
-  case.payroll.periods = first.through(last)
-    .map(day => Period { from: day, to: day, paid: 0, back_pay_issued: -10_000_000_000 })
+  case.payroll.periods = first.through(last).map(day => Period {
+    from: day,
+    to: day,
+    paid: 0,
+    back_pay_issued: -10_000_000_000,
+    periods_per_year: 1,
+  })
+
   found = correct(case, last)
   expect found.back_pay == 7_300_000_000_000
   expect found.contributions.employer == 7_300_000_000_000

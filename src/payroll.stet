@@ -199,6 +199,28 @@ pub spec fn ordinary_starts(periods: [Period], year: Span) -> Int {
   )
 }
 
+// Fails if the payroll's number would give each ordinary period too little of the salary, or too
+// much. A year may have one period to spare, as when it has 27 fortnights.
+pub fn check_number(periods: [Period], periods_per_year: PeriodsPerYear, years: [Year]) {
+  claim if every period in periods { period.from <= period.to } {
+    succeeds
+      == (last_at_most_384_days(periods, periods_per_year)
+        and every year in years { ordinary_starts(periods, year.span) <= periods_per_year + 1 })
+  }
+
+  ordinary = periods.filter(period => period.is_ordinary())
+  if periods_per_year * ordinary.sum(period => period.span().days()) > 384 * ordinary.size {
+    fail Problem.periods_per_year_too_high(periods_per_year)
+  }
+
+  for year in years {
+    starts = ordinary.count(period => year.span.covers(period.from))
+    if starts > periods_per_year + 1 {
+      fail Problem.periods_per_year_too_low(periods_per_year, year.span.from, starts)
+    }
+  }
+}
+
 // The annual salary times the load on a day, which is given by its number, or 0 if it has no
 // stretch.
 pub spec fn annual_pay_on(day: Int, stretches: [Stretch]) -> Int {

@@ -34,6 +34,8 @@ pub type Problem =
   | deferred_from_midyear(year: Date)
   | deferred_not_earned(year: Date, earned: Amount)
   | unlike_lengths(shortest: Span, longest: Span)
+  | periods_per_year_too_high(Int)
+  | periods_per_year_too_low(number: Int, year: Date, starts: Int)
 
 pub Problem is Shown {
   fn text(self) -> Text {
@@ -86,6 +88,12 @@ pub Problem is Shown {
         "the pay periods {with_days(shortest)} and {with_days(longest)} differ in length by more "
           + "than 3 days. List the payroll's whole period, or give an odd period its own "
           + "periods_per_year"
+      :periods_per_year_too_high(number) =>
+        "the payroll's periods_per_year of {number} doesn't fit the periods: that many ordinary "
+          + "ones would last over 384 days"
+      :periods_per_year_too_low(number, year, starts) =>
+        "the payroll's periods_per_year of {number} doesn't fit the periods: {starts} ordinary "
+          + "ones start in the year from {year}"
     }
   }
 }

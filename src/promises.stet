@@ -13,7 +13,12 @@ pub spec fn is_valid(case: Case, today: Date) -> Bool {
     and retirement.has_distinct_days(case.retirement)
     and have_rates(case.payroll.periods_in_order(), case.retirement)
     and payroll.have_like_lengths(case.payroll.periods)
-    and fits_its_periods(case)
+    and has_no_mistake(case)
+}
+
+pub spec fn has_no_mistake(case: Case) -> Bool {
+  opaque
+  fits_its_periods(case)
 }
 
 // The day of the hire, and each day of employment up to today, is in a school year.

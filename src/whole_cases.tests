@@ -99,9 +99,13 @@ fn Drawn.current_salary(self) -> Amount {
   @world.model_placement(@today()).salary + Money.units(@salary_overpaid)
 }
 
-// Returns the drawn case with all its calendars and with none, and the same for its revisions.
+// Returns the mended case with all its calendars and with none, and the same for its revisions.
 fn Drawn.each_way(self) -> Drawn {
-  Drawn { ..self, calendars: each(@calendars, [none; 6]), world: each(@world, @world.unrevised()) }
+  Drawn {
+    ..self,
+    calendars: each(@calendars, [none; 6]),
+    world: each(@world, @world.unrevised()),
+  }.mended()
 }
 
 // Day 0 is a Thursday.
@@ -239,6 +243,42 @@ fn Drawn.case(self) -> Case {
   case
 }
 
+// What a drawn case can be refused for, in the order in which they're named.
+type Mistake = high_number | low_number
+
+fn Drawn.ordinary_spans(self) -> List<(Int, Int, DrawnPeriod)> {
+  @spans().filter(
+    ((_, _, period)) => period.periods_per_year is none and period.is_recess != (true, true)
+  )
+}
+
+fn Drawn.has(self, mistake: Mistake) -> Bool {
+  ordinary = @ordinary_spans()
+  match mistake {
+    :high_number =>
+      ordinary.sum(((first, last, _)) => (last - first + 1) * @periods_per_year - 384) > 0
+    :low_number => [0, 1, 2, 3, 4, 5].any(
+      year => ordinary.count(span => span.0 / 4 == year) - 1 > @periods_per_year
+    )
+  }
+}
+
+// It changes little, so the case is often just within the limit.
+fn Drawn.mend(edit self, mistake: Mistake) {
+  while @has(mistake) {
+    match mistake {
+      :high_number => @periods_per_year -= 1
+      :low_number => @periods_per_year += 1
+    }
+  }
+}
+
+fn Drawn.mended(self) -> Drawn {
+  var drawn = copy self
+  for mistake in Mistake.all { drawn.mend(mistake) }
+  drawn
+}
+
 // Halves go away from 0.
 fn nearest(amount: Int, divisor: Int) -> Int {
   whole = amount.abs() / divisor
@@ -373,6 +413,28 @@ fn Drawn.model_today(self) -> Today? {
 
 fn Drawn.statement(self, case: Case) -> Statement { correct(case, on(@today())) }
 
+fn Drawn.refused_for(self) -> Mistake? {
+  _ = @statement(@case()) catch problem {
+    return match problem {
+      :periods_per_year_too_high(_) => :high_number
+      :periods_per_year_too_low(_, _, _) => :low_number
+      else => panic("{problem}")
+    }
+  }
+
+  none
+}
+
+test "a case is refused for each of its mistakes in turn, until all are mended" (unmended: Drawn) {
+  var drawn = copy unmended
+  for mistake in Mistake.all {
+    if drawn.has(mistake) { expect drawn.refused_for() == mistake }
+    drawn.mend(mistake)
+  }
+
+  expect drawn.refused_for() is none
+}
+
 test "a whole statement is what a model gives" (both: Drawn) {
   drawn = both.each_way()
   found = drawn.statement(drawn.case())
@@ -419,7 +481,8 @@ test "once a statement has been paid, the next one owes nothing" (both: Drawn) {
 }
 
 // This is the clerk's side of the rule, so it doesn't ask which years are settled.
-test "a figure that isn't provisional doesn't change as time passes" (drawn: Drawn) {
+test "a figure that isn't provisional doesn't change as time passes" (unmended: Drawn) {
+  drawn = unmended.mended()
   found = drawn.statement(drawn.case())
   if not found.is_provisional {
     expect correct(drawn.case(), on(23)).periods == found.periods
@@ -448,9 +511,10 @@ test "recognizing more experience never lowers the back pay" (both: Drawn, credi
 }
 
 test "moving pay between a settled year's paychecks doesn't change what's owed" (
-  drawn: Drawn,
+  unmended: Drawn,
   seed: u64,
 ) {
+  drawn = unmended.mended()
   var case = drawn.case(), rng = random.new(seed)
   for edit period in case.payroll.periods {
     period.back_pay_issued = max(period.back_pay_issued, 0)
