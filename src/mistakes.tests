@@ -3,9 +3,11 @@ import json
 import ./back_pay { Case, correct }
 import ./money { Money }
 import ./payroll { Period, PeriodsPerYear }
-import ./samples { date }
+import ./samples { date, first_calendar, span }
+import ./school_calendar { Calendar }
 
 const writer_bytes: [u8] = embed "../examples/curriculum_writer.json"
+const leaver_bytes: [u8] = embed "../examples/june_leaver.json"
 
 fn writer(periods_per_year: PeriodsPerYear) -> Case {
   var case = json.decode_strict<Case>(writer_bytes)
@@ -76,4 +78,56 @@ test "a year of periods may last 384 days, by their exact average length" {
   expect refusal(case) == too_high(25)
   case.payroll.periods.push(Period { from: date("2024-11-16"), to: date("2024-11-30"), paid: 0 })
   expect refusal(case) == "accepted"
+}
+
+fn leaver() -> Case { json.decode_strict<Case>(leaver_bytes) }
+
+fn december_leaver(calendar: Calendar) -> Case {
+  var case = leaver()
+  case.agreement.years[0].calendar = calendar
+  case.history.employment[0].to = date("2024-12-20")
+  case.payroll.periods.truncate(4)
+  case.payroll.deferred_pay = 0
+  case
+}
+
+fn terms_until(last_day: Str) -> Calendar {
+  var calendar = first_calendar()
+  calendar.terms[1].to = date(last_day)
+  calendar
+}
+
+fn too_short(count: Int, year: Str = "2024-09-01") -> Text {
+  "the calendar of the year from {year} has only {count} working days, which is fewer than a third "
+    + "of the year's days. List all its terms"
+}
+
+test "a calendar needs a third of its year's days" {
+  var autumn = first_calendar()
+  autumn.terms.truncate(1)
+  expect refusal(december_leaver(autumn)) == too_short(80)
+  expect refusal(december_leaver(terms_until("2025-03-04"))) == too_short(121)
+  expect owed(december_leaver(terms_until("2025-03-05"))) == 17_836.07
+}
+
+test "exactly a third is enough, and a year with no pay period needs it too" {
+  var case = writer(12)
+  case.payroll.periods.truncate(12)
+  case.agreement.years[2].to = date("2027-09-01")  // its 366th day
+  case.agreement.years[2].calendar = Calendar { terms: [span("2026-09-01", "2027-02-16")] }
+  expect refusal(case) == too_short(121, "2026-09-01")
+  case.agreement.years[2].calendar = Calendar { terms: [span("2026-09-01", "2027-02-17")] }
+  expect refusal(case) == "accepted"
+}
+
+test "a holiday has to be in its school year" {
+  var calendar = first_calendar()
+  expect owed(december_leaver(calendar)) == 4640
+  calendar.holidays.push(date(each("2024-09-01", "2025-08-31")))
+  expect owed(december_leaver(calendar)) == 4640
+
+  holiday = each("2024-02-17", "2024-08-31", "2025-09-01", "2030-01-01")
+  calendar.holidays[each(0, 5)] = date(holiday)
+  expect refusal(december_leaver(calendar))
+    == "the holiday {holiday} isn't within its year, 2024-09-01 to 2025-08-31"
 }
