@@ -1,5 +1,6 @@
 // Cases that are well formed, but can't be what their writer meant.
 import json
+import time { Date }
 import ./back_pay { Case, correct }
 import ./money { Money }
 import ./payroll { Period, PeriodsPerYear }
@@ -130,4 +131,20 @@ test "a holiday has to be in its school year" {
   calendar.holidays[each(0, 5)] = date(holiday)
   expect refusal(december_leaver(calendar))
     == "the holiday {holiday} isn't within its year, 2024-09-01 to 2025-08-31"
+}
+
+// This is the school's side of the rule, so it doesn't use the rule's third.
+test "wherever a calendar stops, a day's work never earns a hundredth of the salary" {
+  for last_day in date("2024-09-02").through(date("2025-08-31")) {
+    case = december_leaver(Calendar { terms: [span("2024-09-02", "{last_day}")] })
+    year = correct(case, date("2025-01-15")).years[0] catch _ { continue }
+    expect year.earned < Money(516 * year.days_worked)
+  }
+}
+
+test "a holiday with a mistyped year never becomes a working day" {
+  var calendar = first_calendar()
+  edit holiday = calendar.holidays[each(0..5)]
+  holiday = Date { ..holiday, year: each(1025, 2015, 2024, 2026, 2052) }
+  expect owed(december_leaver(calendar)) fails _
 }

@@ -18,7 +18,7 @@ pub spec fn is_valid(case: Case, today: Date) -> Bool {
 
 pub spec fn has_no_mistake(case: Case) -> Bool {
   opaque
-  fits_its_periods(case)
+  fits_its_periods(case) and have_likely_calendars(case.agreement.years)
 }
 
 // The day of the hire, and each day of employment up to today, is in a school year.
@@ -74,6 +74,13 @@ pub spec fn fits_its_periods(case: Case) -> Bool {
     and every year in case.agreement.years {
       payroll.ordinary_starts(periods, year.span()) <= case.payroll.periods_per_year + 1
     }
+}
+
+pub spec fn have_likely_calendars(years: [SchoolYear]) -> Bool {
+  opaque
+  every year in years {
+    if year.calendar is some(calendar) { calendar.could_be_for(year.span()) }
+  }
 }
 
 pub spec fn have_rates(periods: [Period], plan: [Rates]) -> Bool {

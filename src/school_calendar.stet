@@ -28,6 +28,13 @@ pub spec fn Calendar.is_valid(self, from: Date, to: Date) -> Bool {
     and any day: Date { from <= day <= to and @counts(day) }
 }
 
+// At least a third of the year's days are working days, and each holiday is one of its days.
+pub spec fn Calendar.could_be_for(self, year: Span) -> Bool {
+  opaque
+  3 * @count_in(year) >= time.days_between(year.from, year.to) + 1
+    and every holiday in @holidays { year.from <= holiday <= year.to }
+}
+
 fn Calendar.is_working_day(self, day: Date) -> Bool {
   claim result == @counts(day)
 
