@@ -71,7 +71,7 @@ Pay
 
 Years with a calendar
 - The working days are the Mondays to Fridays in the terms, except holidays. A holiday that's listed
-  twice, or isn't a weekday of a term, changes nothing.
+  twice, or is in the year but isn't a weekday of a term, changes nothing.
 - A day worked is a working day of employment in any listed period, even a recess or another year's
   period. It earns that day's salary times its load, divided by the year's working days. The year's
   earnings are rounded once, and half a cent goes up.
@@ -118,3 +118,5 @@ If it has none of those faults, `correct` refuses it for the first of these mist
 - the payroll's `periods_per_year`, times the ordinary periods' exact average length, is over 384 days
 - more than `periods_per_year` plus one ordinary periods start in one school year, whichever year
   they belong to
+- a calendar's working days are fewer than a third of its year's days, or it has a holiday outside
+  its year, even if that year has no pay period. The earliest such year is named.

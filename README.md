@@ -56,9 +56,11 @@ List the payroll's whole period, even if the teacher was hired or left within it
 
 A case is also refused for these mistakes, if it has no other fault:
 - **A `periods_per_year` that doesn't fit the periods.** The payroll's number, times the ordinary periods' average length, can't be over 384 days. And no more ordinary periods than that number plus one can start in one school year.
+- **A calendar that can't be its year's.** At least a third of the year's days have to be working days, so list all its terms, even those still to come. Each holiday has to be within the year.
 
 Other mistakes give a wrong statement and aren't refused. These are some of them:
 - **A `periods_per_year` that's slightly wrong, or too low for a short list of periods.** Months pass with 11, and with 6 if only seven are listed.
+- **A calendar that lacks only a little,** such as a holiday or a short term. The whole salary is earned on the working days that it gives.
 - **A wrong length that the rule can't see.** It can't see a period that's cut by only a few days, or a case whose ordinary periods are all cut alike, as when it has only one. Each still gets a whole period's pay.
 - **A late paycheck that's listed in the period when it came.** A paycheck that was made up later goes under `back_pay_issued` for its own period, and not in the later period's `paid`. Otherwise, where pay is protected, it's owed again, unless both periods are in one settled year.
 - **A school year that's split in two.** Each part is taken as a year, so a step can be gained or lost. For a raise in the middle of a year, give it a `revision`.

@@ -291,6 +291,9 @@ fn check_mistakes(case: Case, career: Career, periods: [Period]) {
   proof years_match(career, case)
   years = career.agreement.years
   payroll.check_number(periods, case.payroll.periods_per_year, years)
+  for year in years {
+    if year.calendar is some(calendar) { calendar.check_fit(year.span) }
+  }
 }
 
 fn days_outside(periods: [Period], career: Career, today: Date) -> Int {

@@ -155,20 +155,20 @@ test "the June leaver's case has a table of years, before the summary" with scen
   })
 }
 
-// The two periods have 45 of the 50 working days: 22 at 50,400, and 23 at half of 57,600.
+// The two periods have 45 of the 125 working days: 22 at 50,400, and 23 at half of 57,600.
 test "each figure of a year has its own heading, and its own name in JSON" with scenarios {
   with_tool(() => {
     input = small_case.replace(
       `"grid"`,
-      `"calendar": {"terms": [{"from": "2025-09-01", "to": "2025-11-07"}]}, "grid"`,
+      `"calendar": {"terms": [{"from": "2025-09-01", "to": "2026-02-20"}]}, "grid"`,
     )
     expect run_command("--today 2025-11-03", input: input).stdout.lines()[8..10] == [
       "From        To          Working days  Days worked     Earned  Settled      Paid  Back pay",
-      "2025-09-01  2026-08-31            50           45  35,424.00  no       6,300.00    250.00",
+      "2025-09-01  2026-08-31           125           45  14,169.60  no       6,300.00    250.00",
     ]
     expect run_command("--today 2025-11-03 --json", input: input).stdout.contains(
-      `"years":[{"from":"2025-09-01","to":"2026-08-31","working_days":50,"days_worked":45,`
-        + `"earned":35424.00,"is_settled":false,"paid":6300.00,"back_pay":250.00}],`
+      `"years":[{"from":"2025-09-01","to":"2026-08-31","working_days":125,"days_worked":45,`
+        + `"earned":14169.60,"is_settled":false,"paid":6300.00,"back_pay":250.00}],`
     )
   })
 }

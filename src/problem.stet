@@ -36,6 +36,8 @@ pub type Problem =
   | unlike_lengths(shortest: Span, longest: Span)
   | periods_per_year_too_high(Int)
   | periods_per_year_too_low(number: Int, year: Date, starts: Int)
+  | too_few_working_days(year: Date, count: Int)
+  | holiday_outside_year(year: Span, holiday: Date)
 
 pub Problem is Shown {
   fn text(self) -> Text {
@@ -94,6 +96,10 @@ pub Problem is Shown {
       :periods_per_year_too_low(number, year, starts) =>
         "the payroll's periods_per_year of {number} doesn't fit the periods: {starts} ordinary "
           + "ones start in the year from {year}"
+      :too_few_working_days(year, count) =>
+        "the calendar of the year from {year} has only {count.with_noun("working day")}, which is "
+          + "fewer than a third of the year's days. List all its terms"
+      :holiday_outside_year(year, holiday) => "the holiday {holiday} isn't within its year, {year}"
     }
   }
 }

@@ -61,3 +61,15 @@ pub fn Calendar.check(self, year: Span) {
 
   if @working_days(year).is_empty() { fail Problem.no_working_day(year.from) }
 }
+
+// Fails if a term seems to be missing, or a holiday mistyped. Either would change what each working
+// day earns. It's apart from `check` because every other fault of a case is named first.
+pub fn Calendar.check_fit(self, year: Span) {
+  claim succeeds == @could_be_for(year)
+
+  count = @working_days(year).size
+  if 3 * count < year.days() { fail Problem.too_few_working_days(year.from, count) }
+  if @holidays.first_where(holiday => not year.covers(holiday)) is some(holiday) {
+    fail Problem.holiday_outside_year(year, holiday)
+  }
+}

@@ -43,6 +43,7 @@ data Drawn {
   first_rates: (Rate, Rate),
   later_rates: [(Day, Rate, Rate); 3],
   calendars: [DrawnCalendar?; 6],
+  stray_holiday: Day?,  // in each calendar but its own year's
   deferral: Deferral?,
   // Whether a settled year's last paycheck brings its total near the due, so that little is shared.
   evens_out: Bool,
@@ -109,8 +110,10 @@ fn Drawn.each_way(self) -> Drawn {
 }
 
 // Day 0 is a Thursday.
+fn is_weekday(day: Int) -> Bool { (day + 3) % 7 < 5 }
+
 fn Drawn.is_working_day(self, day: Int) -> Bool {
-  (day + 3) % 7 < 5 and @calendars[day / 4] is some(days) and days[day % 4] is :term | :new_term
+  is_weekday(day) and @calendars[day / 4] is some(days) and days[day % 4] is :term | :new_term
 }
 
 // A year that was drawn with no working day gets no calendar.
@@ -136,6 +139,7 @@ fn Drawn.calendar(self, year: Int) -> Calendar? {
     calendar.terms[0].to = day
   }
 
+  if @stray_holiday is some(day) and day / 4 != year { calendar.holidays.push(on(day)) }
   calendar
 }
 
@@ -244,13 +248,16 @@ fn Drawn.case(self) -> Case {
 }
 
 // What a drawn case can be refused for, in the order in which they're named.
-type Mistake = high_number | low_number
+type Mistake = high_number | low_number | wrong_calendar
 
 fn Drawn.ordinary_spans(self) -> List<(Int, Int, DrawnPeriod)> {
   @spans().filter(
     ((_, _, period)) => period.periods_per_year is none and period.is_recess != (true, true)
   )
 }
+
+// A third of four days is more than one.
+fn Drawn.is_short(self, year: Int) -> Bool { @working_days(year).size == 1 }
 
 fn Drawn.has(self, mistake: Mistake) -> Bool {
   ordinary = @ordinary_spans()
@@ -259,6 +266,10 @@ fn Drawn.has(self, mistake: Mistake) -> Bool {
       ordinary.sum(((first, last, _)) => (last - first + 1) * @periods_per_year - 384) > 0
     :low_number => [0, 1, 2, 3, 4, 5].any(
       year => ordinary.count(span => span.0 / 4 == year) - 1 > @periods_per_year
+    )
+    :wrong_calendar => [0, 1, 2, 3, 4, 5].any(
+      year => @has_calendar(year)
+        and (@is_short(year) or (@stray_holiday is some(day) and day / 4 != year))
     )
   }
 }
@@ -269,6 +280,14 @@ fn Drawn.mend(edit self, mistake: Mistake) {
     match mistake {
       :high_number => @periods_per_year -= 1
       :low_number => @periods_per_year += 1
+      :wrong_calendar => {
+        @stray_holiday = none
+        for day in 0..24 {
+          if @is_short(day / 4) and is_weekday(day) and edit @calendars[day / 4] is some(days) {
+            days[day % 4] = :term
+          }
+        }
+      }
     }
   }
 }
@@ -418,6 +437,7 @@ fn Drawn.refused_for(self) -> Mistake? {
     return match problem {
       :periods_per_year_too_high(_) => :high_number
       :periods_per_year_too_low(_, _, _) => :low_number
+      :too_few_working_days(_, _) | :holiday_outside_year(_, _) => :wrong_calendar
       else => panic("{problem}")
     }
   }

@@ -235,15 +235,15 @@ test "a fortnight that chooses the next year is paid as that year's" {
 
 test "a year with no period of its own has a row, and isn't settled" {
   var case = fortnights()
-  case.agreement.years[1].calendar = Calendar { terms: [span("2025-09-01", "2025-09-12")] }
+  case.agreement.years[1].calendar = Calendar { terms: [span("2025-09-01", "2026-06-05")] }
   case.history.employment[0].to = date("2025-09-05")
   case.payroll.periods[26].school_year = date("2024-09-01")
   expect statement(case, "2027-01-08").years[1] == YearLine {
     from: date("2025-09-01"),
     to: date("2026-08-31"),
-    working_days: 10,
+    working_days: 200,
     days_worked: 5,
-    earned: 26_400,
+    earned: 1320,
     is_settled: false,
     paid: 0,
     back_pay: 0,
@@ -280,9 +280,9 @@ test "deferred pay is only for the last period's year, which needs a calendar" {
     == "deferred_pay is given, but the last pay period, 2025-09-01 to 2025-09-30, doesn't belong "
       + "to a school year with a calendar"
 
-  // September is half of this calendar, and the salary is 52,800.
-  case.agreement.years[1].calendar = Calendar { terms: [span("2025-09-29", "2025-10-02")] }
-  case.payroll.deferred_pay = 22_000
+  // September is a sixth of this calendar, and the salary is 52,800.
+  case.agreement.years[1].calendar = Calendar { terms: [span("2025-09-01", "2026-03-03")] }
+  case.payroll.deferred_pay = 4400
   expect owed(statement(case, "2025-10-15")) == times(13, 300)
 }
 
