@@ -148,3 +148,24 @@ test "a holiday with a mistyped year never becomes a working day" {
   holiday = Date { ..holiday, year: each(1025, 2015, 2024, 2026, 2052) }
   expect owed(december_leaver(calendar)) fails _
 }
+
+const no_paycheck_to_come =
+  "deferred_pay is above 0, but the year from 2024-09-01 has no paycheck to come"
+
+test "pay can't be deferred once the year's last paycheck is listed" {
+  var case = leaver()
+  case.payroll.deferred_pay = each(8000, 0.01)
+  expect refusal(case) == no_paycheck_to_come
+  case.payroll.deferred_pay = 0
+  expect owed(case) == 3600
+}
+
+test "a paycheck is still to come until the last period reaches the year's last day" {
+  var case = leaver()
+  case.payroll.deferred_pay = 100
+  case.payroll.periods[11].to = date("2025-08-30")
+  expect owed(case) == 3500
+  case.payroll.periods[11].to = date("2025-09-01")
+  case.payroll.periods[11].periods_per_year = 12
+  expect refusal(case) == no_paycheck_to_come
+}
