@@ -159,6 +159,11 @@ pub fn correct(case: Case, today: Date) -> Statement {
     share_dues_in_order(result.periods, case, result.placements, today)
   }
 
+  // Once the periods reach a settled year's end, it pays all that was earned.
+  claim if succeeds {
+    hold_nothing_back(result.periods, case, result.placements, today)
+  }
+
   // Nobody gets a settled year's due and keeps its large paychecks on top.
   claim if succeeds {
     pay_dues_once(result.periods, case, result.placements, today)

@@ -18,7 +18,9 @@ pub spec fn is_valid(case: Case, today: Date) -> Bool {
 
 pub spec fn has_no_mistake(case: Case) -> Bool {
   opaque
-  fits_its_periods(case) and have_likely_calendars(case.agreement.years)
+  fits_its_periods(case)
+    and have_likely_calendars(case.agreement.years)
+    and not defers_past_year_end(case)
 }
 
 // The day of the hire, and each day of employment up to today, is in a school year.
@@ -81,6 +83,14 @@ pub spec fn have_likely_calendars(years: [SchoolYear]) -> Bool {
   every year in years {
     if year.calendar is some(calendar) { calendar.could_be_for(year.span()) }
   }
+}
+
+pub spec fn defers_past_year_end(case: Case) -> Bool {
+  opaque
+  case.payroll.deferred_pay is some(held)
+    and held > 0
+    and case.payroll.periods_in_order().last() is some(last)
+    and any year in case.agreement.years { last.has_year(year.span()) and year.to <= last.to }
 }
 
 pub spec fn have_rates(periods: [Period], plan: [Rates]) -> Bool {
@@ -385,6 +395,22 @@ pub spec fn add_up_to_dues(lines: [Line], case: Case, placements: [Stretch], tod
   lines.size == case.payroll.periods_in_order().size and every year in case.agreement.years {
     if is_settled(year, case, today) {
       own(year, case).sum(index => lines[index].proper.units) == cents_due(year, case, placements)
+    }
+  }
+}
+
+pub spec fn hold_nothing_back(
+  lines: [Line],
+  case: Case,
+  placements: [Stretch],
+  today: Date,
+) -> Bool {
+  opaque
+  periods = case.payroll.periods_in_order()
+  lines.size == periods.size and every year in case.agreement.years {
+    if is_settled(year, case, today) and any period in periods { year.to <= period.to } {
+      own(year, case).sum(index => lines[index].proper.units)
+        == cents_earned(year, case, placements)
     }
   }
 }
