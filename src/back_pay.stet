@@ -247,6 +247,7 @@ pub fn correct(case: Case, today: Date) -> Statement {
   // These come last, so that any other fault is named first. A wrong date often causes both.
   payroll.check_lengths(periods)
   check_mistakes(case, career, periods)
+  proof ended_years_defer_nothing(lines, case, placements, today)
 
   year_lines = years.map(year => year_line(year, lines, today))
   proof year_lines_are_right(year_lines, years, lines, case, placements, today)
@@ -299,6 +300,8 @@ fn check_mistakes(case: Case, career: Career, periods: [Period]) {
   for year in years {
     if year.calendar is some(calendar) { calendar.check_fit(year.span) }
   }
+
+  payroll.check_deferral(periods, case.payroll.deferred_pay, years)
 }
 
 fn days_outside(periods: [Period], career: Career, today: Date) -> Int {

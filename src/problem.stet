@@ -38,6 +38,7 @@ pub type Problem =
   | periods_per_year_too_low(number: Int, year: Date, starts: Int)
   | too_few_working_days(year: Date, count: Int)
   | holiday_outside_year(year: Span, holiday: Date)
+  | no_paycheck_to_come(year: Date)
 
 pub Problem is Shown {
   fn text(self) -> Text {
@@ -100,6 +101,8 @@ pub Problem is Shown {
         "the calendar of the year from {year} has only {count.with_noun("working day")}, which is "
           + "fewer than a third of the year's days. List all its terms"
       :holiday_outside_year(year, holiday) => "the holiday {holiday} isn't within its year, {year}"
+      :no_paycheck_to_come(year) =>
+        "deferred_pay is above 0, but the year from {year} has no paycheck to come"
     }
   }
 }

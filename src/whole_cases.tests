@@ -170,7 +170,7 @@ fn Drawn.earned(self, year: Int) -> Int {
   nearest(total, 10_000 * @working_days(year).size)
 }
 
-// Returns the year and the cents. None is given where it would be refused.
+// Returns the year and the cents. None is given where its year couldn't have any, even 0.
 fn Drawn.deferred(self) -> (Int, Int)? {
   deferral = try @deferral
   (first, last, period) = try @spans().last()
@@ -248,7 +248,7 @@ fn Drawn.case(self) -> Case {
 }
 
 // What a drawn case can be refused for, in the order in which they're named.
-type Mistake = high_number | low_number | wrong_calendar
+type Mistake = high_number | low_number | wrong_calendar | late_deferral
 
 fn Drawn.ordinary_spans(self) -> List<(Int, Int, DrawnPeriod)> {
   @spans().filter(
@@ -271,6 +271,9 @@ fn Drawn.has(self, mistake: Mistake) -> Bool {
       year => @has_calendar(year)
         and (@is_short(year) or (@stray_holiday is some(day) and day / 4 != year))
     )
+    :late_deferral => @deferred() is some((year, cents))
+      and cents > 0
+      and @spans().any(span => span.1 >= 4 * year + 3)
   }
 }
 
@@ -288,6 +291,7 @@ fn Drawn.mend(edit self, mistake: Mistake) {
           }
         }
       }
+      :late_deferral => @deferral = :held(0)
     }
   }
 }
@@ -438,6 +442,7 @@ fn Drawn.refused_for(self) -> Mistake? {
       :periods_per_year_too_high(_) => :high_number
       :periods_per_year_too_low(_, _, _) => :low_number
       :too_few_working_days(_, _) | :holiday_outside_year(_, _) => :wrong_calendar
+      :no_paycheck_to_come(_) => :late_deferral
       else => panic("{problem}")
     }
   }

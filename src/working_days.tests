@@ -292,7 +292,12 @@ test "deferred pay follows the year that the last period chooses" {
   case.payroll.periods[26].school_year = date("2025-09-01")
   expect statement(case) fails :deferred_without_calendar(_)
   case.payroll.periods[26].school_year = date("2024-09-01")
-  expect statement(case).periods.sum(line => line.proper) == 51_500
+  expect statement(case) fails :no_paycheck_to_come(_)
+
+  // The second year's five days earn 1,320, and it still has paychecks to come.
+  case.agreement.years[1].calendar = Calendar { terms: [span("2025-09-01", "2026-06-05")] }
+  case.payroll.periods[26].school_year = date("2025-09-01")
+  expect statement(case).periods.sum(line => line.proper) == 51_600 + 1220
 }
 
 test "deferred pay is refused if its year's employment began before the first period" {

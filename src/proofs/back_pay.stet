@@ -460,6 +460,12 @@ proof fn dues_are_paid_once(
   }
 }
 
+proof fn ended_years_defer_nothing(lines: [Line], case: Case, placements: [Stretch], today: Date) {
+  require has_no_mistake(case), payroll.are_in_order(case.payroll.periods_in_order(), today)
+  require add_up_to_dues(lines, case, placements, today)
+  claim hold_nothing_back(lines, case, placements, today)
+}
+
 // A year's periods are all raised or all lowered, so protection keeps all their pay or none.
 proof fn due_is_paid_once(
   due: Int,
