@@ -169,3 +169,42 @@ test "a paycheck is still to come until the last period reaches the year's last 
   case.payroll.periods[11].periods_per_year = 12
   expect refusal(case) == no_paycheck_to_come
 }
+
+// They earned 51,600, and were paid 8,400 more.
+fn overpaid_leaver() -> Case {
+  var case = leaver()
+  case.agreement.policy.protects_pay = true
+  for edit period in case.payroll.periods { period.paid = 5000 }
+  case
+}
+
+fn over_recovered(period: Str) -> Text {
+  "the pay period {period} has more recovered than it paid. List a recovery under the periods that "
+    + "were overpaid"
+}
+
+test "a protected period can't have more recovered than it paid" {
+  var case = overpaid_leaver()
+  case.payroll.periods[11].back_pay_issued = each(-8400, -5000.01)
+  expect refusal(case) == over_recovered("2025-08-01 to 2025-08-31")
+  case.payroll.periods[11].back_pay_issued = -5000
+  expect owed(case) == 0
+}
+
+test "a recovery may be spread over the overpaid periods, or be of pay that isn't protected" {
+  var case = overpaid_leaver()
+  for edit period in case.payroll.periods { period.back_pay_issued = -700 }
+  expect owed(case) == 0
+
+  case = overpaid_leaver()
+  case.agreement.policy.protects_pay = false
+  case.payroll.periods[11].back_pay_issued = -8400
+  expect owed(case) == 0
+}
+
+test "the earliest such period is named, with or without a calendar" {
+  var case = writer(12)
+  for edit period in case.payroll.periods[1..3] { period.back_pay_issued = -4000.01 }
+  case.payroll.periods.reverse()
+  expect refusal(case) == over_recovered("2024-10-01 to 2024-10-31")
+}
