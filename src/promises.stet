@@ -21,6 +21,9 @@ pub spec fn has_no_mistake(case: Case) -> Bool {
   fits_its_periods(case)
     and have_likely_calendars(case.agreement.years)
     and not defers_past_year_end(case)
+    and if case.agreement.policy.protects_pay {
+      every period in case.payroll.periods_in_order() { existing_pay(period) >= 0 }
+    }
 }
 
 // The day of the hire, and each day of employment up to today, is in a school year.
@@ -423,7 +426,7 @@ pub spec fn pay_dues_once(lines: [Line], case: Case, placements: [Stretch], toda
   lines.size == periods.size and every year in case.agreement.years {
     if is_settled(year, case, today) {
       due = cents_due(year, case, placements)
-      existing = own(year, case).sum(index => max(existing_pay(periods[index]).units, 0))
+      existing = own(year, case).sum(index => existing_pay(periods[index]).units)
       own(year, case).sum(index => lines[index].corrected.units)
         == if case.agreement.policy.protects_pay { max(due, existing) } else { due }
     }
