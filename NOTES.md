@@ -121,3 +121,4 @@ If it has none of those faults, `correct` refuses it for the first of these mist
 - a calendar's working days are fewer than a third of its year's days, or it has a holiday outside
   its year, even if that year has no pay period. The earliest such year is named.
 - `deferred_pay` is above 0, and the last period ends on or after its year's last day
+- pay is protected, and a period has more recovered than it paid. The earliest is named.

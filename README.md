@@ -58,11 +58,13 @@ A case is also refused for these mistakes, if it has no other fault:
 - **A `periods_per_year` that doesn't fit the periods.** The payroll's number, times the ordinary periods' average length, can't be over 384 days. And no more ordinary periods than that number plus one can start in one school year.
 - **A calendar that can't be its year's.** At least a third of the year's days have to be working days, so list all its terms, even those still to come. Each holiday has to be within the year.
 - **Deferred pay with no paycheck to come.** `deferred_pay` can't be above 0 if the last period ends on or after its year's last day.
+- **A period that has more recovered than it paid,** where pay is protected. List a recovery under the periods that were overpaid.
 
 Other mistakes give a wrong statement and aren't refused. These are some of them:
 - **A `periods_per_year` that's slightly wrong, or too low for a short list of periods.** Months pass with 11, and with 6 if only seven are listed.
 - **A calendar that lacks only a little,** such as a holiday or a short term. The whole salary is earned on the working days that it gives.
 - **Deferred pay of which part is already listed.** That part is subtracted twice, so lower `deferred_pay` as each paycheck that pays it is listed.
+- **A smaller recovery under the wrong period.** Where pay is protected, the overpaid period keeps its pay and the recovery is owed again, unless both periods are in one settled year.
 - **A wrong length that the rule can't see.** It can't see a period that's cut by only a few days, or a case whose ordinary periods are all cut alike, as when it has only one. Each still gets a whole period's pay.
 - **A late paycheck that's listed in the period when it came.** A paycheck that was made up later goes under `back_pay_issued` for its own period, and not in the later period's `paid`. Otherwise, where pay is protected, it's owed again, unless both periods are in one settled year.
 - **A school year that's split in two.** Each part is taken as a year, so a step can be gained or lost. For a raise in the middle of a year, give it a `revision`.
@@ -173,7 +175,7 @@ These are proved of `correct`, for every case and date. The claims are at its to
 - A statement is provisional exactly when it has an unsettled year with a period of its own or a day worked. Just those years have a reason, which is the first that applies.
 - A settled year's pay by the grid adds up to exactly what it earned, less any deferred pay, whatever its paychecks were. Once the periods reach its last day, nothing comes off for deferred pay.
 - That amount, its due, is shared in the order that NOTES.md gives.
-- A settled year's corrected pay adds up to its due, or to its existing pay if that's more and is protected. So within that year, nobody gets the whole due and keeps the large paychecks on top. Here a period that had more recovered than it paid counts as 0.
+- A settled year's corrected pay adds up to its due, or to its existing pay if that's more and is protected. So within that year, nobody gets the whole due and keeps the large paychecks on top. Every recovery counts in full.
 
 **Where the proofs stop**
 - They begin at a `Case` and end at a `Statement`. Reading JSON, printing, the command's options and exit codes, and which fault a refusal names are only tested.

@@ -242,11 +242,11 @@ pub fn correct(case: Case, today: Date) -> Statement {
   school_years.share_dues(edit accounts, years)
   (lines, excess_kept) = settled_lines(case, periods, accounts)
   proof lines_are_paid(lines, accounts, usual, years, case, placements, today)
-  proof dues_are_paid_once(lines, usual, case, placements, today)
 
   // These come last, so that any other fault is named first. A wrong date often causes both.
   payroll.check_lengths(periods)
   check_mistakes(case, career, periods)
+  proof dues_are_paid_once(lines, usual, case, placements, today)
   proof ended_years_defer_nothing(lines, case, placements, today)
 
   year_lines = years.map(year => year_line(year, lines, today))
@@ -302,6 +302,7 @@ fn check_mistakes(case: Case, career: Career, periods: [Period]) {
   }
 
   payroll.check_deferral(periods, case.payroll.deferred_pay, years)
+  if case.agreement.policy.protects_pay { payroll.check_recoveries(periods) }
 }
 
 fn days_outside(periods: [Period], career: Career, today: Date) -> Int {

@@ -208,3 +208,27 @@ test "the earliest such period is named, with or without a calendar" {
   case.payroll.periods.reverse()
   expect refusal(case) == over_recovered("2024-10-01 to 2024-10-31")
 }
+
+test "a mistake is named only after any other fault, and after the mistakes before it" {
+  var case = overpaid_leaver(), calendar = first_calendar()
+  case.payroll.periods[0].back_pay_issued = -8400
+  expect owed(case) fails :recovered_more_than_paid(_)
+
+  // Each is added to those before it, and is named in their place.
+  case.payroll.deferred_pay = 100
+  expect owed(case) fails :no_paycheck_to_come(_)
+  calendar.holidays.push(date("2024-02-17"))
+  case.agreement.years[0].calendar = calendar
+  expect owed(case) fails :holiday_outside_year(_, _)
+  calendar.terms.truncate(1)
+  case.agreement.years[0].calendar = calendar
+  expect owed(case) fails :too_few_working_days(_, _)
+  case.payroll.periods_per_year = each(10, 26)
+  expect refusal(case).contains("doesn't fit the periods")
+  case.payroll.periods[11].from = date("2025-08-15")
+  expect owed(case) fails :unlike_lengths(_, _)
+  case.payroll.deferred_pay = 60_000
+  expect owed(case) fails :deferred_not_earned(_, _)
+  case.agreement.years[0].calendar = Calendar { ..calendar, terms: [] }
+  expect owed(case) fails :no_working_day(_)
+}

@@ -232,6 +232,14 @@ pub fn check_deferral(periods: [Period], deferred_pay: Amount?, years: [Year]) {
   }
 }
 
+// Fails if a period holds another's recovery. Protection would keep the other's overpayment, and
+// pay the recovery out again.
+pub fn check_recoveries(periods: [Period]) {
+  if periods.first_where(period => period.paid + period.back_pay_issued < 0) is some(period) {
+    fail Problem.recovered_more_than_paid(period.span())
+  }
+}
+
 // The annual salary times the load on a day, which is given by its number, or 0 if it has no
 // stretch.
 pub spec fn annual_pay_on(day: Int, stretches: [Stretch]) -> Int {

@@ -39,6 +39,7 @@ pub type Problem =
   | too_few_working_days(year: Date, count: Int)
   | holiday_outside_year(year: Span, holiday: Date)
   | no_paycheck_to_come(year: Date)
+  | recovered_more_than_paid(period: Span)
 
 pub Problem is Shown {
   fn text(self) -> Text {
@@ -103,6 +104,9 @@ pub Problem is Shown {
       :holiday_outside_year(year, holiday) => "the holiday {holiday} isn't within its year, {year}"
       :no_paycheck_to_come(year) =>
         "deferred_pay is above 0, but the year from {year} has no paycheck to come"
+      :recovered_more_than_paid(period) =>
+        "the pay period {period} has more recovered than it paid. List a recovery under the "
+          + "periods that were overpaid"
     }
   }
 }

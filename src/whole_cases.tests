@@ -248,7 +248,7 @@ fn Drawn.case(self) -> Case {
 }
 
 // What a drawn case can be refused for, in the order in which they're named.
-type Mistake = high_number | low_number | wrong_calendar | late_deferral
+type Mistake = high_number | low_number | wrong_calendar | late_deferral | large_recovery
 
 fn Drawn.ordinary_spans(self) -> List<(Int, Int, DrawnPeriod)> {
   @spans().filter(
@@ -258,6 +258,23 @@ fn Drawn.ordinary_spans(self) -> List<(Int, Int, DrawnPeriod)> {
 
 // A third of four days is more than one.
 fn Drawn.is_short(self, year: Int) -> Bool { @working_days(year).size == 1 }
+
+// Returns the position in `periods` of one that has more recovered than it paid, and what it paid.
+fn Drawn.large_recovery(self) -> (Int, Int)? {
+  spans = @spans()
+  paychecks = @paychecks()
+  var first: Int = @days_before_periods
+  for at, period in @periods {
+    if spans.find_where(span => span.0 == first) is some(index)
+        and -(period.issued else 0) > paychecks[index] {
+      return (at, paychecks[index])
+    }
+
+    first += period.extra_days + 1
+  }
+
+  none
+}
 
 fn Drawn.has(self, mistake: Mistake) -> Bool {
   ordinary = @ordinary_spans()
@@ -274,6 +291,7 @@ fn Drawn.has(self, mistake: Mistake) -> Bool {
     :late_deferral => @deferred() is some((year, cents))
       and cents > 0
       and @spans().any(span => span.1 >= 4 * year + 3)
+    :large_recovery => @protects_pay and @large_recovery() is not none
   }
 }
 
@@ -292,6 +310,7 @@ fn Drawn.mend(edit self, mistake: Mistake) {
         }
       }
       :late_deferral => @deferral = :held(0)
+      :large_recovery => if @large_recovery() is some((at, paid)) { @periods[at].issued = -paid }
     }
   }
 }
@@ -443,6 +462,7 @@ fn Drawn.refused_for(self) -> Mistake? {
       :periods_per_year_too_low(_, _, _) => :low_number
       :too_few_working_days(_, _) | :holiday_outside_year(_, _) => :wrong_calendar
       :no_paycheck_to_come(_) => :late_deferral
+      :recovered_more_than_paid(_) => :large_recovery
       else => panic("{problem}")
     }
   }

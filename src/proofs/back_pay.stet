@@ -430,7 +430,7 @@ proof fn dues_are_paid_once(
     if is_settled(year, case, today) { is_shared(year, lines, usual, case, placements) }
   }
 
-  require are_accounts_for(usual, case.payroll.periods_in_order())
+  require has_no_mistake(case), are_accounts_for(usual, case.payroll.periods_in_order())
   require are_lines_for(lines, case.payroll.periods_in_order(), case.agreement.policy.protects_pay)
   claim add_up_to_dues(lines, case, placements, today)
   claim pay_dues_once(lines, case, placements, today)
@@ -442,7 +442,7 @@ proof fn dues_are_paid_once(
         == if case.agreement.policy.protects_pay {
           max(
             cents_due(year, case, placements),
-            own(year, case).sum(index => max(existing_pay(periods[index]).units, 0)),
+            own(year, case).sum(index => existing_pay(periods[index]).units),
           )
         } else {
           cents_due(year, case, placements)
@@ -478,21 +478,28 @@ proof fn due_is_paid_once(
   require are_accounts_for(usual, periods), are_lines_for(lines, periods, protects_pay)
   require every index in positions { 0 <= index < periods.size }
   require lines.size == periods.size
+  require if protects_pay {
+    every period in periods { existing_pay(period) >= 0 }
+  }
+
   require sharing.is_shared(
     due,
     positions.map(index => lines[index].proper),
     positions.map(index => usual[index]),
   )
 
-  spec existing = positions.sum(index => max(existing_pay(periods[index]).units, 0))
+  spec existing = positions.sum(index => existing_pay(periods[index]).units)
   claim positions.sum(index => lines[index].corrected.units)
     == if protects_pay { max(due, existing) } else { due }
 
   starts = positions.map(index => usual[index]).sum(account => sharing.start(account)).units
-  prove starts == positions.sum(index => max(existing_pay(periods[index]).units, 0))
+  prove if protects_pay {
+    starts == positions.sum(index => existing_pay(periods[index]).units)
+  }
+
   if protects_pay and due < starts {
     prove every index in positions {
-      lines[index].corrected.units == max(existing_pay(periods[index]).units, 0)
+      lines[index].corrected.units == existing_pay(periods[index]).units
     }
   }
 }
