@@ -493,9 +493,6 @@ proof fn due_is_paid_once(
     == if protects_pay { max(due, existing) } else { due }
 
   starts = positions.map(index => usual[index]).sum(account => sharing.start(account)).units
-  prove if protects_pay {
-    starts == positions.sum(index => existing_pay(periods[index]).units)
-  }
 
   if protects_pay and due < starts {
     prove every index in positions {
