@@ -89,6 +89,8 @@ Years with a calendar
   don't depend on a calendar, so a step is still earned by calendar days.
 - The statement has a row for each year that has a calendar and overlaps a listed period, by date.
   Its `paid` and `back_pay` are the totals of the year's own periods.
+- A statement that's read back from JSON has `is_provisional`, but not its years' reasons. One that
+  was saved without that field reads as not provisional, so work it out again before relying on it.
 
 A case is refused as it's read if
 - a field isn't known or is given twice, an amount is over 10 billion, or one credit is over 100 years
@@ -115,7 +117,8 @@ A case is refused as it's read if
   days of the shortest and the longest, taking the earliest on a tie. Any fault above is named first.
 
 If it has none of those faults, `correct` refuses it for the first of these mistakes
-- the payroll's `periods_per_year`, times the ordinary periods' exact average length, is over 384 days
+- the payroll's `periods_per_year`, times the ordinary periods' exact average length, is over
+  384 days
 - more than `periods_per_year` plus one ordinary periods start in one school year, whichever year
   they belong to
 - a calendar's working days are fewer than a third of its year's days, or it has a holiday outside

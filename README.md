@@ -146,7 +146,7 @@ It has these limits:
 These are proved of `correct`, for every case and date. The claims are at its top, apart from one on revisions that follows it, and src/promises.stet defines their terms.
 
 **Refusals**
-- A case gets a statement if it has none of the faults that NOTES.md lists for `correct`, and is refused if it has any. So a case whose ordinary periods differ in length by more than three days never gets one.
+- A case gets a statement if it has none of the faults and mistakes that NOTES.md lists for `correct`, and is refused if it has any. So a case whose ordinary periods differ in length by more than three days never gets one. Nor does one with a `periods_per_year`, a calendar, deferred pay or a recovery that's [refused above](#a-case).
 
 **Placements**
 - Each day of employment up to today has exactly one placement, and no other day has any. Its column, step and salary are on the grid that's in force on that day, which is the year's revision from its date on. Its load is that day's spell's.
@@ -179,7 +179,7 @@ These are proved of `correct`, for every case and date. The claims are at its to
 
 **Where the proofs stop**
 - They begin at a `Case` and end at a `Statement`. Reading JSON, printing, the command's options and exit codes, and which fault a refusal names are only tested.
-- They take the case as it's written, so they don't catch a mistake in it, such as an unlisted summer paycheck or a slightly wrong `periods_per_year`.
+- They take the case as it's written, so they don't catch any other mistake in it, such as an unlisted summer paycheck or a slightly wrong `periods_per_year`.
 - Pay is proved for each period and each settled year, and not for each day across years. Where a period straddles two years and either is settled, its days can be paid twice or not at all. Even if both are settled, protection lets one year keep an extra paycheck while the other is owed it again.
 - They say nothing of a call that panics. Indexes and overflow are checked at run time wherever the compiler doesn't rule them out, and tests try the largest amounts.
 

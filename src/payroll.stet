@@ -182,7 +182,7 @@ pub fn check_lengths(periods: [Period]) {
   if longest.days() - shortest.days() > 3 { fail Problem.unlike_lengths(shortest, longest) }
 }
 
-// Says that this many ordinary periods of the average length do.
+// The average length is exact, since both sides are multiplied by the count of ordinary periods.
 pub spec fn last_at_most_384_days(periods: [Period], periods_per_year: Int) -> Bool {
   opaque
   ordinary = periods.filter(period => not period.is_recess and period.periods_per_year is none)

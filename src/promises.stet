@@ -16,6 +16,7 @@ pub spec fn is_valid(case: Case, today: Date) -> Bool {
     and has_no_mistake(case)
 }
 
+// These are the last list of refusals in NOTES.md.
 pub spec fn has_no_mistake(case: Case) -> Bool {
   opaque
   fits_its_periods(case)
@@ -345,7 +346,7 @@ pub spec fn is_settled(year: SchoolYear, case: Case, today: Date) -> Bool {
     )
 }
 
-// Such a year overlaps a period, so it has a row.
+// The year is unsettled, and has a period of its own or a day worked. Either gives it a row.
 pub spec fn is_provisional(year: SchoolYear, case: Case, today: Date) -> Bool {
   opaque
   periods = case.payroll.periods_in_order()
