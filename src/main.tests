@@ -4,6 +4,7 @@ import ./agreement { SchoolYear }
 import ./back_pay { Statement }
 import ./money { Amount, Money }
 import ./payroll { Period }
+import ./sample_cases { writer }
 import ./samples { date, span }
 import ./school_calendar { Calendar }
 
@@ -423,6 +424,20 @@ test "each provisional year has a line, by date, with the first reason that appl
         + "outside the listed periods.",
       "Provisional: the year from 2025-09-01 isn't settled, because it hasn't ended.",
     ])
+  })
+}
+
+test "a provisional year's line follows even a protected salary" with scenarios {
+  with_tool(() => {
+    var case = writer()
+    case.payroll.current_salary = 70_000
+    case.agreement.years[2].calendar = Calendar { terms: [span("2026-09-01", "2027-06-30")] }
+    printed = summary(run_command("--today 2027-01-08", input: json.encode(case)).stdout)
+    expect printed[0] == "Back pay owed 13,600.00"
+    expect printed.last_items(2) == [
+      "Protected salary, to pay 70,000.00",
+      "Provisional: the year from 2026-09-01 isn't settled, because it hasn't ended.",
+    ]
   })
 }
 
