@@ -10,6 +10,7 @@ import ./career {
   years_agree_until, steps_come_yearly, steps_keep_to_experience,
 }
 import ./history { History }
+import ./mistakes { has_no_mistake }
 import ./money { Amount, Money }
 import ./payroll { Payroll, Period }
 import ./places { Place }
@@ -243,9 +244,8 @@ pub fn correct(case: Case, today: Date) -> Statement {
   (lines, excess_kept) = settled_lines(case, periods, accounts)
   proof lines_are_paid(lines, accounts, usual, years, case, placements, today)
 
-  // These come last, so that any other fault is named first. A wrong date often causes both.
-  payroll.check_lengths(periods)
-  check_mistakes(case, career, periods)
+  // This comes last, so that any other fault is named first. A wrong date often causes both.
+  mistakes.check(case, career.agreement, periods)
   proof dues_are_paid_once(lines, usual, case, placements, today)
   proof ended_years_defer_nothing(lines, case, placements, today)
 
@@ -285,24 +285,6 @@ pub proof fn revisions_leave_earlier_days_alone(one: Case, other: Case, today: D
       day,
     )
   }
-}
-
-// Fails if the case could be worked out, but can't be what its writer meant.
-fn check_mistakes(case: Case, career: Career, periods: [Period]) {
-  proved require career.agreement.is_read_from(case.agreement)
-  proved require periods == case.payroll.periods_in_order()
-  proved require every period in periods { period.from <= period.to }
-  claim succeeds == has_no_mistake(case)
-
-  proof years_match(career, case)
-  years = career.agreement.years
-  payroll.check_number(periods, case.payroll.periods_per_year, years)
-  for year in years {
-    if year.calendar is some(calendar) { calendar.check_fit(year.span) }
-  }
-
-  payroll.check_deferral(periods, case.payroll.deferred_pay, years)
-  if case.agreement.policy.protects_pay { payroll.check_recoveries(periods) }
 }
 
 fn days_outside(periods: [Period], career: Career, today: Date) -> Int {

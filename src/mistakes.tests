@@ -133,6 +133,12 @@ test "a holiday has to be in its school year" {
     == "the holiday {holiday} isn't within its year, 2024-09-01 to 2025-08-31"
 }
 
+test "a holiday may be repeated, or fall on a weekend or between terms" {
+  var calendar = first_calendar()
+  calendar.holidays.push(date(each("2025-02-17", "2025-02-15", "2024-12-25")))
+  expect owed(december_leaver(calendar)) == 4640
+}
+
 // This is the school's side of the rule, so it doesn't use the rule's third.
 test "wherever a calendar stops, a day's work never earns a hundredth of the salary" {
   for last_day in date("2024-09-02").through(date("2025-08-31")) {

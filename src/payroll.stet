@@ -150,77 +150,6 @@ pub fn check_years(periods: [Period], years: [Year]) {
   }
 }
 
-// No period is more than three days longer than another, leaving out each recess and each period
-// that gives its own share of the year.
-pub spec fn have_like_lengths(periods: [Period]) -> Bool {
-  opaque
-  every one in periods {
-    every other in periods {
-      one.is_recess
-        or one.periods_per_year is not none
-        or other.is_recess
-        or other.periods_per_year is not none
-        or epoch_day(one.to) - epoch_day(one.from)
-          <= epoch_day(other.to) - epoch_day(other.from) + 3
-    }
-  }
-}
-
-// An ordinary period pays the payroll's usual share of the year, whatever its length.
-fn Period.is_ordinary(self) -> Bool { not @is_recess and @periods_per_year is none }
-
-// Fails if a period seems to have been cut short, or joined to another. Whole ones differ by up to
-// three days, as months of 28 and 31 days do. Of periods that tie, the first is named.
-pub fn check_lengths(periods: [Period]) {
-  claim if every period in periods { period.from <= period.to } {
-    succeeds == have_like_lengths(periods)
-  }
-
-  ordinary = periods.filter(period => period.is_ordinary())
-  shortest = ordinary.min_by(period => period.span().days())?.span() else return
-  longest = ordinary.max_by(period => period.span().days())?.span() else return
-  if longest.days() - shortest.days() > 3 { fail Problem.unlike_lengths(shortest, longest) }
-}
-
-// The average length is exact, since both sides are multiplied by the count of ordinary periods.
-pub spec fn last_at_most_384_days(periods: [Period], periods_per_year: Int) -> Bool {
-  opaque
-  ordinary = periods.filter(period => not period.is_recess and period.periods_per_year is none)
-  periods_per_year * ordinary.sum(period => epoch_day(period.to) - epoch_day(period.from) + 1)
-    <= 384 * ordinary.size
-}
-
-pub spec fn ordinary_starts(periods: [Period], year: Span) -> Int {
-  opaque
-  periods.count(
-    period => not period.is_recess
-      and period.periods_per_year is none
-      and year.from <= period.from <= year.to
-  )
-}
-
-// Fails if the payroll's number would give each ordinary period too little of the salary, or too
-// much. A year may have one period to spare, as when it has 27 fortnights.
-pub fn check_number(periods: [Period], periods_per_year: PeriodsPerYear, years: [Year]) {
-  claim if every period in periods { period.from <= period.to } {
-    succeeds
-      == (last_at_most_384_days(periods, periods_per_year)
-        and every year in years { ordinary_starts(periods, year.span) <= periods_per_year + 1 })
-  }
-
-  ordinary = periods.filter(period => period.is_ordinary())
-  if periods_per_year * ordinary.sum(period => period.span().days()) > 384 * ordinary.size {
-    fail Problem.periods_per_year_too_high(periods_per_year)
-  }
-
-  for year in years {
-    starts = ordinary.count(period => year.span.covers(period.from))
-    if starts > periods_per_year + 1 {
-      fail Problem.periods_per_year_too_low(periods_per_year, year.span.from, starts)
-    }
-  }
-}
-
 // Fails if pay is held for later paychecks of a year that has none left. That pay would be in the
 // periods' `paid` too, and so be subtracted twice.
 pub fn check_deferral(periods: [Period], deferred_pay: Amount?, years: [Year]) {
@@ -229,14 +158,6 @@ pub fn check_deferral(periods: [Period], deferred_pay: Amount?, years: [Year]) {
   if years.first_where(year => last.belongs_to(year.span) and year.span.to <= last.to)
       is some(year) {
     fail Problem.no_paycheck_to_come(year.span.from)
-  }
-}
-
-// Fails if a period holds another's recovery. Protection would keep the other's overpayment, and
-// pay the recovery out again.
-pub fn check_recoveries(periods: [Period]) {
-  if periods.first_where(period => period.paid + period.back_pay_issued < 0) is some(period) {
-    fail Problem.recovered_more_than_paid(period.span())
   }
 }
 

@@ -12,19 +12,7 @@ pub spec fn is_valid(case: Case, today: Date) -> Bool {
     and have_clear_years(case.payroll.periods_in_order(), case.agreement.years)
     and retirement.has_distinct_days(case.retirement)
     and have_rates(case.payroll.periods_in_order(), case.retirement)
-    and payroll.have_like_lengths(case.payroll.periods)
     and has_no_mistake(case)
-}
-
-// These are the last list of refusals in NOTES.md.
-pub spec fn has_no_mistake(case: Case) -> Bool {
-  opaque
-  fits_its_periods(case)
-    and have_likely_calendars(case.agreement.years)
-    and not defers_past_year_end(case)
-    and if case.agreement.policy.protects_pay {
-      every period in case.payroll.periods_in_order() { existing_pay(period) >= 0 }
-    }
 }
 
 // The day of the hire, and each day of employment up to today, is in a school year.
@@ -69,32 +57,6 @@ pub spec fn may_defer(case: Case, placements: [Stretch]) -> Bool {
       and school_years.is_listed_from_start(year.span(), case.history, periods)
       and cents_due(year, case, placements) >= 0
   }
-}
-
-// A year's worth of ordinary periods lasts at most 384 days, and no school year has more than one
-// to spare.
-pub spec fn fits_its_periods(case: Case) -> Bool {
-  opaque
-  periods = case.payroll.periods_in_order()
-  payroll.last_at_most_384_days(periods, case.payroll.periods_per_year)
-    and every year in case.agreement.years {
-      payroll.ordinary_starts(periods, year.span()) <= case.payroll.periods_per_year + 1
-    }
-}
-
-pub spec fn have_likely_calendars(years: [SchoolYear]) -> Bool {
-  opaque
-  every year in years {
-    if year.calendar is some(calendar) { calendar.could_be_for(year.span()) }
-  }
-}
-
-pub spec fn defers_past_year_end(case: Case) -> Bool {
-  opaque
-  case.payroll.deferred_pay is some(held)
-    and held > 0
-    and case.payroll.periods_in_order().last() is some(last)
-    and any year in case.agreement.years { last.has_year(year.span()) and year.to <= last.to }
 }
 
 pub spec fn have_rates(periods: [Period], plan: [Rates]) -> Bool {

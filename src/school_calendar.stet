@@ -28,13 +28,6 @@ pub spec fn Calendar.is_valid(self, from: Date, to: Date) -> Bool {
     and any day: Date { from <= day <= to and @counts(day) }
 }
 
-// At least a third of the year's days are working days, and each holiday is one of its days.
-pub spec fn Calendar.could_be_for(self, year: Span) -> Bool {
-  opaque
-  3 * @count_in(year) >= time.days_between(year.from, year.to) + 1
-    and every holiday in @holidays { year.from <= holiday <= year.to }
-}
-
 fn Calendar.is_working_day(self, day: Date) -> Bool {
   claim result == @counts(day)
 
@@ -60,16 +53,4 @@ pub fn Calendar.check(self, year: Span) {
   }
 
   if @working_days(year).is_empty() { fail Problem.no_working_day(year.from) }
-}
-
-// Fails if a term seems to be missing, or a holiday mistyped. Either would change what each working
-// day earns. It's apart from `check` because every other fault of a case is named first.
-pub fn Calendar.check_fit(self, year: Span) {
-  claim succeeds == @could_be_for(year)
-
-  count = @working_days(year).size
-  if 3 * count < year.days() { fail Problem.too_few_working_days(year.from, count) }
-  if @holidays.first_where(holiday => not year.covers(holiday)) is some(holiday) {
-    fail Problem.holiday_outside_year(year, holiday)
-  }
 }

@@ -15,7 +15,6 @@ test "a holiday that's repeated, or isn't a weekday of a term, changes nothing" 
   var changed = first_calendar()
   changed.holidays.push(date(each("2025-02-17", "2025-02-15", "2024-12-25")))
   expect changed.check(year()) succeeds
-  expect changed.check_fit(year()) succeeds
   expect changed.working_days(year()) == first_calendar().working_days(year())
 }
 

@@ -83,3 +83,25 @@ proof fn reading_keeps_all_offers(years: [Year], written: [SchoolYear], terms: T
     reading_keeps_offers(years, written, terms.columns, after, until)
   }
 }
+
+// The checked years have the dates and calendars of the written ones.
+pub proof fn years_match(checked: Agreement, terms: Terms) {
+  require checked.is_read_from(terms)
+  claim every year in checked.years {
+    any written in terms.years {
+      written.span() == year.span and written.calendar == year.calendar
+    }
+  }
+
+  claim every written in terms.years {
+    any year in checked.years {
+      written.span() == year.span and written.calendar == year.calendar
+    }
+  }
+
+  claim every one in checked.years {
+    every other in checked.years {
+      if one.span.from == other.span.from { one == other }
+    }
+  }
+}

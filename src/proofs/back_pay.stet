@@ -285,28 +285,6 @@ proof fn other_days_are_outside(periods: [Period], history: History, hired: Date
       + days.count(day => history.works_on(day) and not payroll.has_day(periods, day))
 }
 
-// The checked years have the dates and calendars of the written ones.
-proof fn years_match(career: Career, case: Case) {
-  require career.agreement.is_read_from(case.agreement)
-  claim every year in career.agreement.years {
-    any written in case.agreement.years {
-      written.span() == year.span and written.calendar == year.calendar
-    }
-  }
-
-  claim every written in case.agreement.years {
-    any year in career.agreement.years {
-      written.span() == year.span and written.calendar == year.calendar
-    }
-  }
-
-  claim every one in career.agreement.years {
-    every other in career.agreement.years {
-      if one.span.from == other.span.from { one == other }
-    }
-  }
-}
-
 proof fn years_are_as_written(career: Career, case: Case, placements: [Stretch]) {
   require career.agreement.is_read_from(case.agreement)
 
@@ -320,7 +298,7 @@ proof fn years_are_as_written(career: Career, case: Case, placements: [Stretch])
       == school_years.allow_deferring(years, case.history, periods, placements, deferred_pay)
   }
 
-  years_match(career, case)
+  agreement.years_match(career.agreement, case.agreement)
 }
 
 // `school_years.are_reckoned`, for the years as they're written.
@@ -383,7 +361,7 @@ proof fn reckonings_are_as_written(
   )
   claim are_reckonings_of(reckonings, case, placements, today)
 
-  years_match(career, case)
+  agreement.years_match(career.agreement, case.agreement)
 }
 
 proof fn lines_are_paid(
