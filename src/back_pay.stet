@@ -9,6 +9,7 @@ import ./career {
   Career, Placement, column_is_highest, has_years_of, past_revision, places_are_alike,
   years_agree_until, steps_come_yearly, steps_keep_to_experience,
 }
+import ./deferral
 import ./history { History }
 import ./mistakes { has_no_mistake }
 import ./money { Amount, Money }
@@ -233,10 +234,6 @@ pub fn correct(case: Case, today: Date) -> Statement {
 
   protects_pay = case.agreement.policy.protects_pay
   years = school_years.reckon(career, periods, placements, case.payroll.deferred_pay, today)
-  proof school_years.years_share_no_period(
-    years, career.agreement.years, case.history, periods, placements, case.payroll.deferred_pay,
-    today,
-  )
   proof reckonings_are_as_written(years, career, case, placements, today)
   var accounts = usual_accounts(case.payroll, periods, placements)
   spec usual = accounts

@@ -7,7 +7,7 @@ pub spec fn has_no_mistake(case: Case) -> Bool {
   have_like_lengths(case.payroll.periods)
     and fits_its_periods(case)
     and have_likely_calendars(case.agreement.years)
-    and not defers_past_year_end(case)
+    and not deferral.is_past_year_end(case.payroll, case.agreement.years)
     and if case.agreement.policy.protects_pay {
       every period in periods { existing_pay(period) >= 0 }
     }
@@ -69,12 +69,4 @@ spec fn could_be_for(calendar: Calendar, year: Span) -> Bool {
   opaque
   3 * calendar.count_in(year) >= time.days_between(year.from, year.to) + 1
     and every holiday in calendar.holidays { year.from <= holiday <= year.to }
-}
-
-spec fn defers_past_year_end(case: Case) -> Bool {
-  opaque
-  case.payroll.deferred_pay is some(held)
-    and held > 0
-    and case.payroll.periods_in_order().last() is some(last)
-    and any year in case.agreement.years { last.has_year(year.span()) and year.to <= last.to }
 }

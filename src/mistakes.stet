@@ -5,6 +5,7 @@ import time { epoch_day }
 import ./agreement { Agreement, SchoolYear, Year }
 import ./back_pay { Case, existing_pay }
 import ./calendar { Span }
+import ./deferral
 import ./payroll { Period, PeriodsPerYear }
 import ./problem { Problem }
 import ./school_calendar { Calendar }
@@ -30,7 +31,7 @@ pub fn check(case: Case, checked: Agreement, periods: [Period]) {
     if year.calendar is some(calendar) { check_working_days_and_holidays(calendar, year.span) }
   }
 
-  payroll.check_deferral(periods, case.payroll.deferred_pay, checked.years)
+  deferral.check_paycheck_to_come(periods, case.payroll.deferred_pay, checked.years)
   if case.agreement.policy.protects_pay { check_recoveries(periods) }
 }
 

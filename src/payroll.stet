@@ -150,17 +150,6 @@ pub fn check_years(periods: [Period], years: [Year]) {
   }
 }
 
-// Fails if pay is held for later paychecks of a year that has none left. That pay would be in the
-// periods' `paid` too, and so be subtracted twice.
-pub fn check_deferral(periods: [Period], deferred_pay: Amount?, years: [Year]) {
-  last = periods.last() else return
-  if (deferred_pay else 0) == 0 { return }
-  if years.first_where(year => last.belongs_to(year.span) and year.span.to <= last.to)
-      is some(year) {
-    fail Problem.no_paycheck_to_come(year.span.from)
-  }
-}
-
 // The annual salary times the load on a day, which is given by its number, or 0 if it has no
 // stretch.
 pub spec fn annual_pay_on(day: Int, stretches: [Stretch]) -> Int {

@@ -53,8 +53,8 @@ pub spec fn may_defer(case: Case, placements: [Stretch]) -> Bool {
   periods = case.payroll.periods_in_order()
   any year in case.agreement.years {
     year.calendar is not none
-      and school_years.is_deferred(year.span(), periods, case.payroll.deferred_pay)
-      and school_years.is_listed_from_start(year.span(), case.history, periods)
+      and deferral.is_deferred(year.span(), periods, case.payroll.deferred_pay)
+      and deferral.is_listed_from_start(year.span(), case.history, periods)
       and cents_due(year, case, placements) >= 0
   }
 }
@@ -344,7 +344,7 @@ pub spec fn cents_earned(year: SchoolYear, case: Case, placements: [Stretch]) ->
 }
 
 pub spec fn cents_due(year: SchoolYear, case: Case, placements: [Stretch]) -> Int {
-  cents_earned(year, case, placements) - school_years.cents_deferred(
+  cents_earned(year, case, placements) - deferral.cents_deferred(
     year.span(),
     case.payroll.periods_in_order(),
     case.payroll.deferred_pay,

@@ -5,11 +5,11 @@ import time { Date }
 import ./agreement { Year }
 import ./calendar { Span }
 import ./career { Career }
+import ./deferral { cents_deferred, is_deferred }
 import ./earnings { Earnings }
 import ./history { History }
 import ./money { Amount }
 import ./payroll { Period }
-import ./problem { Problem }
 import ./school_calendar { Calendar }
 import ./settlement { Account }
 import ./sharing
@@ -42,66 +42,52 @@ pub fn reckon(
   today: Date,
 ) -> List<Reckoning> {
   spec history = career.history
+  spec years = career.agreement.years
   proved require are_checked(history, periods, today)
   proved require timeline.cover_employment(placements, history, today)
-  claim succeeds
-    == allow_deferring(career.agreement.years, history, periods, placements, deferred_pay)
+  proved require every period in periods { period.has_clear_year(years) }
+  claim succeeds == deferral.is_allowed(years, history, periods, placements, deferred_pay)
   claim if succeeds {
-    are_reckoned(result, career.agreement.years, history, periods, placements, deferred_pay, today)
+    are_reckoned(result, years, history, periods, placements, deferred_pay, today)
   }
 
-  last = periods[periods.size - 1]
-  years = career.agreement.years
-  if deferred_pay is not none
-      and not years.any(year => year.calendar is not none and last.belongs_to(year.span)) {
-    fail Problem.deferred_without_calendar(last.span())
-  }
+  claim if succeeds { have_own_periods(result, periods.size) }
 
   var reckonings = List<Reckoning>()
-  for at, year in years {
-    invariant every done in years[..at] {
-      if done.calendar is some(calendar) {
-        may_defer(done.span, calendar, history, periods, placements, deferred_pay)
-      }
-    }
-
-    invariant are_reckoned(
-      reckonings,
-      years[..at],
-      career.history,
-      periods,
-      placements,
-      deferred_pay,
-      today,
-    )
+  for at, year in career.agreement.years {
+    invariant are_reckoned(reckonings, years[..at], history, periods, placements, none, today)
 
     calendar = year.calendar else continue
     if not periods.any(period => period.span().overlaps(year.span)) { continue }
 
-    reckonings.push(
-      reckon_year(year.span, calendar, career.history, periods, placements, deferred_pay, today)
+    reckonings.push(reckon_year(year.span, calendar, career.history, periods, placements, today))
+  }
+
+  if deferred_pay is some(held) {
+    spec before = reckonings
+    proof deferring_is_allowed(before, years, history, periods, placements, held, today)
+    deferral.hold_back(edit reckonings, held, career.history, periods)
+    proof deferring_is_reckoned(
+      reckonings, before, years, history, periods, placements, held, today,
     )
   }
 
+  proof years_share_no_period(reckonings, years, history, periods, placements, deferred_pay, today)
   reckonings
 }
 
+// Reckons a year as if no pay were deferred.
 fn reckon_year(
   year: Span,
   calendar: Calendar,
   history: History,
   periods: [Period],
   placements: [Stretch],
-  deferred_pay: Amount?,
   today: Date,
 ) -> Reckoning {
   proved require are_checked(history, periods, today)
   proved require timeline.cover_employment(placements, history, today)
-  claim succeeds == may_defer(year, calendar, history, periods, placements, deferred_pay)
-  claim if succeeds {
-    result.span == year
-      and result.is_right(calendar, history, periods, placements, deferred_pay, today)
-  }
+  claim result.span == year and result.is_right(calendar, history, periods, placements, none, today)
 
   proof earnings_are_for_days_worked(year, calendar, history, periods, placements, today)
   found = earnings.in_year(year, calendar, listed_days(periods), placements)
@@ -109,7 +95,7 @@ fn reckon_year(
     span: year,
     own: own_periods(periods, year),
     earnings: found,
-    due: due_for(year, found.earned, history, periods, deferred_pay, today),
+    due: if is_complete(year, history, periods, today) { found.earned } else { none },
   }
 }
 
@@ -118,42 +104,16 @@ fn listed_days(periods: [Period]) -> Span {
   Span { from: periods[0].from, to: periods[periods.size - 1].to }
 }
 
-// Returns none if the year isn't settled.
-fn due_for(
-  year: Span,
-  earned: Amount,
-  history: History,
-  periods: [Period],
-  deferred_pay: Amount?,
-  today: Date,
-) -> Amount? {
+// Says whether a year is settled without any deferred pay.
+fn is_complete(year: Span, history: History, periods: [Period], today: Date) -> Bool {
   proved require are_checked(history, periods, today)
-
-  spec held = cents_deferred(year, periods, deferred_pay)
-  claim fails
-    == (is_deferred(year, periods, deferred_pay)
-      and not (is_listed_from_start(year, history, periods) and held <= earned.units))
-  claim if succeeds {
-    (result is not none) == is_settled(year, history, periods, deferred_pay, today)
-  }
-
-  claim if succeeds and result is some(due) { due.units == earned.units - held }
+  claim result == is_settled(year, history, periods, none, today)
 
   proof listed_days_are_in_periods(history, periods, today)
   listed = listed_days(periods)
-  employed = history.spans_in(year)
-  if deferred_pay is some(deferred) and periods[periods.size - 1].belongs_to(year) {
-    // Otherwise some of the deferred pay could be for days that aren't in the earnings.
-    if employed.any(span => span.from < listed.from) {
-      fail Problem.deferred_from_midyear(year.from)
-    }
-
-    if earned < deferred { fail Problem.deferred_not_earned(year.from, earned) }
-    return earned - deferred
-  }
-
-  is_complete = year.to <= today and employed.all(span => listed.contains(span))
-  if is_complete and periods.any(period => period.belongs_to(year)) { earned } else { none }
+  year.to <= today
+    and history.spans_in(year).all(span => listed.contains(span))
+    and periods.any(period => period.belongs_to(year))
 }
 
 fn own_periods(periods: [Period], year: Span) -> List<Size> {

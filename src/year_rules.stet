@@ -39,27 +39,6 @@ pub spec fn cents_earned(
   earnings.cents_for(annual_pay, calendar.count_in(year))
 }
 
-// Says that there's deferred pay, and that this is the last period's year.
-pub spec fn is_deferred(year: Span, periods: [Period], deferred_pay: Amount?) -> Bool {
-  deferred_pay is not none and periods.size > 0 and periods[periods.size - 1].has_year(year)
-}
-
-pub spec fn cents_deferred(year: Span, periods: [Period], deferred_pay: Amount?) -> Int {
-  if is_deferred(year, periods, deferred_pay) and deferred_pay is some(held) {
-    held.units
-  } else {
-    0
-  }
-}
-
-// Says that each of the year's days of employment is on or after the first period's first day.
-pub spec fn is_listed_from_start(year: Span, history: History, periods: [Period]) -> Bool {
-  opaque
-  periods.size > 0 and every day: Date {
-    if year.from <= day <= year.to and history.is_employed(day) { periods[0].from <= day }
-  }
-}
-
 pub spec fn is_all_listed(year: Span, history: History, periods: [Period]) -> Bool {
   opaque
   every day: Date {
@@ -115,42 +94,6 @@ pub spec fn Reckoning.is_right(
     and (@due is not none) == is_settled(@span, history, periods, deferred_pay, today)
     and if @due is some(due) {
       due.units == @earnings.earned.units - cents_deferred(@span, periods, deferred_pay)
-    }
-}
-
-pub spec fn may_defer(
-  year: Span,
-  calendar: Calendar,
-  history: History,
-  periods: [Period],
-  placements: [Stretch],
-  deferred_pay: Amount?,
-) -> Bool {
-  opaque
-  if is_deferred(year, periods, deferred_pay) {
-    is_listed_from_start(year, history, periods)
-      and cents_deferred(year, periods, deferred_pay)
-        <= cents_earned(year, calendar, history, periods, placements)
-  } else {
-    true
-  }
-}
-
-// Any deferred pay is for a year that has a calendar, and that may defer it.
-pub spec fn allow_deferring(
-  years: [Year],
-  history: History,
-  periods: [Period],
-  placements: [Stretch],
-  deferred_pay: Amount?,
-) -> Bool {
-  (deferred_pay is none or any year in years {
-    year.calendar is not none and is_deferred(year.span, periods, deferred_pay)
-  })
-    and every year in years {
-      if year.calendar is some(calendar) {
-        may_defer(year.span, calendar, history, periods, placements, deferred_pay)
-      }
     }
 }
 

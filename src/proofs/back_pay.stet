@@ -295,7 +295,7 @@ proof fn years_are_as_written(career: Career, case: Case, placements: [Stretch])
     == every period in periods { period.has_clear_year(years) }
   claim if have_clear_years(periods, case.agreement.years) {
     (deferred_pay is none or may_defer(case, placements))
-      == school_years.allow_deferring(years, case.history, periods, placements, deferred_pay)
+      == deferral.is_allowed(years, case.history, periods, placements, deferred_pay)
   }
 
   agreement.years_match(career.agreement, case.agreement)

@@ -59,7 +59,7 @@ proof fn earnings_are_for_days_worked(
 }
 
 // A period whose year is clear belongs to at most one that has a calendar.
-pub proof fn years_share_no_period(
+proof fn years_share_no_period(
   reckonings: [Reckoning],
   years: [Year],
   history: History,
@@ -81,6 +81,46 @@ pub proof fn years_share_no_period(
     every earlier in 0..later {
       every period in periods {
         not (period.has_year(reckonings[earlier].span) and period.has_year(reckonings[later].span))
+      }
+    }
+  }
+}
+
+proof fn deferring_is_allowed(
+  reckonings: [Reckoning],
+  years: [Year],
+  history: History,
+  periods: [Period],
+  placements: [Stretch],
+  held: Amount,
+  today: Date,
+) {
+  require are_reckoned(reckonings, years, history, periods, placements, none, today)
+  require periods.size > 0, periods[periods.size - 1].has_clear_year(years)
+  require agreement.are_consecutive(years)
+  claim deferral.has_one_year(periods[periods.size - 1], reckonings)
+  claim deferral.may_hold_back(reckonings, held, history, periods)
+    == deferral.is_allowed(years, history, periods, placements, held)
+}
+
+proof fn deferring_is_reckoned(
+  after: [Reckoning],
+  before: [Reckoning],
+  years: [Year],
+  history: History,
+  periods: [Period],
+  placements: [Stretch],
+  held: Amount,
+  today: Date,
+) {
+  require are_reckoned(before, years, history, periods, placements, none, today)
+  require deferral.is_held_back(after, before, held, periods)
+  claim are_reckoned(after, years, history, periods, placements, held, today)
+
+  prove every index, found in after {
+    every calendar: Calendar {
+      if before[index].is_right(calendar, history, periods, placements, none, today) {
+        found.is_right(calendar, history, periods, placements, held, today)
       }
     }
   }
