@@ -20,6 +20,7 @@ import ./school_years { Reckoning, Unsettled }
 import ./settlement { Account, corrected_pay }
 import ./sharing
 import ./timeline { Stretch }
+import ./usual_share
 
 pub data Case { agreement: Terms, retirement: List<Rates>, history: History, payroll: Payroll }
 
@@ -299,7 +300,7 @@ fn usual_accounts(payroll: Payroll, periods: [Period], placements: [Stretch]) ->
   claim are_usual(result, periods, payroll, placements)
 
   periods.map(period => Account {
-    proper: payroll.proper_pay(period, placements),
+    proper: usual_share.for_period(period, payroll, placements),
     paid: period.paid,
     issued: period.back_pay_issued,
   })

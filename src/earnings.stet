@@ -3,9 +3,8 @@ import time { Date, epoch_day }
 import ./calendar { Span }
 import ./history { full_load }
 import ./money { Amount, Money }
-import ./payroll { annual_pay_on }
 import ./school_calendar { Calendar }
-import ./timeline { Stretch }
+import ./timeline { Stretch, annual_pay_on }
 
 pub data Earnings { working_days: Int, days_worked: Int, earned: Amount }
 

@@ -2,10 +2,10 @@
 import server/scenarios { CommandResult, run_command, start_command }
 import ./agreement { SchoolYear }
 import ./back_pay { Statement }
-import ./money { Amount, Money }
+import ./money { Money }
 import ./payroll { Period }
 import ./sample_cases { writer }
-import ./samples { date, span }
+import ./samples { date, period, span }
 import ./school_calendar { Calendar }
 
 const example_bytes: [u8] = embed "../examples/curriculum_writer.json"
@@ -249,10 +249,6 @@ test "deferred pay below 0 is refused" with scenarios {
 }
 
 fn example_case() -> Case { json.decode_strict<Case>(example()) }
-
-fn period(from: Str, to: Str, paid: Amount) -> Period {
-  Period { from: date(from), to: date(to), paid }
-}
 
 fn run_case(case: Case) -> CommandResult {
   run_command("--today 2027-01-08 --json", input: json.encode(case))

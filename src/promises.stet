@@ -290,7 +290,7 @@ pub spec fn are_paid_by(lines: [Line], case: Case, placements: [Stretch], today:
   opaque
   periods = case.payroll.periods_in_order()
   lines.size == periods.size and every index, line in lines {
-    case.payroll.is_proper_pay(line.proper, periods[index], placements)
+    usual_share.is_for(line.proper, periods[index], case.payroll, placements)
       or any year in case.agreement.years {
         is_settled(year, case, today) and periods[index].has_year(year.span())
       }
@@ -441,7 +441,7 @@ pub spec fn are_usual(
   placements: [Stretch],
 ) -> Bool {
   are_accounts_for(accounts, periods) and every index, account in accounts {
-    payroll.is_proper_pay(account.proper, periods[index], placements)
+    usual_share.is_for(account.proper, periods[index], payroll, placements)
   }
 }
 

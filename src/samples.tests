@@ -5,12 +5,17 @@ import ./calendar { Span }
 import ./career { Placement }
 import ./history { Load }
 import ./money { Amount, Money }
+import ./payroll { Period }
 import ./school_calendar { Calendar }
 import ./timeline { Stretch }
 
 pub fn date(text: Str) -> Date { Date.parse(text) else panic("a test has a bad date") }
 
 pub fn span(from: Str, to: Str) -> Span { Span { from: date(from), to: date(to) } }
+
+pub fn period(from: Str, to: Str, paid: Amount = 0) -> Period {
+  Period { from: date(from), to: date(to), paid }
+}
 
 pub fn stretch(from: Str, to: Str, salary: Amount, load: Load = 1) -> Stretch {
   Stretch {

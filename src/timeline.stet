@@ -132,3 +132,17 @@ fn add_day(edit stretches: List<Stretch>, day: Date, placement: Placement, load:
     stretches.push(Stretch { from: day, to: day, placement, load })
   }
 }
+
+// The annual salary times the load on a day, which is given by its number, or 0 if it has no
+// stretch.
+pub spec fn annual_pay_on(day: Int, stretches: [Stretch]) -> Int {
+  stretches.sum(stretch => stretch_pay_on(day, stretch))
+}
+
+pub spec fn stretch_pay_on(day: Int, stretch: Stretch) -> Int {
+  if time.epoch_day(stretch.from) <= day <= time.epoch_day(stretch.to) {
+    stretch.placement.salary.units * stretch.load.units
+  } else {
+    0
+  }
+}

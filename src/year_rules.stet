@@ -31,7 +31,7 @@ pub spec fn cents_earned(
 ) -> Int {
   opaque
   annual_pay = year.from.through(year.to).sum(day => if is_worked(day, calendar, history, periods) {
-    payroll.annual_pay_on(time.epoch_day(day), placements)
+    timeline.annual_pay_on(time.epoch_day(day), placements)
   } else {
     0
   })

@@ -38,7 +38,7 @@ proof fn earnings_are_for_days_worked(
   )
   claim cents_earned(year, calendar, history, periods, placements) == earnings.cents_for(
     days.sum(day => if calendar.counts(day) and listed.covers(day) {
-      payroll.annual_pay_on(time.epoch_day(day), placements)
+      timeline.annual_pay_on(time.epoch_day(day), placements)
     } else {
       0
     }),
@@ -53,7 +53,7 @@ proof fn earnings_are_for_days_worked(
 
   prove every day: Date {
     if timeline.covering(placements, day) == 0 {
-      payroll.annual_pay_on(time.epoch_day(day), placements) == 0
+      timeline.annual_pay_on(time.epoch_day(day), placements) == 0
     }
   }
 }
