@@ -2,11 +2,11 @@
 part agreement_rules, proofs/agreement
 
 import time { Date }
-import ./calendar { Span, is_day_before }
 import ./money { Amount }
 import ./places
 import ./problem { Problem }
 import ./school_calendar { Calendar }
+import ./spans { Span, is_day_before }
 
 // An agreement as it's written down. `Agreement.new` checks it.
 pub data Terms {

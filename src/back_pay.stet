@@ -4,7 +4,6 @@ part promises, proofs/back_pay
 import json { Json }
 import time { Date }
 import ./agreement { Agreement, Column, SchoolYear, Terms, Year }
-import ./calendar { Span }
 import ./career {
   Career, Placement, column_is_highest, has_years_of, past_revision, places_are_alike,
   years_agree_until, steps_come_yearly, steps_keep_to_experience,
@@ -13,12 +12,13 @@ import ./deferral
 import ./history { History }
 import ./mistakes { has_no_mistake }
 import ./money { Amount, Money }
+import ./netting { Account, corrected_pay }
 import ./payroll { Payroll, Period }
 import ./places { Place }
 import ./retirement { Contributions, Rates }
 import ./school_years { Reckoning, Unsettled }
-import ./settlement { Account, corrected_pay }
 import ./sharing
+import ./spans { Span }
 import ./timeline { Stretch }
 import ./usual_share
 
@@ -138,7 +138,7 @@ pub fn correct(case: Case, today: Date) -> Statement {
   // Each pay period has its own line, and its own part of the back pay.
   claim if succeeds { are_lines_for(result.periods, periods_in_order, protects) }
   claim if succeeds {
-    are_settled_in_order(result.periods, periods_in_order, protects)
+    pay_oldest_debts_first(result.periods, periods_in_order, protects)
   }
 
   claim if succeeds { result.back_pay == result.periods.sum(line => line.back_pay) }
@@ -239,7 +239,7 @@ pub fn correct(case: Case, today: Date) -> Statement {
   var accounts = usual_accounts(case.payroll, periods, placements)
   spec usual = accounts
   school_years.share_dues(edit accounts, years)
-  (lines, excess_kept) = settled_lines(case, periods, accounts)
+  (lines, excess_kept) = period_lines(case, periods, accounts)
   proof lines_are_paid(lines, accounts, usual, years, case, placements, today)
 
   // This comes last, so that any other fault is named first. A wrong date often causes both.
@@ -307,7 +307,7 @@ fn usual_accounts(payroll: Payroll, periods: [Period], placements: [Stretch]) ->
 }
 
 // Returns a line for each period, and any excess of issued back pay that the teacher keeps.
-fn settled_lines(case: Case, periods: [Period], accounts: [Account]) -> (List<Line>, Money) {
+fn period_lines(case: Case, periods: [Period], accounts: [Account]) -> (List<Line>, Money) {
   proved require are_accounts_for(accounts, periods)
 
   spec protects = case.agreement.policy.protects_pay
@@ -325,7 +325,7 @@ fn settled_lines(case: Case, periods: [Period], accounts: [Account]) -> (List<Li
 
   claim if succeeds and protects { keep_existing_pay(result.0, periods) }
   claim if succeeds { are_lines_for(result.0, periods, protects) }
-  claim if succeeds { are_settled_in_order(result.0, periods, protects) }
+  claim if succeeds { pay_oldest_debts_first(result.0, periods, protects) }
   claim if succeeds { stay_within_grid(result.0, periods) }
   claim if succeeds {
     every line in result.0 { line.contributes_by(case.retirement) }
@@ -337,7 +337,7 @@ fn settled_lines(case: Case, periods: [Period], accounts: [Account]) -> (List<Li
   }
 
   protects_pay = case.agreement.policy.protects_pay
-  settled = settlement.settle(accounts, case.payroll.lump_sums_issued, protects_pay)
+  owed = netting.net(accounts, case.payroll.lump_sums_issued, protects_pay)
 
   var lines = List<Line>()
   for index, period in periods {
@@ -346,13 +346,13 @@ fn settled_lines(case: Case, periods: [Period], accounts: [Account]) -> (List<Li
     invariant every done in 0..index {
       lines[done].is_for(periods[done], protects_pay)
         and lines[done].proper == accounts[done].proper
-        and lines[done].back_pay == settled.back_pay[done]
+        and lines[done].back_pay == owed.back_pay[done]
     }
 
-    lines.push(line_for(case, period, accounts[index], settled.back_pay[index]))
+    lines.push(line_for(case, period, accounts[index], owed.back_pay[index]))
   }
 
-  (lines, settled.excess_kept)
+  (lines, owed.excess_kept)
 }
 
 fn line_for(case: Case, period: Period, account: Account, back_pay: Money) -> Line {

@@ -28,7 +28,8 @@ pub type Career {
   claim are_moves_for(@moves, @history.qualifications, @hired, @agreement) and are_in_order(@moves)
   claim @earned_step.size == @agreement.years.size and every index, year in @agreement.years {
     @earned_step[index]
-      == (@history.days_worked(year.span.from, year.span.to) >= @agreement.policy.days_for_step)
+      == (@history.calendar_days_employed(year.span.from, year.span.to)
+        >= @agreement.policy.days_for_step)
   }
 
 pub fn Career.new(take agreement: Agreement, take history: History) -> Career {

@@ -5,12 +5,12 @@ part deferral_rules
 
 import time { Date }
 import ./agreement { SchoolYear, Year }
-import ./calendar { Span }
 import ./history { History }
 import ./money { Amount }
 import ./payroll { Payroll, Period }
 import ./problem { Problem }
 import ./school_years { Reckoning }
+import ./spans { Span }
 import ./timeline { Stretch }
 
 // Settles the last period's year, finished or not, at what it earned less the pay that's held.

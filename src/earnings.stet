@@ -1,9 +1,9 @@
 // What a school year's working days earned.
 import time { Date, epoch_day }
-import ./calendar { Span }
 import ./history { full_load }
 import ./money { Amount, Money }
 import ./school_calendar { Calendar }
+import ./spans { Span }
 import ./timeline { Stretch, annual_pay_on }
 
 pub data Earnings { working_days: Int, days_worked: Int, earned: Amount }

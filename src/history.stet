@@ -3,8 +3,8 @@ part proofs/history
 
 import time { Date, epoch_day }
 import ./agreement { Column }
-import ./calendar { Span }
 import ./problem { Problem }
+import ./spans { Span }
 
 // The whole corrected history, including what was recognized all along.
 pub data History {
@@ -120,12 +120,12 @@ pub spec fn History.works_on(self, day: Int) -> Bool {
   }
 }
 
-pub spec fn History.days_worked(self, from: Date, to: Date) -> Int {
+pub spec fn History.calendar_days_employed(self, from: Date, to: Date) -> Int {
   range_list(epoch_day(from), epoch_day(to) + 1).count(day => @works_on(day))
 }
 
 pub fn History.days_employed(self, during: Span) -> Int {
-  claim if @is_valid() { result == @days_worked(during.from, during.to) }
+  claim if @is_valid() { result == @calendar_days_employed(during.from, during.to) }
 
   proof spells_add_up_to_days(self, epoch_day(during.from), epoch_day(during.to) + 1)
 

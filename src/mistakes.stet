@@ -4,11 +4,11 @@ part mistake_rules
 import time { epoch_day }
 import ./agreement { Agreement, SchoolYear, Year }
 import ./back_pay { Case, existing_pay }
-import ./calendar { Span }
 import ./deferral
 import ./payroll { Period, PeriodsPerYear }
 import ./problem { Problem }
 import ./school_calendar { Calendar }
+import ./spans { Span }
 
 // Whole periods differ in length by up to this, as months of 28 and 31 days do.
 const most_days_apart = 3

@@ -3,10 +3,10 @@ part payroll_rules, proofs/payroll
 
 import time { Date, epoch_day }
 import ./agreement { Year }
-import ./calendar { Span }
 import ./history { History }
 import ./money { Adjustment, Amount }
 import ./problem { Problem }
+import ./spans { Span }
 
 pub type PeriodsPerYear = Int where 1 <= it <= 366
 
@@ -71,7 +71,7 @@ pub fn Payroll.checked_periods(self, history: History, today: Date) -> List<Peri
 
     earlier = periods[index - 1]
     if period.from <= earlier.to { fail Problem.paid_twice(period.from) }
-    gap = calendar.between(earlier.to, period.from)
+    gap = spans.between(earlier.to, period.from)
     proof gap_is_unworked(periods, index, history, today)
     if history.days_employed(gap) > 0 { fail Problem.missing_period(gap) }
   }

@@ -1,7 +1,7 @@
 // The reasons for refusing a case. Nothing is guessed, since a guess would change someone's pay.
 import time { Date }
-import ./calendar { Span }
 import ./money { Amount }
+import ./spans { Span }
 
 pub type Problem =
   | backwards(Span)

@@ -211,8 +211,8 @@ pub spec fn is_yearly_rise(
             is_kept_or_lifted(before.step, after.step, column, year, early, late)
           })
             and if time.days_between(year.to, next.from) == 1 {
-              is_earned =
-                case.history.days_worked(year.from, year.to) >= case.agreement.policy.days_for_step
+              is_earned = case.history.calendar_days_employed(year.from, year.to)
+                >= case.agreement.policy.days_for_step
               gain = if is_earned and next.offers_step(early, late) { 1 } else { 0 }
               next.grid.get(column) is some(salaries)
                 and any at_end in before.step..before.step + 2 {
@@ -499,7 +499,7 @@ pub spec fn YearLine.is_for(
 
 // No period is paid more than it's still owed by its own figures. It's paid less only when the
 // earlier ones are owed nothing, and only the last is charged for back pay that wasn't its own.
-pub spec fn are_settled_in_order(lines: [Line], periods: [Period], protects_pay: Bool) -> Bool {
+pub spec fn pay_oldest_debts_first(lines: [Line], periods: [Period], protects_pay: Bool) -> Bool {
   opaque
   lines.size == periods.size and every index, line in lines {
     (line.back_pay <= line.balance(periods[index]) or (protects_pay and line.back_pay == 0))

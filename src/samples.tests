@@ -1,12 +1,12 @@
 // Values that the tests of several modules share.
 import time { Date }
 import ./agreement { Column, Policy, SchoolYear, Terms }
-import ./calendar { Span }
 import ./career { Placement }
 import ./history { Load }
 import ./money { Amount, Money }
 import ./payroll { Period }
 import ./school_calendar { Calendar }
+import ./spans { Span }
 import ./timeline { Stretch }
 
 pub fn date(text: Str) -> Date { Date.parse(text) else panic("a test has a bad date") }

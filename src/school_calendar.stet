@@ -1,7 +1,7 @@
 // The days on which a school year's salary is earned.
 import time { Date }
-import ./calendar { Span }
 import ./problem { Problem }
+import ./spans { Span }
 
 pub data Calendar { terms: List<Span>, holidays: List<Date> = [] }
 

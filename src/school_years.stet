@@ -3,16 +3,16 @@ part year_rules, proofs/school_years
 
 import time { Date }
 import ./agreement { Year }
-import ./calendar { Span }
 import ./career { Career }
 import ./deferral { cents_deferred, is_deferred }
 import ./earnings { Earnings }
 import ./history { History }
 import ./money { Amount }
+import ./netting { Account }
 import ./payroll { Period }
 import ./school_calendar { Calendar }
-import ./settlement { Account }
 import ./sharing
+import ./spans { Span }
 import ./timeline { Stretch }
 
 // Why a year isn't settled.

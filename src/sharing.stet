@@ -1,6 +1,6 @@
 // Shares a settled year's due among its pay periods, staying close to what each one paid.
 import ./money { Amount, Money }
-import ./settlement { Account }
+import ./netting { Account }
 
 // What a period paid, less any recovery, but at least 0.
 pub spec fn start(account: Account) -> Money {

@@ -1,8 +1,8 @@
 // Lays a career out as stretches of days that have the same placement and load.
 import time { Date }
-import ./calendar { Span, is_day_before }
 import ./career { Career, Placement }
 import ./history { History, Load }
+import ./spans { Span, is_day_before }
 
 pub data Stretch { from: Date, to: Date, placement: Placement, load: Load }
 

@@ -2,13 +2,13 @@
 // revisions together.
 import random
 import ./back_pay { Case, Line, Statement, Today, YearLine, correct }
-import ./calendar { Span }
 import ./history { Load, Spell }
 import ./money { Amount, Money }
 import ./payroll { Payroll, Period, PeriodsPerYear }
 import ./retirement { Contributions, Rate, Rates }
 import ./school_calendar { Calendar }
 import ./school_years { Unsettled }
+import ./spans { Span }
 import ./worlds { Day, Few, World, on }
 
 // Payments differ from the proper ones by little, so that they often cancel out or tie.

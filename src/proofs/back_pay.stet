@@ -168,7 +168,7 @@ proof fn rise_is_yearly(
 
   prove if last == first + 1 {
     career.gain_in(last, late)
-      == if career.history.days_worked(years[first].span.from, years[first].span.to)
+      == if career.history.calendar_days_employed(years[first].span.from, years[first].span.to)
             >= case.agreement.policy.days_for_step
           and years[last].offers_step(early, late) {
             1
@@ -274,8 +274,13 @@ proof fn grids_are_as_written(checked: Agreement, case: Case, today: Date) {
 proof fn other_days_are_outside(periods: [Period], history: History, hired: Date, today: Date) {
   require payroll.are_in_order(periods, today), history.starts_on(hired)
 
-  spec inside = periods.sum(period => history.days_worked(period.from, period.to))
-  claim counts_days_outside(history.days_worked(hired, today) - inside, periods, history, today)
+  spec inside = periods.sum(period => history.calendar_days_employed(period.from, period.to))
+  claim counts_days_outside(
+    history.calendar_days_employed(hired, today) - inside,
+    periods,
+    history,
+    today,
+  )
 
   // These steps keep the search short.
   days = range_list(time.epoch_day(hired), time.epoch_day(today) + 1)

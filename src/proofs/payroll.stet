@@ -25,7 +25,7 @@ pub proof fn periods_add_up_to_days(periods: [Period], history: History, from: I
   require every spell in history.employment { from <= epoch_day(spell.from) }
 
   spec days = range_list(from, epoch_day(today) + 1)
-  claim periods.sum(period => history.days_worked(period.from, period.to))
+  claim periods.sum(period => history.calendar_days_employed(period.from, period.to))
     == days.count(day => history.works_on(day) and has_day(periods, day))
 
   decreases periods.size

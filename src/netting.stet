@@ -5,7 +5,7 @@ import ./money { Adjustment, Amount, Money }
 // One pay period's figures.
 pub data Account { proper: Amount, paid: Amount, issued: Adjustment }
 
-pub data Settlement {
+pub data Owed {
   // What's owed for each account. Below 0 it's an overpayment to recover.
   back_pay: List<Money>,
   // Issued back pay beyond all that was owed, which pay protection lets the teacher keep.
@@ -36,7 +36,7 @@ pub spec fn balance(account: Account, protects_pay: Bool) -> Money {
 }
 
 // The accounts are in order of date. `lump_sums` is back pay that was issued for no one period.
-pub fn settle(accounts: [Account], lump_sums: Amount, protects_pay: Bool) -> Settlement {
+pub fn net(accounts: [Account], lump_sums: Amount, protects_pay: Bool) -> Owed {
   require not accounts.is_empty()
   claim result.back_pay.size == accounts.size
 
@@ -111,7 +111,7 @@ pub fn settle(accounts: [Account], lump_sums: Amount, protects_pay: Bool) -> Set
     credit -= covered
   }
 
-  if protects_pay { return Settlement { back_pay, excess_kept: credit } }
+  if protects_pay { return Owed { back_pay, excess_kept: credit } }
   back_pay[back_pay.size - 1] -= credit
-  Settlement { back_pay, excess_kept: 0 }
+  Owed { back_pay, excess_kept: 0 }
 }
