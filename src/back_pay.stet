@@ -17,7 +17,7 @@ import ./payroll { Payroll, Period }
 import ./places { Place }
 import ./retirement { Contributions, Rates }
 import ./school_years { Reckoning, Unsettled }
-import ./sharing
+import ./sharing { Paycheck }
 import ./spans { Span }
 import ./timeline { Stretch }
 import ./usual_share
@@ -236,15 +236,14 @@ pub fn correct(case: Case, today: Date) -> Statement {
   protects_pay = case.agreement.policy.protects_pay
   years = school_years.reckon(career, periods, placements, case.payroll.deferred_pay, today)
   proof reckonings_are_as_written(years, career, case, placements, today)
-  var accounts = usual_accounts(case.payroll, periods, placements)
-  spec usual = accounts
-  school_years.share_dues(edit accounts, years)
-  (lines, excess_kept) = period_lines(case, periods, accounts)
-  proof lines_are_paid(lines, accounts, usual, years, case, placements, today)
+  paychecks = paychecks_for(periods, case.payroll, placements)
+  by_grid = school_years.pay_by_grid(paychecks, years)
+  (lines, excess_kept) = period_lines(case, periods, by_grid)
+  proof lines_are_paid(lines, by_grid, paychecks, years, case, placements, today)
 
   // This comes last, so that any other fault is named first. A wrong date often causes both.
   mistakes.check(case, career.agreement, periods)
-  proof dues_are_paid_once(lines, usual, case, placements, today)
+  proof dues_are_paid_once(lines, paychecks, case, placements, today)
   proof ended_years_defer_nothing(lines, case, placements, today)
 
   year_lines = years.map(year => year_line(year, lines, today))
@@ -295,20 +294,19 @@ fn days_outside(periods: [Period], career: Career, today: Date) -> Int {
     - periods.sum(period => history.days_employed(period.span()))
 }
 
-// Returns an account for each period, in which its pay by the grid is its usual share.
-fn usual_accounts(payroll: Payroll, periods: [Period], placements: [Stretch]) -> List<Account> {
-  claim are_usual(result, periods, payroll, placements)
+fn paychecks_for(periods: [Period], payroll: Payroll, placements: [Stretch]) -> List<Paycheck> {
+  claim have_usual_shares(result, periods, payroll, placements)
 
-  periods.map(period => Account {
-    proper: usual_share.for_period(period, payroll, placements),
+  periods.map(period => Paycheck {
+    usual_share: usual_share.for_period(period, payroll, placements),
     paid: period.paid,
     issued: period.back_pay_issued,
   })
 }
 
 // Returns a line for each period, and any excess of issued back pay that the teacher keeps.
-fn period_lines(case: Case, periods: [Period], accounts: [Account]) -> (List<Line>, Money) {
-  proved require are_accounts_for(accounts, periods)
+fn period_lines(case: Case, periods: [Period], by_grid: [Amount]) -> (List<Line>, Money) {
+  proved require by_grid.size == periods.size
 
   spec protects = case.agreement.policy.protects_pay
   claim succeeds == have_rates(periods, case.retirement)
@@ -332,11 +330,17 @@ fn period_lines(case: Case, periods: [Period], accounts: [Account]) -> (List<Lin
   }
 
   claim if succeeds {
-    result.0.size == accounts.size
-      and every index, line in result.0 { line.proper == accounts[index].proper }
+    result.0.size == by_grid.size
+      and every index, line in result.0 { line.proper == by_grid[index] }
   }
 
   protects_pay = case.agreement.policy.protects_pay
+  accounts = List.filled_by(periods.size, index => Account {
+    proper: by_grid[index],
+    paid: periods[index].paid,
+    issued: periods[index].back_pay_issued,
+  })
+
   owed = netting.net(accounts, case.payroll.lump_sums_issued, protects_pay)
 
   var lines = List<Line>()
@@ -345,7 +349,7 @@ fn period_lines(case: Case, periods: [Period], accounts: [Account]) -> (List<Lin
     invariant have_rates(periods[..index], case.retirement)
     invariant every done in 0..index {
       lines[done].is_for(periods[done], protects_pay)
-        and lines[done].proper == accounts[done].proper
+        and lines[done].proper == by_grid[done]
         and lines[done].back_pay == owed.back_pay[done]
     }
 

@@ -2,7 +2,7 @@
 // that has already been issued.
 import ./money { Adjustment, Amount, Money }
 
-// One pay period's figures.
+// One pay period's figures. `proper` is its pay by the grid.
 pub data Account { proper: Amount, paid: Amount, issued: Adjustment }
 
 pub data Owed {
@@ -18,10 +18,10 @@ pub fn corrected_pay(proper: Amount, existing: Adjustment, protects_pay: Bool) -
 }
 
 // Pay that has been recovered is no longer there to protect.
-pub fn Account.existing(self) -> Adjustment { @paid + min(@issued, 0) }
+pub fn less_recovery(paid: Amount, issued: Adjustment) -> Adjustment { paid + min(issued, 0) }
 
 pub fn Account.corrected(self, protects_pay: Bool) -> Amount {
-  corrected_pay(@proper, @existing(), protects_pay)
+  corrected_pay(@proper, less_recovery(@paid, @issued), protects_pay)
 }
 
 // What a correction adds to `paid`. Under protection it's below 0 only by what has been recovered.

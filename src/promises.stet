@@ -404,10 +404,10 @@ pub spec fn share_dues_in_order(
   today: Date,
 ) -> Bool {
   opaque
-  any usual: List<Account> {
-    are_usual(usual, case.payroll.periods_in_order(), case.payroll, placements)
+  any paychecks: List<Paycheck> {
+    have_usual_shares(paychecks, case.payroll.periods_in_order(), case.payroll, placements)
       and every year in case.agreement.years {
-        if is_settled(year, case, today) { is_shared(year, lines, usual, case, placements) }
+        if is_settled(year, case, today) { is_shared(year, lines, paychecks, case, placements) }
       }
   }
 }
@@ -415,33 +415,33 @@ pub spec fn share_dues_in_order(
 pub spec fn is_shared(
   year: SchoolYear,
   lines: [Line],
-  usual: [Account],
+  paychecks: [Paycheck],
   case: Case,
   placements: [Stretch],
 ) -> Bool {
   opaque
-  lines.size == usual.size == case.payroll.periods_in_order().size
+  lines.size == paychecks.size == case.payroll.periods_in_order().size
     and sharing.is_shared(
       cents_due(year, case, placements),
       own(year, case).map(index => lines[index].proper),
-      own(year, case).map(index => usual[index]),
+      own(year, case).map(index => paychecks[index]),
     )
 }
 
-pub spec fn are_accounts_for(accounts: [Account], periods: [Period]) -> Bool {
-  accounts.size == periods.size and every index, account in accounts {
-    account.paid == periods[index].paid and account.issued == periods[index].back_pay_issued
+pub spec fn are_paychecks_for(paychecks: [Paycheck], periods: [Period]) -> Bool {
+  paychecks.size == periods.size and every index, paycheck in paychecks {
+    paycheck.paid == periods[index].paid and paycheck.issued == periods[index].back_pay_issued
   }
 }
 
-pub spec fn are_usual(
-  accounts: [Account],
+pub spec fn have_usual_shares(
+  paychecks: [Paycheck],
   periods: [Period],
   payroll: Payroll,
   placements: [Stretch],
 ) -> Bool {
-  are_accounts_for(accounts, periods) and every index, account in accounts {
-    usual_share.is_for(account.proper, periods[index], payroll, placements)
+  are_paychecks_for(paychecks, periods) and every index, paycheck in paychecks {
+    usual_share.is_for(paycheck.usual_share, periods[index], payroll, placements)
   }
 }
 

@@ -8,10 +8,9 @@ import ./deferral { cents_deferred, is_deferred }
 import ./earnings { Earnings }
 import ./history { History }
 import ./money { Amount }
-import ./netting { Account }
 import ./payroll { Period }
 import ./school_calendar { Calendar }
-import ./sharing
+import ./sharing { Paycheck }
 import ./spans { Span }
 import ./timeline { Stretch }
 
@@ -130,38 +129,31 @@ fn own_periods(periods: [Period], year: Span) -> List<Size> {
   own
 }
 
-// There's an account for each period. In a settled year, its part of the due replaces its usual
-// share.
-pub fn share_dues(edit accounts: [Account], reckonings: [Reckoning]) {
-  proved require have_own_periods(reckonings, accounts.size)
-
-  spec usual = old accounts
-  claim every year in reckonings { year.is_shared(accounts, usual) }
-  claim every index, account in accounts {
-    account.paid == usual[index].paid
-      and account.issued == usual[index].issued
-      and (account.proper == usual[index].proper
-        or any year in reckonings { year.due is not none and year.own.has(index) })
+// There's a paycheck for each period. Its pay by the grid is its part of the due in a settled year,
+// and otherwise its usual share.
+pub fn pay_by_grid(paychecks: [Paycheck], reckonings: [Reckoning]) -> List<Amount> {
+  proved require have_own_periods(reckonings, paychecks.size)
+  claim result.size == paychecks.size
+  claim every year in reckonings { year.is_shared(result, paychecks) }
+  claim every index, pay in result {
+    pay == paychecks[index].usual_share
+      or any year in reckonings { year.due is not none and year.own.has(index) }
   }
 
+  var by_grid: List<Amount> = paychecks.map(paycheck => paycheck.usual_share)
   for count, year in reckonings {
-    invariant every done in 0..count { reckonings[done].is_shared(accounts, old accounts) }
+    invariant every done in 0..count { reckonings[done].is_shared(by_grid, paychecks) }
 
     due = year.due else continue
-    spec before = accounts
-
-    // No earlier year has touched this one's accounts.
-    prove every index in year.own { accounts[index] == (old accounts)[index] }
-    shares = sharing.share(due, year.own.map(index => accounts[index]))
+    spec before = by_grid
+    shares = sharing.share(due, year.own.map(index => paychecks[index]))
     for at, index in year.own {
-      invariant every done in 0..at { accounts[year.own[done]].proper == shares[done] }
-      invariant every other, account in accounts {
-        account.paid == before[other].paid
-          and account.issued == before[other].issued
-          and (account.proper == before[other].proper or year.own.has(other))
-      }
+      invariant every done in 0..at { by_grid[year.own[done]] == shares[done] }
+      invariant every other, pay in by_grid { pay == before[other] or year.own.has(other) }
 
-      accounts[index].proper = shares[at]
+      by_grid[index] = shares[at]
     }
   }
+
+  by_grid
 }

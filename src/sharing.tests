@@ -1,8 +1,6 @@
-import ./money { Adjustment }
-
 // Returns periods whose usual share is 100.
-fn paid(amounts: [Amount]) -> List<Account> {
-  amounts.map(amount => Account { proper: 100, paid: amount, issued: 0 })
+fn paid(amounts: [Amount]) -> List<Paycheck> {
+  amounts.map(amount => Paycheck { usual_share: 100, paid: amount, issued: 0 })
 }
 
 test "paychecks that add up to the due stand, however uneven they are" {
@@ -10,26 +8,26 @@ test "paychecks that add up to the due stand, however uneven they are" {
 }
 
 test "a greater due raises the oldest small paychecks, and the last period takes the rest" {
-  accounts = paid([130, 60, 70, 100])
-  expect share(410, accounts) == [130, 100, 80, 100]
-  expect share(450, accounts) == [130, 100, 100, 120]
+  paychecks = paid([130, 60, 70, 100])
+  expect share(410, paychecks) == [130, 100, 80, 100]
+  expect share(450, paychecks) == [130, 100, 100, 120]
 }
 
 test "a smaller due lowers the oldest large paychecks, and then the latest periods" {
-  accounts = paid([70, 130, 140, 20])
-  expect share(320, accounts) == [70, 100, 130, 20]
-  expect share(250, accounts) == [70, 100, 80, 0]
-  expect share(0, accounts) == [0, 0, 0, 0]
+  paychecks = paid([70, 130, 140, 20])
+  expect share(320, paychecks) == [70, 100, 130, 20]
+  expect share(250, paychecks) == [70, 100, 80, 0]
+  expect share(0, paychecks) == [0, 0, 0, 0]
 }
 
 test "a period starts without what was recovered, but at least at 0, and without issued back pay" {
   issued: List<Adjustment> = [-30, -80, 25]
-  accounts = issued.map(amount => Account { proper: 100, paid: 50, issued: amount })
-  expect share(70, accounts) == [20, 0, 50]
+  paychecks = issued.map(amount => Paycheck { usual_share: 100, paid: 50, issued: amount })
+  expect share(70, paychecks) == [20, 0, 50]
 }
 
 test "the largest amounts don't overflow" {
-  accounts = paid([10_000_000_000, 10_000_000_000, 0])
-  expect share(10_000_000_000, accounts) == [100, 9_999_999_900, 0]
+  paychecks = paid([10_000_000_000, 10_000_000_000, 0])
+  expect share(10_000_000_000, paychecks) == [100, 9_999_999_900, 0]
   expect share(10_000_000_000, paid([0, 0])) == [100, 9_999_999_900]
 }

@@ -141,16 +141,16 @@ pub spec fn have_own_periods(reckonings: [Reckoning], periods: Int) -> Bool {
     }
 }
 
-// Says that the year's due has been shared among its accounts, which were `usual` before.
-pub spec fn Reckoning.is_shared(self, accounts: [Account], usual: [Account]) -> Bool {
+// Says that `by_grid` has the year's due shared among its own periods.
+pub spec fn Reckoning.is_shared(self, by_grid: [Amount], paychecks: [Paycheck]) -> Bool {
   opaque
-  accounts.size == usual.size
-    and (every index in @own { index < usual.size })
+  by_grid.size == paychecks.size
+    and (every index in @own { index < paychecks.size })
     and if @due is some(due) {
       sharing.is_shared(
         due.units,
-        @own.map(index => accounts[index].proper),
-        @own.map(index => usual[index]),
+        @own.map(index => by_grid[index]),
+        @own.map(index => paychecks[index]),
       )
     }
 }

@@ -371,49 +371,49 @@ proof fn reckonings_are_as_written(
 
 proof fn lines_are_paid(
   lines: [Line],
-  accounts: [Account],
-  usual: List<Account>,
+  by_grid: [Amount],
+  paychecks: List<Paycheck>,
   reckonings: [Reckoning],
   case: Case,
   placements: [Stretch],
   today: Date,
 ) {
   require are_reckonings_of(reckonings, case, placements, today)
-  require are_usual(usual, case.payroll.periods_in_order(), case.payroll, placements)
-  require lines.size == accounts.size == usual.size
-  require every index, line in lines { line.proper == accounts[index].proper }
-  require every year in reckonings { year.is_shared(accounts, usual) }
-  require every index, account in accounts {
-    account.proper == usual[index].proper
+  require have_usual_shares(paychecks, case.payroll.periods_in_order(), case.payroll, placements)
+  require lines.size == by_grid.size == paychecks.size
+  require every index, line in lines { line.proper == by_grid[index] }
+  require every year in reckonings { year.is_shared(by_grid, paychecks) }
+  require every index, pay in by_grid {
+    pay == paychecks[index].usual_share
       or any year in reckonings { year.due is not none and year.own.has(index) }
   }
 
   claim are_paid_by(lines, case, placements, today)
   claim share_dues_in_order(lines, case, placements, today)
   claim every year in case.agreement.years {
-    if is_settled(year, case, today) { is_shared(year, lines, usual, case, placements) }
+    if is_settled(year, case, today) { is_shared(year, lines, paychecks, case, placements) }
   }
 
   prove every year in case.agreement.years {
-    if is_settled(year, case, today) { is_shared(year, lines, usual, case, placements) }
+    if is_settled(year, case, today) { is_shared(year, lines, paychecks, case, placements) }
   } by {
     prove own(year, case).map(index => lines[index].proper)
-      == own(year, case).map(index => accounts[index].proper)
+      == own(year, case).map(index => by_grid[index])
   }
 }
 
 proof fn dues_are_paid_once(
   lines: [Line],
-  usual: [Account],
+  paychecks: [Paycheck],
   case: Case,
   placements: [Stretch],
   today: Date,
 ) {
   require every year in case.agreement.years {
-    if is_settled(year, case, today) { is_shared(year, lines, usual, case, placements) }
+    if is_settled(year, case, today) { is_shared(year, lines, paychecks, case, placements) }
   }
 
-  require has_no_mistake(case), are_accounts_for(usual, case.payroll.periods_in_order())
+  require has_no_mistake(case), are_paychecks_for(paychecks, case.payroll.periods_in_order())
   require are_lines_for(lines, case.payroll.periods_in_order(), case.agreement.policy.protects_pay)
   claim add_up_to_dues(lines, case, placements, today)
   claim pay_dues_once(lines, case, placements, today)
@@ -436,7 +436,7 @@ proof fn dues_are_paid_once(
       cents_due(year, case, placements),
       own(year, case),
       lines,
-      usual,
+      paychecks,
       periods,
       case.agreement.policy.protects_pay,
     )
@@ -454,11 +454,11 @@ proof fn due_is_paid_once(
   due: Int,
   positions: [Int],
   lines: [Line],
-  usual: [Account],
+  paychecks: [Paycheck],
   periods: [Period],
   protects_pay: Bool,
 ) {
-  require are_accounts_for(usual, periods), are_lines_for(lines, periods, protects_pay)
+  require are_paychecks_for(paychecks, periods), are_lines_for(lines, periods, protects_pay)
   require every index in positions { 0 <= index < periods.size }
   require lines.size == periods.size
   require if protects_pay {
@@ -468,14 +468,14 @@ proof fn due_is_paid_once(
   require sharing.is_shared(
     due,
     positions.map(index => lines[index].proper),
-    positions.map(index => usual[index]),
+    positions.map(index => paychecks[index]),
   )
 
   spec existing = positions.sum(index => existing_pay(periods[index]).units)
   claim positions.sum(index => lines[index].corrected.units)
     == if protects_pay { max(due, existing) } else { due }
 
-  starts = positions.map(index => usual[index]).sum(account => sharing.start(account)).units
+  starts = positions.map(index => paychecks[index]).sum(paycheck => sharing.start(paycheck)).units
 
   if protects_pay and due < starts {
     prove every index in positions {
