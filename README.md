@@ -143,7 +143,7 @@ It has these limits:
 - **A period that straddles two years isn't split.** Its whole paycheck goes to the year that it names. If only one of the two is settled, its days in the other year can be paid twice or not at all.
 
 ## What's proved, and what's tested
-These are proved of `correct`, for every case and date. The claims are at its top, apart from one on revisions that follows it, and src/promises.stet defines their terms.
+These are proved of `correct`, for every case and date. The claims are at its top, apart from one on revisions that follows it, and src/promises/ defines their terms.
 
 **Refusals**
 - A case gets a statement if it has none of the faults and mistakes that NOTES.md lists for `correct`, and is refused if it has any. So a case whose ordinary periods differ in length by more than three days never gets one. Nor does one with a `periods_per_year`, a calendar, deferred pay or a recovery that's [refused above](#a-case).

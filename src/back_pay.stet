@@ -1,5 +1,11 @@
 // The library's front door. `correct` takes a whole case, and returns its statement.
-part promises, proofs/back_pay
+//
+// The files in promises/ say what the claims on `correct` mean, in terms of the case as it's
+// written and the statement as it's returned. None of that runs. Each has its lemmas in
+// proofs/back_pay/.
+part promises/refusals, promises/placements, promises/revisions, promises/pay, promises/years
+part proofs/back_pay/refusals, proofs/back_pay/placements, proofs/back_pay/revisions
+part proofs/back_pay/pay, proofs/back_pay/years
 
 import json { Json }
 import time { Date }
