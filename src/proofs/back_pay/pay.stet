@@ -21,7 +21,7 @@ proof fn other_days_are_outside(periods: [Period], history: History, hired: Date
       + days.count(day => history.works_on(day) and not payroll.has_day(periods, day))
 }
 
-proof fn lines_are_paid(
+proof fn lines_keep_promises(
   lines: [Line],
   by_grid: [Amount],
   paychecks: List<Paycheck>,
@@ -40,11 +40,13 @@ proof fn lines_are_paid(
       or any year in reckonings { year.due is not none and year.own.has(index) }
   }
 
+  require has_no_mistake(case), payroll.are_in_order(case.payroll.periods_in_order(), today)
+  require are_lines_for(lines, case.payroll.periods_in_order(), case.agreement.policy.protects_pay)
   claim are_paid_by(lines, case, placements, today)
   claim share_dues_in_order(lines, case, placements, today)
-  claim every year in case.agreement.years {
-    if is_settled(year, case, today) { is_shared(year, lines, paychecks, case, placements) }
-  }
+  claim add_up_to_dues(lines, case, placements, today)
+  claim pay_dues_once(lines, case, placements, today)
+  claim hold_nothing_back(lines, case, placements, today)
 
   prove every year in case.agreement.years {
     if is_settled(year, case, today) { is_shared(year, lines, paychecks, case, placements) }
@@ -52,6 +54,9 @@ proof fn lines_are_paid(
     prove own(year, case).map(index => lines[index].proper)
       == own(year, case).map(index => by_grid[index])
   }
+
+  dues_are_paid_once(lines, paychecks, case, placements, today)
+  ended_years_defer_nothing(lines, case, placements, today)
 }
 
 proof fn dues_are_paid_once(

@@ -7,6 +7,17 @@ spec fn is_career_of(career: Career, case: Case) -> Bool {
     and career.history == case.history
 }
 
+proof fn placements_keep_promises(career: Career, case: Case, placements: [Stretch]) {
+  require is_career_of(career, case), timeline.are_proper(placements, career)
+  claim are_on_grid(placements, case.agreement)
+  claim are_in_highest_column(placements, case)
+  claim keep_freezes(placements, case) and keep_to_experience(placements, case)
+
+  placements_are_on_grid(career, case.agreement, placements)
+  placements_are_in_highest_column(career, case, placements)
+  placements_keep_freezes(career, case, placements)
+}
+
 // The position of the school year that a day is in.
 spec fn year_index(career: Career, day: Date) -> Int {
   career.agreement.years.find_where(year => year.span.covers(day)) else -1

@@ -78,7 +78,7 @@ spec fn shows(row: YearLine, year: Reckoning, lines: [Line], today: Date) -> Boo
     }
 }
 
-proof fn year_lines_are_right(
+proof fn year_lines_keep_promises(
   rows: [YearLine],
   reckonings: [Reckoning],
   lines: [Line],
