@@ -1,7 +1,7 @@
 // What a school year's working days earned.
 import time { Date, epoch_day }
 import ./history { full_load }
-import ./money { Amount, Money }
+import ./money { Amount, nearest_cent }
 import ./school_calendar { Calendar }
 import ./spans { Span }
 import ./timeline { Stretch, annual_pay_on }
@@ -72,8 +72,7 @@ pub fn in_year(year: Span, calendar: Calendar, listed: Span, stretches: [Stretch
     )
   }
 
-  divisor = i128(full_load.units * days.size)
-  earned = Money.units(Int((2 * total + divisor) / (2 * divisor)))  // Half a cent rounds up.
+  earned = nearest_cent(total, full_load.units * days.size)
   prove earned.units == cents_for(total, days.size)
   Earnings { working_days: days.size, days_worked, earned }
 }

@@ -3,7 +3,7 @@ part proofs/usual_share
 
 import time { epoch_day }
 import ./history { full_load }
-import ./money { Amount, Money }
+import ./money { Amount, nearest_cent }
 import ./payroll { Payroll, Period }
 import ./timeline { Stretch, annual_pay_on, stretch_pay_on }
 
@@ -35,6 +35,5 @@ pub fn for_period(period: Period, payroll: Payroll, stretches: [Stretch]) -> Amo
 
   proof stretches_add_up_to_days(period, stretches)
   periods_per_year = period.periods_per_year else payroll.periods_per_year
-  divisor = i128(full_load.units * period.span().days() * periods_per_year)
-  Money.units(Int((2 * total + divisor) / (2 * divisor)))  // Half a cent rounds up.
+  nearest_cent(total, full_load.units * period.span().days() * periods_per_year)
 }
