@@ -1,7 +1,10 @@
 import random
 import ./history { Credit, Qualification, Spell }
 import ./payroll { PeriodsPerYear }
-import ./samples { date, terms }
+import ./sample_cases { refusal, statement }
+import ./samples { date, days_after, fortnights, terms }
+
+const sample_day = "2022-09-10"
 
 // Returns a teacher who was hired at BA 1 in September 2020, and properly paid for two years.
 fn uncorrected() -> Case {
@@ -30,17 +33,15 @@ fn recognized() -> Case {
   case
 }
 
-fn statement(case: Case) -> Statement { correct(case, date("2022-09-10")) }
-
 test "a history that was right all along is owed nothing" {
-  found = statement(uncorrected())
+  found = statement(uncorrected(), sample_day)
   expect found.periods.all(line => line.back_pay == 0)
   expect found.contributions == Contributions { employee: 0, employer: 0 }
   expect found.days_outside_periods == 10
 }
 
 test "late recognition gives back pay, contributions and today's placement" {
-  found = statement(recognized())
+  found = statement(recognized(), sample_day)
   expect found.periods.all(line => line.back_pay == 700)
   expect found.back_pay == 16_800
   expect found.periods[11].contributions == Contributions { employee: 56, employer: 70 }
@@ -56,7 +57,7 @@ test "a correction carries through a later promotion" {
   case.history.qualifications.push(Qualification { column: "Lead", from: date("2022-04-16") })
 
   // April is half at MA 4, or 58,200, and half at Lead 4, or 61,200.
-  found = statement(case)
+  found = statement(case, sample_day)
   expect found.periods[19].proper == 4975
   expect found.today?.placement == Placement { column: "Lead", step: 5, salary: 63_000 }
 }
@@ -67,7 +68,7 @@ test "a column's entry decides even if it pays less, and only existing pay is pr
   case.history.qualifications.push(Qualification { column: "Lead", from: date("2022-04-01") })
 
   // The move is from MA 4, or 58,200, to Lead 1, or 57,600.
-  found = statement(case)
+  found = statement(case, sample_day)
   expect found.periods[18..20].map(line => line.corrected) == [4850, 4800]
   expect found.today?.salary == 59_400
 }
@@ -76,7 +77,7 @@ test "issued back pay is subtracted, and brings no second contribution" {
   var case = recognized()
   case.payroll.lump_sums_issued = 1000
   case.payroll.periods[23].back_pay_issued = 700
-  found = statement(case)
+  found = statement(case, sample_day)
   expect found.back_pay == 15_100
   expect found.periods[..3].map(line => line.already_issued) == [700, 300, 0]
   expect found.contributions.employee == 1285
@@ -86,13 +87,13 @@ test "a correction downward lowers pay only where it isn't protected" {
   var case = uncorrected()
   case.agreement.years[1].is_frozen = true
   case.agreement.policy.protects_pay = false
-  expect statement(case).back_pay == -1200
-  expect statement(case).contributions.employee == -108
-  expect statement(case).today?.salary == 50_400
+  expect statement(case, sample_day).back_pay == -1200
+  expect statement(case, sample_day).contributions.employee == -108
+  expect statement(case, sample_day).today?.salary == 50_400
 
   case.agreement.policy.protects_pay = true
-  expect statement(case).back_pay == 0
-  expect statement(case).today
+  expect statement(case, sample_day).back_pay == 0
+  expect statement(case, sample_day).today
     == Today { placement: Placement { column: "BA", step: 2, salary: 50_400 }, salary: 51_600 }
 }
 
@@ -101,7 +102,7 @@ test "an overpayment that was recovered isn't paid out again" {
   case.agreement.policy.protects_pay = each(false, true)
   case.payroll.periods[3].paid = 8000  // a paycheck went out twice
   case.payroll.periods[3].back_pay_issued = -4000
-  found = statement(case)
+  found = statement(case, sample_day)
   expect found.back_pay == 0
   expect found.contributions == Contributions { employee: 0, employer: 0 }
   expect found.periods[3].corrected == 4000
@@ -110,7 +111,7 @@ test "an overpayment that was recovered isn't paid out again" {
 test "a teacher who has left has back pay, and no placement today" {
   var case = recognized()
   case.history.employment[0].to = date("2022-08-31")
-  found = statement(case)
+  found = statement(case, sample_day)
   expect found.today is none
   expect found.back_pay == 16_800
   expect found.days_outside_periods == 0
@@ -119,65 +120,61 @@ test "a teacher who has left has back pay, and no placement today" {
 test "a case with doubtful retirement rates is refused" {
   var case = recognized()
   case.retirement[0].from = date("2020-10-01")
-  expect statement(case) fails :no_rates(_)
+  expect statement(case, sample_day) fails :no_rates(_)
   case.retirement[0].from = date("2021-09-30")
-  expect statement(case) fails :repeated_rates(_)
-}
-
-// Returns the case's refusal, as a person reads it.
-fn refusal(case: Case) -> Text {
-  _ = statement(case) catch problem { return "{problem}" }
-  "accepted"
+  expect statement(case, sample_day) fails :repeated_rates(_)
 }
 
 test "a refusal of the agreement names the year and the column" {
   var case = uncorrected()
   case.agreement.years[5].to = date("2025-08-31")
-  expect refusal(case) == "2025-09-01 to 2025-08-31 ends before it starts"
+  expect refusal(case, sample_day) == "2025-09-01 to 2025-08-31 ends before it starts"
   case.agreement.years[4].restored_from = date("2025-01-01")
-  expect refusal(case) == "the year from 2024-09-01 has no frozen step to restore on 2025-01-01"
+  expect refusal(case, sample_day)
+    == "the year from 2024-09-01 has no frozen step to restore on 2025-01-01"
   case.agreement.years[3].grid["MA"] = [2, 1]
-  expect refusal(case)
+  expect refusal(case, sample_day)
     == "in the grid from 2023-09-01, a step of column MA pays less than the one before it"
   case.agreement.years[2].grid["Lead"] = []
-  expect refusal(case) == "the grid from 2022-09-01 has no steps for column Lead"
+  expect refusal(case, sample_day) == "the grid from 2022-09-01 has no steps for column Lead"
   case.agreement.years[1].from = date("2021-09-02")
-  expect refusal(case)
+  expect refusal(case, sample_day)
     == "the year 2021-09-02 to 2022-08-31 doesn't start on the day after the year 2020-09-01 to 2021-08-31"
   case.agreement.columns[2].name = "MA"
-  expect refusal(case) == "two columns are named MA"
+  expect refusal(case, sample_day) == "two columns are named MA"
   case.agreement.columns = []
-  expect refusal(case) == "the agreement has no columns"
+  expect refusal(case, sample_day) == "the agreement has no columns"
 }
 
 test "a refusal of the rates, the payroll or the history names the days" {
   var case = uncorrected()
   case.payroll.periods[23].to = date("2022-08-01")
-  expect refusal(case)
+  expect refusal(case, sample_day)
     == "the pay periods 2022-08-01 to 2022-08-01 (1 day) and 2020-10-01 to 2020-10-31 (31 days) "
       + "differ in length by more than 3 days. List the payroll's whole period, or give an odd "
       + "period its own periods_per_year"
 
   // Each fault is added to those before it, and is named in their place.
   case.retirement[0].from = date("2020-10-01")
-  expect refusal(case) == "no retirement rates are in force on 2020-09-30"
+  expect refusal(case, sample_day) == "no retirement rates are in force on 2020-09-30"
   case.retirement[1].from = date("2020-10-01")
-  expect refusal(case) == "two sets of retirement rates begin on 2020-10-01"
+  expect refusal(case, sample_day) == "two sets of retirement rates begin on 2020-10-01"
   case.payroll.periods[23].to = date("2022-09-11")
-  expect refusal(case) == "the pay period 2022-08-01 to 2022-09-11 ends after today"
+  expect refusal(case, sample_day) == "the pay period 2022-08-01 to 2022-09-11 ends after today"
   case.payroll.periods[2].from = date("2020-11-04")
-  expect refusal(case)
+  expect refusal(case, sample_day)
     == "no pay period covers 2020-11-01 to 2020-11-03, which has days of employment"
   case.payroll.periods[1].from = date("2020-09-29")
-  expect refusal(case) == "two pay periods cover 2020-09-29"
+  expect refusal(case, sample_day) == "two pay periods cover 2020-09-29"
   case.payroll.periods = []
-  expect refusal(case) == "the payroll has no pay periods"
+  expect refusal(case, sample_day) == "the payroll has no pay periods"
   case.history.employment[0].from = date("2020-08-30")
-  expect refusal(case) == "no school year has a grid for 2020-08-30, which is a day of employment"
+  expect refusal(case, sample_day)
+    == "no school year has a grid for 2020-08-30, which is a day of employment"
   case.history.employment.push(Spell { from: date("2021-02-03") })
-  expect refusal(case) == "two spells of employment cover 2021-02-03"
+  expect refusal(case, sample_day) == "two spells of employment cover 2021-02-03"
   case.history.employment = []
-  expect refusal(case) == "the history has no employment"
+  expect refusal(case, sample_day) == "the history has no employment"
 }
 
 // The lengths are few, so that they often tie, or differ by just three or four days.
@@ -209,7 +206,7 @@ test "only ordinary periods are compared, and the earliest shortest and longest 
   rng.shuffle(edit case.payroll.periods)
   lengths = first_of_length.keys().sorted()
   if lengths.first() is some(least) and lengths.last() is some(most) and most - least > 3 {
-    expect refusal(case).starts_with(
+    expect refusal(case, sample_day).starts_with(
       "the pay periods {first_of_length[least]} ({least} {if least == 1 { "day" } else { "days" }}) "
         + "and {first_of_length[most]} ({most} days) differ"
     )
@@ -220,34 +217,26 @@ test "only ordinary periods are compared, and the earliest shortest and longest 
       period.periods_per_year = period.periods_per_year else 12
     }
 
-    expect statement(case) == statement(exempt)
+    expect statement(case, sample_day) == statement(exempt, sample_day)
   }
 }
 
-fn days_after(day: Date, days: Int) -> Date { day.plus_days(days) else panic("it's before 9999") }
-
 // Returns a real payroll's whole periods, for about a year that has a February of 28 or 29 days.
 fn whole_periods(periods_per_year: Int, year: Int) -> List<Period> {
-  start = date("{year}-09-01")
-  var spans = List<(Date, Date)>()
-  if periods_per_year == 26 {
-    for index in 0..26 {
-      spans.push((days_after(start, 14 * index), days_after(start, 14 * index + 13)))
-    }
-  } else {
-    for month in start.year_month().through(date("{year + 1}-08-01").year_month()) {
-      first = month.first_day()
-      spans.extend(
-        if periods_per_year == 12 {
-          [(first, month.last_day())]
-        } else {
-          [(first, days_after(first, 14)), (days_after(first, 15), month.last_day())]
-        }
-      )
+  if periods_per_year == 26 { return fortnights("{year}-09-01", 26) }
+
+  var periods = List<Period>()
+  for month in date("{year}-09-01").year_month().through(date("{year + 1}-08-01").year_month()) {
+    whole = Period { from: month.first_day(), to: month.last_day(), paid: 0 }
+    if periods_per_year == 12 {
+      periods.push(whole)
+    } else {
+      periods.push(Period { ..whole, to: days_after(whole.from, 14) })
+      periods.push(Period { ..whole, from: days_after(whole.from, 15) })
     }
   }
 
-  spans.map(((from, to)) => Period { from, to, paid: 0 })
+  periods
 }
 
 // This is the clerk's side of the rule, so it doesn't use the rule's three days.

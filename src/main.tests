@@ -4,21 +4,17 @@ import ./agreement { SchoolYear }
 import ./back_pay { Statement }
 import ./money { Money }
 import ./payroll { Period }
-import ./sample_cases { writer }
+import ./sample_cases { leaver, leaver_json, writer, writer_json }
 import ./samples { date, period, span }
 import ./school_calendar { Calendar }
 
-const example_bytes: [u8] = embed "../examples/curriculum_writer.json"
-
-fn example() -> Text { example_bytes.utf8_lossy() }
-
 fn with_tool(scene: fn()) {
-  scenarios.run(main, autostart: false, files: [("case.json", example())], scene)
+  scenarios.run(main, autostart: false, files: [("case.json", writer_json.utf8_lossy())], scene)
 }
 
-// Runs the example with one piece of its text replaced.
+// Runs the writer's example with one piece of its text replaced.
 fn run_changed(written: Str, replacement: Str) -> CommandResult {
-  run_command("--today 2027-01-08", input: example().replace(written, replacement))
+  run_command("--today 2027-01-08", input: writer_json.utf8_lossy().replace(written, replacement))
 }
 
 // Returns the lines of a statement's last table, without their padding.
@@ -27,7 +23,7 @@ fn summary(printed: Str) -> List<Text> {
   last.lines().map(line => line.words().list().join(" "))
 }
 
-fn refusal(message: Str) -> CommandResult {
+fn refused(message: Str) -> CommandResult {
   CommandResult { exit_code: 1, stderr: "backpay: {message}\n" }
 }
 
@@ -143,11 +139,9 @@ test "a statement that was saved without its newer fields can still be read" wit
   })
 }
 
-const june_leaver: [u8] = embed "../examples/june_leaver.json"
-
 test "the June leaver's case has a table of years, before the summary" with scenarios {
   with_tool(() => {
-    printed = run_command("--today 2025-09-15", input: june_leaver.utf8_lossy()).stdout
+    printed = run_command("--today 2025-09-15", input: leaver_json.utf8_lossy()).stdout
     expect printed.split_text("\n\n").list()[2].lines() == [
       "From        To          Working days  Days worked     Earned  Settled       Paid  Back pay",
       "2024-09-01  2025-08-31           200          200  51,600.00  yes      48,000.00  3,600.00",
@@ -182,7 +176,7 @@ test "the summary says what's protected, kept or recovered, and if the teacher h
     expect summary(run_changed(`_issued": 2000`, `_issued": 16000`).stdout)
       .has("Excess back pay, not recovered 400.00")
 
-    left = example()
+    left = writer_json.utf8_lossy()
       .replace(`"protects_pay": true`, `"protects_pay": false`)
       .replace(`"2024-09-01"}]`, `"2024-09-01", "to": "2026-08-31"}]`)
     printed = summary(run_command("--today 2027-01-08", input: left).stdout)
@@ -194,15 +188,15 @@ test "the summary says what's protected, kept or recovered, and if the teacher h
 test "a mistake in a case is named, and nothing is printed" with scenarios {
   with_tool(() => {
     expect run_changed(`"column": "Lead"`, `"column": "Head"`)
-      == refusal("the agreement has no column named Head")
-    expect run_changed("lump_sums_issued", "lump_sum_issued") == refusal(
+      == refused("the agreement has no column named Head")
+    expect run_changed("lump_sums_issued", "lump_sum_issued") == refused(
       `"payroll": line 51: lump_sum_issued isn't allowed here. ` + "Did you mean lump_sums_issued?"
     )
     expect run_changed(`"protects_pay": true, `, "")
-      == refusal(`"agreement.policy.protects_pay": is needed`)
+      == refused(`"agreement.policy.protects_pay": is needed`)
     expect run_changed(`"paid": 4800`, `"paid": 4800.001`)
-      == refusal(`"payroll.periods[24].paid": must have at most 2 digits after the point`)
-    expect run_changed("0.085", "8.5") == refusal(`"retirement[1].employee": must be 0 to 1`)
+      == refused(`"payroll.periods[24].paid": must have at most 2 digits after the point`)
+    expect run_changed("0.085", "8.5") == refused(`"retirement[1].employee": must be 0 to 1`)
   })
 }
 
@@ -210,19 +204,19 @@ test "a mistake in a case is named, and nothing is printed" with scenarios {
 test "issued back pay that's given twice, as null or out of range is refused" with scenarios {
   with_tool(() => {
     expect run_changed(`_issued": 2000`, `_issued": 2000, "lump_sums_issued": 0`)
-      == refusal(`"payroll.lump_sums_issued": appears twice`)
+      == refused(`"payroll.lump_sums_issued": appears twice`)
     expect run_changed(`_issued": 2000`, `_issued": null`)
-      == refusal(`"payroll.lump_sums_issued": is null`)
+      == refused(`"payroll.lump_sums_issued": is null`)
     expect run_changed(`_issued": 2000`, `_issued": ` + each("-0.01", "10000000000.01"))
-      == refusal(`"payroll.lump_sums_issued": must be 0 to 10000000000`)
+      == refused(`"payroll.lump_sums_issued": must be 0 to 10000000000`)
   })
 }
 
 // Skipping misspelled holidays would make them working days.
 test "a calendar with a field that isn't known is refused" with scenarios {
   with_tool(() => {
-    input = june_leaver.utf8_lossy().replace("holidays", "holiday")
-    expect run_command("--today 2025-09-15", input: input) == refusal(
+    input = leaver_json.utf8_lossy().replace("holidays", "holiday")
+    expect run_command("--today 2025-09-15", input: input) == refused(
       `"agreement.years[0].calendar": line 14: holiday isn't allowed here. Did you mean holidays?`
     )
   })
@@ -237,18 +231,16 @@ test "a year's one revision is read from JSON" with scenarios {
     expect printed.contains("2025-02-01  2025-08-31  BA+Cert     3  55,200.00     1\n")
     expect summary(printed)[0] == "Back pay owed 13,950.00"
     expect run_changed(first_year, first_year + (`"revision": ` + revision + ",").repeat(2))
-      == refusal(`"agreement.years[0].revision": appears twice`)
+      == refused(`"agreement.years[0].revision": appears twice`)
   })
 }
 
 test "deferred pay below 0 is refused" with scenarios {
   with_tool(() => {
     expect run_changed(`"lump_sums_issued"`, `"deferred_pay": -0.01, "lump_sums_issued"`)
-      == refusal(`"payroll.deferred_pay": must be 0 to 10000000000`)
+      == refused(`"payroll.deferred_pay": must be 0 to 10000000000`)
   })
 }
-
-fn example_case() -> Case { json.decode_strict<Case>(example()) }
 
 fn run_case(case: Case) -> CommandResult {
   run_command("--today 2027-01-08 --json", input: json.encode(case))
@@ -257,7 +249,7 @@ fn run_case(case: Case) -> CommandResult {
 fn statement_of(case: Case) -> Statement { json.decode<Statement>(run_case(case).stdout) }
 
 fn length_refusal(shortest: Str, longest: Str) -> CommandResult {
-  refusal(
+  refused(
     "the pay periods {shortest} and {longest} differ in length by more than 3 days. "
       + "List the payroll's whole period, or give an odd period its own periods_per_year"
   )
@@ -265,7 +257,7 @@ fn length_refusal(shortest: Str, longest: Str) -> CommandResult {
 
 test "a last period that's cut short is refused" with scenarios {
   with_tool(() => {
-    var case = example_case()
+    var case = writer()
     case.payroll.periods.push(period("2027-01-01", "2027-01-08", 0))
     expect run_case(case)
       == length_refusal("2027-01-01 to 2027-01-08 (8 days)", "2024-10-01 to 2024-10-31 (31 days)")
@@ -274,7 +266,7 @@ test "a last period that's cut short is refused" with scenarios {
 
 test "a new hire's first period has to be whole, or give its own share" with scenarios {
   with_tool(() => {
-    var case = example_case()
+    var case = writer()
     case.history.employment[0].from = date("2024-09-16")
     case.payroll.periods[0] = period("2024-09-16", "2024-09-30", 2000)
     expect run_case(case)
@@ -293,7 +285,7 @@ test "a new hire's first period has to be whole, or give its own share" with sce
 
 test "a period that's four days shorter than another is refused" with scenarios {
   with_tool(() => {
-    var case = example_case()
+    var case = writer()
     case.history.employment[0].from = date("2024-09-04")
     case.payroll.periods[0] = period("2024-09-04", "2024-09-30", 3600)
     expect run_case(case)
@@ -303,7 +295,7 @@ test "a period that's four days shorter than another is refused" with scenarios 
 
 test "two months in one period have to give their own share, or be a recess" with scenarios {
   with_tool(() => {
-    var case = example_case()
+    var case = writer()
     summer = period("2025-07-01", "2025-08-31", 8000)
     _ = case.payroll.periods.remove(11)
     case.payroll.periods[10] = summer
@@ -319,7 +311,7 @@ test "two months in one period have to give their own share, or be a recess" wit
 
 test "half months of 13 to 16 days get a statement" with scenarios {
   with_tool(() => {
-    var case = example_case()
+    var case = writer()
     case.payroll.periods_per_year = 24
     case.payroll.lump_sums_issued = 0
     case.payroll.periods = [
@@ -333,14 +325,12 @@ test "half months of 13 to 16 days get a statement" with scenarios {
 
 test "a paycheck that came late isn't owed again if it's issued back pay" with scenarios {
   with_tool(() => {
-    var case = example_case()
+    var case = writer()
     case.payroll.periods[0].paid = 0
     case.payroll.periods[0].back_pay_issued = 4000
     expect statement_of(case).back_pay == 13_600
   })
 }
-
-fn leaver_case() -> Case { json.decode_strict<Case>(june_leaver) }
 
 // The warnings have to come just after the summary's last row, and JSON has to agree with them.
 fn expect_warnings(case: Case, today: Str, back_pay: Money, warnings: [Str]) {
@@ -355,7 +345,7 @@ fn expect_warnings(case: Case, today: Str, back_pay: Money, warnings: [Str]) {
 test "a figure is provisional while its year has days of employment that aren't listed"
     with scenarios {
   with_tool(() => {
-    var case = leaver_case()
+    var case = leaver()
     expect_warnings(case, "2025-09-15", 3600, [])
     case.payroll.periods[0].from = date("2024-09-02")
     expect_warnings(case, "2025-09-15", -5000, [
@@ -367,7 +357,7 @@ test "a figure is provisional while its year has days of employment that aren't 
 
 test "a figure is provisional until its year ends, or deferred pay settles it" with scenarios {
   with_tool(() => {
-    var case = leaver_case()
+    var case = leaver()
     case.payroll.periods.truncate(11)
     expect_warnings(case, "2025-08-15", -1000, [
       "Provisional: the year from 2024-09-01 isn't settled, because it hasn't ended.",
@@ -379,7 +369,7 @@ test "a figure is provisional until its year ends, or deferred pay settles it" w
 
 // The leaver's last period runs two days into a second year, and belongs to the first.
 fn leaver_with_second_year() -> Case {
-  var case = leaver_case()
+  var case = leaver()
   case.agreement.years.push(SchoolYear {
     ..case.agreement.years[0],
     from: date("2025-09-01"),

@@ -1,26 +1,15 @@
 // Cases that are well formed, but can't be what their writer meant.
-import json
 import time { Date }
-import ./back_pay { Case, correct }
 import ./money { Money }
 import ./payroll { Period, PeriodsPerYear }
-import ./samples { date, first_calendar, span }
+import ./sample_cases { leaver, owed, refusal, statement, writer }
+import ./samples { date, first_calendar, fortnights, span }
 import ./school_calendar { Calendar }
 
-const writer_bytes: [u8] = embed "../examples/curriculum_writer.json"
-const leaver_bytes: [u8] = embed "../examples/june_leaver.json"
-
-fn writer(periods_per_year: PeriodsPerYear) -> Case {
-  var case = json.decode_strict<Case>(writer_bytes)
+fn writer_with(periods_per_year: PeriodsPerYear) -> Case {
+  var case = writer()
   case.payroll.periods_per_year = periods_per_year
   case
-}
-
-fn owed(case: Case) -> Money { correct(case, date("2027-01-08")).back_pay }
-
-fn refusal(case: Case) -> Text {
-  _ = owed(case) catch problem { return "{problem}" }
-  "accepted"
 }
 
 fn too_high(number: Int) -> Text {
@@ -34,14 +23,14 @@ fn too_low(number: Int, count: Int, year: Str = "2024-09-01") -> Text {
 }
 
 test "months are refused with 10, 13 or 26 periods a year" {
-  expect refusal(writer(10)) == too_low(10, 12)
-  expect refusal(writer(13)) == too_high(13)
-  expect refusal(writer(26)) == too_high(26)
-  expect owed(writer(11)) == 25_681.86
+  expect refusal(writer_with(10)) == too_low(10, 12)
+  expect refusal(writer_with(13)) == too_high(13)
+  expect refusal(writer_with(26)) == too_high(26)
+  expect owed(writer_with(11)) == 25_681.86
 }
 
 test "ten months a year fit if the summers are recesses" {
-  var case = writer(10)
+  var case = writer_with(10)
   for edit period in case.payroll.periods { period.is_recess = period.from.month is 7 | 8 }
   expect owed(case) == 34_240
 
@@ -51,23 +40,21 @@ test "ten months a year fit if the summers are recesses" {
 }
 
 // The last one starts on the first year's last day.
-fn fortnights(periods_per_year: PeriodsPerYear) -> Case {
-  var case = writer(periods_per_year)
-  days = date("2024-09-01").through(date("2025-09-13"))
-  case.payroll.periods =
-    List.filled_by(27, at => Period { from: days[14 * at], to: days[14 * at + 13], paid: 2000 })
+fn fortnightly_writer(periods_per_year: PeriodsPerYear) -> Case {
+  var case = writer_with(periods_per_year)
+  case.payroll.periods = fortnights("2024-09-01", 27, 2000)
   case
 }
 
 test "27 fortnights fit 26 or 27 periods a year" {
-  expect refusal(fortnights(25)) == too_low(25, 27)
-  expect owed(fortnights(26)) == 742.86
-  expect owed(fortnights(27)) == 0
-  expect refusal(fortnights(28)) == too_high(28)
+  expect refusal(fortnightly_writer(25)) == too_low(25, 27)
+  expect owed(fortnightly_writer(26)) == 742.86
+  expect owed(fortnightly_writer(27)) == 0
+  expect refusal(fortnightly_writer(28)) == too_high(28)
 }
 
 test "a year of periods may last 384 days, by their exact average length" {
-  var case = writer(24)
+  var case = writer_with(24)
   case.payroll.lump_sums_issued = 0
   case.payroll.periods = [Period { from: date("2024-10-16"), to: date("2024-10-31"), paid: 2000 }]
   expect owed(case) == 275
@@ -80,8 +67,6 @@ test "a year of periods may last 384 days, by their exact average length" {
   case.payroll.periods.push(Period { from: date("2024-11-16"), to: date("2024-11-30"), paid: 0 })
   expect refusal(case) == "accepted"
 }
-
-fn leaver() -> Case { json.decode_strict<Case>(leaver_bytes) }
 
 fn december_leaver(calendar: Calendar) -> Case {
   var case = leaver()
@@ -112,7 +97,7 @@ test "a calendar needs a third of its year's days" {
 }
 
 test "exactly a third is enough, and a year with no pay period needs it too" {
-  var case = writer(12)
+  var case = writer()
   case.payroll.periods.truncate(12)
   case.agreement.years[2].to = date("2027-09-01")  // its 366th day
   case.agreement.years[2].calendar = Calendar { terms: [span("2026-09-01", "2027-02-16")] }
@@ -143,7 +128,7 @@ test "a holiday may be repeated, or fall on a weekend or between terms" {
 test "wherever a calendar stops, a day's work never earns a hundredth of the salary" {
   for last_day in date("2024-09-02").through(date("2025-08-31")) {
     case = december_leaver(Calendar { terms: [span("2024-09-02", "{last_day}")] })
-    year = correct(case, date("2025-01-15")).years[0] catch _ { continue }
+    year = statement(case, "2025-01-15").years[0] catch _ { continue }
     expect year.earned < Money(516 * year.days_worked)
   }
 }
@@ -209,7 +194,7 @@ test "a recovery may be spread over the overpaid periods, or be of pay that isn'
 }
 
 test "the earliest such period is named, with or without a calendar" {
-  var case = writer(12)
+  var case = writer()
   for edit period in case.payroll.periods[1..3] { period.back_pay_issued = -4000.01 }
   case.payroll.periods.reverse()
   expect refusal(case) == over_recovered("2024-10-01 to 2024-10-31")

@@ -1,15 +1,10 @@
 // The examples, with a revision of their first year, from September 2024 to August 2025.
-import json
 import ./agreement { Revision }
-import ./back_pay { Case, Statement, correct }
+import ./back_pay { Case, Statement }
 import ./history { Credit, Qualification, Spell, Years }
 import ./money { Amount, Money }
+import ./sample_cases { leaver, leaver_day, refusal, statement, writer }
 import ./samples { date }
-
-const writer_bytes: [u8] = embed "../examples/curriculum_writer.json"
-const leaver_bytes: [u8] = embed "../examples/june_leaver.json"
-
-fn writer() -> Case { json.decode_strict<Case>(writer_bytes) }
 
 // Returns a revision that adds the same amount to each of the first year's salaries.
 fn raise(case: Case, from: Str, amount: Money) -> Revision {
@@ -27,8 +22,6 @@ fn revised(take case: Case, revision: Revision) -> Case {
 }
 
 fn raised(case: Case, from: Str, amount: Money) -> Case { revised(case, raise(case, from, amount)) }
-
-fn statement(case: Case, today: Str = "2027-01-08") -> Statement { correct(case, date(today)) }
 
 // Returns the placements that begin in the first year.
 fn first_year(found: Statement) -> List<Text> {
@@ -55,7 +48,7 @@ test "a raise in the middle of a period is paid for its days" {
 }
 
 test "a raise in a settled year is earned on the working days that are left" {
-  found = statement(raised(json.decode_strict<Case>(leaver_bytes), "2025-03-01", 600), "2025-09-15")
+  found = statement(raised(leaver(), "2025-03-01", 600), leaver_day)
   expect found.years[0].earned == 51_843
   expect found.back_pay == 3843
 }
@@ -172,23 +165,18 @@ test "a frozen year withholds a new top step until it's restored, but not a rais
   expect statement(case).back_pay == 13_950
 }
 
-fn refusal(revision: Revision) -> Text {
-  _ = statement(revised(writer(), revision)) catch problem { return "{problem}" }
-  "accepted"
-}
-
 test "a revision is dated in its year, after the first day" {
   from = each("2024-08-31", "2024-09-01", "2025-09-01")
-  expect refusal(raise(writer(), from, 600))
+  expect refusal(raised(writer(), from, 600))
     == "the revision from {from} has to be within its year, 2024-09-01 to 2025-08-31, and after "
       + "its first day"
-  expect refusal(raise(writer(), each("2024-09-02", "2025-08-31"), 600)) == "accepted"
+  expect refusal(raised(writer(), each("2024-09-02", "2025-08-31"), 600)) == "accepted"
 }
 
 test "a revision can't take steps from a column, even one that the teacher is never in" {
   var revision = raise(writer(), "2025-02-01", 600)
   revision.grid["BA"].truncate(4)
-  expect refusal(revision)
+  expect refusal(revised(writer(), revision))
     == "the revision of the year from 2024-09-01 gives column BA fewer steps than the year "
       + "began with"
 }
@@ -197,14 +185,16 @@ test "a revision's grid is refused for the faults of any grid, and its year is n
   fault = "the revision of the year from 2024-09-01 has a fault: "
   var revision = raise(writer(), "2025-02-01", 600)
   revision.grid["Lead"] = []
-  expect refusal(revision) == fault + "the grid from 2025-02-01 has no steps for column Lead"
+  expect refusal(revised(writer(), revision))
+    == fault + "the grid from 2025-02-01 has no steps for column Lead"
   _ = revision.grid.swap_remove("Lead")
-  expect refusal(revision) == fault + "the grid from 2025-02-01 has no steps for column Lead"
+  expect refusal(revised(writer(), revision))
+    == fault + "the grid from 2025-02-01 has no steps for column Lead"
 
   revision = raise(writer(), "2025-02-01", 600)
   revision.grid["BA"].push(50_000)
-  expect refusal(revision)
+  expect refusal(revised(writer(), revision))
     == fault + "in the grid from 2025-02-01, a step of column BA pays less than the one before it"
   revision.grid["Head"] = [70_000]
-  expect refusal(revision) == fault + "the agreement has no column named Head"
+  expect refusal(revised(writer(), revision)) == fault + "the agreement has no column named Head"
 }

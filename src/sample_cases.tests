@@ -20,3 +20,9 @@ pub fn leaver() -> Case { json.decode_strict<Case>(leaver_json) }
 pub fn statement(case: Case, today: Str = writer_day) -> Statement { correct(case, date(today)) }
 
 pub fn owed(case: Case, today: Str = writer_day) -> Money { statement(case, today).back_pay }
+
+// Returns the case's refusal, as a person reads it.
+pub fn refusal(case: Case, today: Str = writer_day) -> Text {
+  _ = statement(case, today) catch problem { return "{problem}" }
+  "accepted"
+}

@@ -11,10 +11,21 @@ import ./timeline { Stretch }
 
 pub fn date(text: Str) -> Date { Date.parse(text) else panic("a test has a bad date") }
 
+pub fn days_after(day: Date, days: Int) -> Date {
+  day.plus_days(days) else panic("it's before 9999")
+}
+
 pub fn span(from: Str, to: Str) -> Span { Span { from: date(from), to: date(to) } }
 
 pub fn period(from: Str, to: Str, paid: Amount = 0) -> Period {
   Period { from: date(from), to: date(to), paid }
+}
+
+pub fn fortnights(first_day: Str, count: Size, paid: Amount = 0) -> List<Period> {
+  List.filled_by(count, index => {
+    from = days_after(date(first_day), 14 * index)
+    Period { from, to: days_after(from, 13), paid }
+  })
 }
 
 pub fn stretch(from: Str, to: Str, salary: Amount, load: Load = 1) -> Stretch {

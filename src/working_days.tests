@@ -1,36 +1,28 @@
-// The example's first year, with a calendar. Its salary is 51,600, or 48,000 with no earlier
-// teaching.
-import json
-import ./back_pay { Case, Statement, YearLine, correct }
+// The curriculum writer's first year, with a calendar. Its salary is 51,600, or 48,000 with no
+// earlier teaching.
+import ./back_pay { Case, Statement, YearLine }
 import ./history { Spell }
 import ./money { Money }
-import ./payroll { Period }
 import ./retirement { Contributions }
-import ./samples { date, first_calendar, span }
+import ./sample_cases { refusal, statement, writer }
+import ./samples { date, first_calendar, fortnights, span }
 import ./school_calendar { Calendar }
 
-const example_bytes: [u8] = embed "../examples/curriculum_writer.json"
+const today = "2025-09-15"
 
-fn whole_example() -> Case {
-  var case = json.decode_strict<Case>(example_bytes)
+fn writer_with_calendar() -> Case {
+  var case = writer()
   case.agreement.years[0].calendar = first_calendar()
   case
 }
 
 // Twelve months that each paid 4,000.
 fn first_year() -> Case {
-  var case = whole_example()
+  var case = writer_with_calendar()
   case.history.qualifications = []
   case.payroll.lump_sums_issued = 0
   case.payroll.periods.truncate(12)
   case
-}
-
-fn statement(case: Case, today: Str = "2025-09-15") -> Statement { correct(case, date(today)) }
-
-fn refusal(case: Case, today: Str = "2025-09-15") -> Text {
-  _ = statement(case, today) catch problem { return "{problem}" }
-  "accepted"
 }
 
 // Returns the refusal of the first year, with another second term.
@@ -38,7 +30,7 @@ fn refusal_of_term(from: Str, to: Str) -> Text {
   var case = first_year(), changed = first_calendar()
   changed.terms[1] = span(from, to)
   case.agreement.years[0].calendar = changed
-  refusal(case)
+  refusal(case, today)
 }
 
 test "a refusal of a calendar names its year" {
@@ -52,33 +44,31 @@ test "a refusal of a calendar names its year" {
 
   var case = first_year()
   case.agreement.years[0].calendar = Calendar { terms: [span("2024-09-07", "2024-09-08")] }
-  expect refusal(case) == "the calendar of the year from 2024-09-01 has no working day"
+  expect refusal(case, today) == "the calendar of the year from 2024-09-01 has no working day"
 }
 
 // The first begins before the first year, and the last is half in the next.
-fn fortnights() -> Case {
+fn fortnightly_year() -> Case {
   var case = first_year()
-  days = date("2024-08-26").through(date("2025-09-07"))
   case.payroll.periods_per_year = 26
-  case.payroll.periods =
-    List.filled_by(27, at => Period { from: days[14 * at], to: days[14 * at + 13], paid: 1846.15 })
+  case.payroll.periods = fortnights("2024-08-26", 27, 1846.15)
   case
 }
 
 test "a period in two years has to choose one, if either has a calendar" {
-  var case = fortnights()
+  var case = fortnightly_year()
   message = "the pay period 2025-08-25 to 2025-09-07 overlaps more than one school year. "
     + "Give the first day of its own as its school_year"
-  expect refusal(case) == message
+  expect refusal(case, today) == message
 
   case.agreement.years[0].calendar = none
-  expect refusal(case) == "accepted"
+  expect refusal(case, today) == "accepted"
 
   case.agreement.years[1].calendar = Calendar { terms: [span("2026-01-05", "2026-06-26")] }
-  expect refusal(case) == message
+  expect refusal(case, today) == message
 
   case.payroll.periods[26].school_year = date(each("2024-09-01", "2025-09-01"))
-  expect refusal(case) == "accepted"
+  expect refusal(case, today) == "accepted"
 }
 
 test "a period can only name the first day of a year that it overlaps" {
@@ -86,21 +76,21 @@ test "a period can only name the first day of a year that it overlaps" {
   if each(false, true) { case.agreement.years[0].calendar = none }
   named = each("2025-09-01", "2024-10-01", "2023-09-01")
   case.payroll.periods[1].school_year = date(named)
-  expect refusal(case)
+  expect refusal(case, today)
     == "the pay period 2024-10-01 to 2024-10-31 doesn't overlap a school year that starts on {named}"
 
   case.payroll.periods[1].school_year = date("2024-09-01")
-  expect refusal(case) == "accepted"
+  expect refusal(case, today) == "accepted"
 }
 
-fn owed(found: Statement) -> List<Money> { found.periods.map(line => line.back_pay) }
+fn owed_by_period(found: Statement) -> List<Money> { found.periods.map(line => line.back_pay) }
 
 fn times(count: Size, amount: Money) -> List<Money> { List.filled(count, amount) }
 
 test "a year that was worked in full is owed what it was without a calendar" {
-  found = statement(first_year())
+  found = statement(first_year(), today)
   expect found.back_pay == 3600
-  expect owed(found) == times(12, 300)
+  expect owed_by_period(found) == times(12, 300)
   expect found.years == [
     YearLine {
       from: date("2024-09-01"),
@@ -114,12 +104,12 @@ test "a year that was worked in full is owed what it was without a calendar" {
     },
   ]
 
-  whole = statement(whole_example(), "2027-01-08")
+  whole = statement(writer_with_calendar(), "2027-01-08")
   expect whole.back_pay == 13_600
   expect whole.years.map(year => (year.earned, year.back_pay)) == [(54_600, 4600)]
 }
 
-fn june_leaver() -> Case {
+fn first_year_to_june() -> Case {
   var case = first_year()
   case.history.employment[0].to = date("2025-06-30")
   case.agreement.policy.protects_pay = each(false, true)
@@ -127,31 +117,31 @@ fn june_leaver() -> Case {
 }
 
 test "a June leaver keeps the summer's paychecks" {
-  var case = june_leaver()
-  expect statement(case).back_pay == 3600
-  expect owed(statement(case)) == times(10, 300) + [0, 600]
+  var case = first_year_to_june()
+  expect statement(case, today).back_pay == 3600
+  expect owed_by_period(statement(case, today)) == times(10, 300) + [0, 600]
 
   case.history.prior_experience = []
-  expect owed(statement(case)) == times(12, 0)
+  expect owed_by_period(statement(case, today)) == times(12, 0)
 }
 
 test "a June leaver may be paid for the summer in June" {
-  var case = june_leaver()
+  var case = first_year_to_june()
   case.payroll.periods.truncate(10)
   case.payroll.periods[9].paid = 12_000
-  expect owed(statement(case)) == times(9, 300) + [900]
+  expect owed_by_period(statement(case, today)) == times(9, 300) + [900]
 }
 
 test "a summer paycheck that isn't listed counts as unpaid" {
-  var case = june_leaver()
+  var case = first_year_to_june()
   case.payroll.periods.truncate(10)
-  expect owed(statement(case)) == times(9, 300) + [8900]
+  expect owed_by_period(statement(case, today)) == times(9, 300) + [8900]
 }
 
 test "the last period takes the rest, even if it's a recess" {
-  var case = june_leaver()
+  var case = first_year_to_june()
   case.payroll.periods[11].is_recess = true
-  expect owed(statement(case)) == times(10, 300) + [0, 600]
+  expect owed_by_period(statement(case, today)) == times(10, 300) + [0, 600]
 }
 
 fn take_leave(edit case: Case, last_day: Str, day_back: Str) {
@@ -164,22 +154,22 @@ test "unpaid leave in the spring earns less of the summer's pay" {
   take_leave(edit case, "2025-01-31", "2025-07-01")
   for edit period in case.payroll.periods[5..10] { period.paid = 0 }
   for edit period in case.payroll.periods[10..] { period.paid = 2000 }
-  found = statement(case)
+  found = statement(case, today)
   expect found.years[0].days_worked == 100
   expect found.back_pay == 1800
-  expect owed(found) == times(5, 300) + times(5, 0) + [300, 0]
+  expect owed_by_period(found) == times(5, 300) + times(5, 0) + [300, 0]
 
   case.history.prior_experience = []
-  expect statement(case).back_pay == 0
+  expect statement(case, today).back_pay == 0
 }
 
 test "a raise in March is earned on the working days that are left" {
   var case = first_year()
   case.history.prior_experience[0].counts_from = date("2025-03-01")
-  found = statement(case)
+  found = statement(case, today)
   expect found.years[0].earned == 49_458
   expect found.back_pay == 1458
-  expect owed(found) == times(6, 0) + times(4, 300) + [258, 0]
+  expect owed_by_period(found) == times(6, 0) + times(4, 300) + [258, 0]
   expect found.contributions == Contributions { employee: 116.64, employer: 145.80 }
 }
 
@@ -187,13 +177,13 @@ test "leave that wasn't docked is recovered only where pay isn't protected" {
   var case = first_year()
   case.history.prior_experience = []
   take_leave(edit case, "2025-03-02", "2025-03-15")
-  expect owed(statement(case)) == times(12, 0)
+  expect owed_by_period(statement(case, today)) == times(12, 0)
 
   case.agreement.policy.protects_pay = false
-  found = statement(case)
+  found = statement(case, today)
   expect found.years.map(year => (year.days_worked, year.earned)) == [(190, 45_600)]
   expect found.back_pay == -2400
-  expect owed(found) == times(6, 0) + [-1548.39] + times(4, 0) + [-851.61]
+  expect owed_by_period(found) == times(6, 0) + [-1548.39] + times(4, 0) + [-851.61]
 }
 
 fn autumn() -> Case {
@@ -210,31 +200,31 @@ test "an unfinished year's periods are paid their usual shares" {
 }
 
 test "a year is settled from its last day, if all its employment is listed" {
-  var case = june_leaver()
+  var case = first_year_to_june()
   case.payroll.periods.truncate(10)
   expect not statement(case, "2025-08-30").years[0].is_settled
   expect statement(case, "2025-08-31").years[0].is_settled
 
   // Neither of these is a working day.
   case.history.employment.push(Spell { from: date("2025-08-31") })
-  expect not statement(case).years[0].is_settled
+  expect not statement(case, today).years[0].is_settled
   case = first_year()
   case.payroll.periods[0].from = date("2024-09-02")
-  expect not statement(case).years[0].is_settled
+  expect not statement(case, today).years[0].is_settled
 }
 
 test "a fortnight that chooses the next year is paid as that year's" {
-  var case = fortnights()
+  var case = fortnightly_year()
   case.payroll.periods[26].school_year = date("2025-09-01")
-  found = statement(case)
+  found = statement(case, today)
   expect found.years.map(year => (year.is_settled, year.paid, year.back_pay))
     == [(true, 47_999.90, 3600.10)]
-  expect owed(found) == times(1, 0) + times(24, 138.47) + [276.82, 161.54]
+  expect owed_by_period(found) == times(1, 0) + times(24, 138.47) + [276.82, 161.54]
   expect found.back_pay == 3761.64
 }
 
 test "a year with no period of its own has a row, and isn't settled" {
-  var case = fortnights()
+  var case = fortnightly_year()
   case.agreement.years[1].calendar = Calendar { terms: [span("2025-09-01", "2026-06-05")] }
   case.history.employment[0].to = date("2025-09-05")
   case.payroll.periods[26].school_year = date("2024-09-01")
@@ -257,7 +247,7 @@ test "deferred pay settles an unfinished year, and comes off its due" {
   found = statement(case, "2025-01-08")
   expect found.years.map(year => (year.earned, year.is_settled)) == [(20_640, true)]
   expect found.back_pay == 1440
-  expect owed(found) == times(3, 300) + [540]
+  expect owed_by_period(found) == times(3, 300) + [540]
 
   case.payroll.deferred_pay = 0
   expect statement(case, "2025-01-08").back_pay == 4640
@@ -274,7 +264,7 @@ test "deferred pay can be all that the year earned, but no more" {
 
 test "deferred pay is only for the last period's year, which needs a calendar" {
   var case = first_year()
-  case.payroll.periods.push(whole_example().payroll.periods[12])
+  case.payroll.periods.push(writer_with_calendar().payroll.periods[12])
   case.payroll.deferred_pay = 0
   expect refusal(case, "2025-10-15")
     == "deferred_pay is given, but the last pay period, 2025-09-01 to 2025-09-30, doesn't belong "
@@ -283,40 +273,40 @@ test "deferred pay is only for the last period's year, which needs a calendar" {
   // September is a sixth of this calendar, and the salary is 52,800.
   case.agreement.years[1].calendar = Calendar { terms: [span("2025-09-01", "2026-03-03")] }
   case.payroll.deferred_pay = 4400
-  expect owed(statement(case, "2025-10-15")) == times(13, 300)
+  expect owed_by_period(statement(case, "2025-10-15")) == times(13, 300)
 }
 
 test "deferred pay follows the year that the last period chooses" {
-  var case = fortnights()
+  var case = fortnightly_year()
   case.payroll.deferred_pay = 100
   case.payroll.periods[26].school_year = date("2025-09-01")
-  expect statement(case) fails :deferred_without_calendar(_)
+  expect statement(case, today) fails :deferred_without_calendar(_)
   case.payroll.periods[26].school_year = date("2024-09-01")
-  expect statement(case) fails :no_paycheck_to_come(_)
+  expect statement(case, today) fails :no_paycheck_to_come(_)
 
   // The second year's five days earn 1,320, and it still has paychecks to come.
   case.agreement.years[1].calendar = Calendar { terms: [span("2025-09-01", "2026-06-05")] }
   case.payroll.periods[26].school_year = date("2025-09-01")
-  expect statement(case).periods.sum(line => line.proper) == 51_600 + 1220
+  expect statement(case, today).periods.sum(line => line.proper) == 51_600 + 1220
 }
 
 test "deferred pay is refused if its year's employment began before the first period" {
   var case = autumn()
   case.payroll.deferred_pay = 0
   case.payroll.periods[0].from = date("2024-09-02")
-  expect refusal(case)
+  expect refusal(case, today)
     == "deferred_pay is given, but the year from 2024-09-01 has employment before the first pay period"
 
   case.history.employment[0].from = date("2024-09-02")
-  expect refusal(case) == "accepted"
+  expect refusal(case, today) == "accepted"
 }
 
 test "periods of unlike lengths are named only after the faults of a year" {
   var case = autumn()
   case.payroll.periods[3].to = date("2024-12-20")
-  expect statement(case) fails :unlike_lengths(_, _)
+  expect statement(case, today) fails :unlike_lengths(_, _)
   case.payroll.deferred_pay = 30_000
-  expect statement(case) fails :deferred_not_earned(_, _)
+  expect statement(case, today) fails :deferred_not_earned(_, _)
   case.payroll.periods[0].school_year = date("2025-09-01")
-  expect statement(case) fails :wrong_year(_, _)
+  expect statement(case, today) fails :wrong_year(_, _)
 }
