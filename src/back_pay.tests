@@ -1,37 +1,6 @@
-import random
 import ./history { Credit, Qualification, Spell }
-import ./payroll { PeriodsPerYear }
-import ./sample_cases { refusal, statement }
-import ./samples { date, days_after, fortnights, terms }
-
-const sample_day = "2022-09-10"
-
-// Returns a teacher who was hired at BA 1 in September 2020, and properly paid for two years.
-fn uncorrected() -> Case {
-  var periods = List<Period>()
-  for index, month in date("2020-09-01").year_month().through(date("2022-08-01").year_month()) {
-    paid: Amount = if index < 12 { 4000 } else { 4150 }
-    periods.push(Period { from: month.first_day(), to: month.last_day(), paid })
-  }
-
-  Case {
-    agreement: terms(),
-    retirement: [
-      Rates { from: date("2020-01-01"), employee: 0.08, employer: 0.1 },
-      Rates { from: date("2021-09-30"), employee: 0.09, employer: 0.12 },
-    ],
-    history: History { employment: [Spell { from: date("2020-09-01") }] },
-    payroll: Payroll { periods_per_year: 12, periods, current_salary: 51_600 },
-  }
-}
-
-// The same teacher should have started at MA 3, which pays 700 more a month.
-fn recognized() -> Case {
-  var case = uncorrected()
-  case.history.prior_experience = [Credit { years: 2 }]
-  case.history.qualifications = [Qualification { column: "MA", from: date("2019-06-01") }]
-  case
-}
+import ./sample_cases { owed, recognized, refusal, sample_day, statement, uncorrected, writer }
+import ./samples { date }
 
 test "a history that was right all along is owed nothing" {
   found = statement(uncorrected(), sample_day)
@@ -108,6 +77,13 @@ test "an overpayment that was recovered isn't paid out again" {
   expect found.periods[3].corrected == 4000
 }
 
+test "a paycheck that came late isn't owed again if it's issued back pay" {
+  var case = writer()
+  case.payroll.periods[0].paid = 0
+  case.payroll.periods[0].back_pay_issued = 4000
+  expect owed(case) == 13_600
+}
+
 test "a teacher who has left has back pay, and no placement today" {
   var case = recognized()
   case.history.employment[0].to = date("2022-08-31")
@@ -148,11 +124,6 @@ test "a refusal of the agreement names the year and the column" {
 
 test "a refusal of the rates, the payroll or the history names the days" {
   var case = uncorrected()
-  case.payroll.periods[23].to = date("2022-08-01")
-  expect refusal(case, sample_day)
-    == "the pay periods 2022-08-01 to 2022-08-01 (1 day) and 2020-10-01 to 2020-10-31 (31 days) "
-      + "differ in length by more than 3 days. List the payroll's whole period, or give an odd "
-      + "period its own periods_per_year"
 
   // Each fault is added to those before it, and is named in their place.
   case.retirement[0].from = date("2020-10-01")
@@ -175,105 +146,6 @@ test "a refusal of the rates, the payroll or the history names the days" {
   expect refusal(case, sample_day) == "two spells of employment cover 2021-02-03"
   case.history.employment = []
   expect refusal(case, sample_day) == "the history has no employment"
-}
-
-// The lengths are few, so that they often tie, or differ by just three or four days.
-type Length = Int where 1 <= it <= 7
-type Kind = ordinary | recess | own_share | usual_share_given
-type DrawnPeriods = List<(Length, Kind)> where 1 <= it.size <= 8
-
-test "only ordinary periods are compared, and the earliest shortest and longest are named" (
-  drawn: DrawnPeriods,
-  seed: u64,
-) {
-  var case = recognized(), from = date("2020-09-01"), rng = random.new(seed)
-  var first_of_length = Map<Int, Text>()
-  case.payroll.periods = []
-  for (days, kind) in drawn {
-    to = days_after(from, days - 1)
-    var period = Period { from, to, paid: 4000 }
-    match kind {
-      :ordinary => if not first_of_length.has(days) { first_of_length[days] = "{from} to {to}" }
-      :recess => period.is_recess = true
-      :own_share => period.periods_per_year = 52
-      :usual_share_given => period.periods_per_year = 12
-    }
-
-    case.payroll.periods.push(period)
-    from = days_after(to, 1)
-  }
-
-  rng.shuffle(edit case.payroll.periods)
-  lengths = first_of_length.keys().sorted()
-  if lengths.first() is some(least) and lengths.last() is some(most) and most - least > 3 {
-    expect refusal(case, sample_day).starts_with(
-      "the pay periods {first_of_length[least]} ({least} {if least == 1 { "day" } else { "days" }}) "
-        + "and {first_of_length[most]} ({most} days) differ"
-    )
-  } else {
-    // The statement is the one that's given when no period is compared with any other.
-    var exempt = copy case
-    for edit period in exempt.payroll.periods {
-      period.periods_per_year = period.periods_per_year else 12
-    }
-
-    expect statement(case, sample_day) == statement(exempt, sample_day)
-  }
-}
-
-// Returns a real payroll's whole periods, for about a year that has a February of 28 or 29 days.
-fn whole_periods(periods_per_year: Int, year: Int) -> List<Period> {
-  if periods_per_year == 26 { return fortnights("{year}-09-01", 26) }
-
-  var periods = List<Period>()
-  for month in date("{year}-09-01").year_month().through(date("{year + 1}-08-01").year_month()) {
-    whole = Period { from: month.first_day(), to: month.last_day(), paid: 0 }
-    if periods_per_year == 12 {
-      periods.push(whole)
-    } else {
-      periods.push(Period { ..whole, to: days_after(whole.from, 14) })
-      periods.push(Period { ..whole, from: days_after(whole.from, 15) })
-    }
-  }
-
-  periods
-}
-
-// This is the clerk's side of the rule, so it doesn't use the rule's three days.
-test "a real payroll is accepted, but not with a week cut from a period or two periods joined" {
-  periods_per_year: PeriodsPerYear = each(12, 24, 26)
-  whole = whole_periods(periods_per_year, each(2022, 2023))
-  today = date("2024-09-01")
-  var case = recognized()
-  case.payroll.periods_per_year = periods_per_year
-  case.payroll.periods = whole
-  expect correct(case, today) succeeds
-
-  for index in 1..whole.size {
-    case.payroll.periods = whole[..index + 1]
-    case.payroll.periods[index].to = days_after(whole[index].to, -7)
-    expect correct(case, today) fails :unlike_lengths(_, _)
-
-    case.payroll.periods = whole[index - 1..]
-    case.payroll.periods[0].from = days_after(whole[index - 1].from, 7)
-    expect correct(case, today) fails :unlike_lengths(_, _)
-
-    case.payroll.periods = whole
-    case.payroll.periods[index - 1].to = case.payroll.periods.remove(index).to
-    expect correct(case, today) fails :unlike_lengths(_, _)
-  }
-}
-
-// Nor does this use the rule's 384 days, or its one period to spare.
-test "no periods_per_year makes a real payroll's year pay a tenth more or less than the salary" {
-  var case = uncorrected()
-  case.payroll.periods = whole_periods(each(12, 24, 26), 2023)
-  for number in 1..=366 {
-    case.payroll.periods_per_year = number
-    found = correct(case, date("2024-08-31")) catch _ { continue }
-    salary = found.today?.placement.salary else panic("the teacher hasn't left")
-    expect 9 * salary < 10 * found.periods.sum(line => line.proper) < 11 * salary
-  }
 }
 
 // The proofs leave out overflow, which is checked at run time.

@@ -1,11 +1,8 @@
-// These tests run the real main on a simulated machine.
+// These tests run the real main on a simulated machine, for its reading, printing and exit codes.
 import server/scenarios { CommandResult, run_command, start_command }
-import ./agreement { SchoolYear }
 import ./back_pay { Statement }
-import ./money { Money }
-import ./payroll { Period }
-import ./sample_cases { leaver, leaver_json, writer, writer_json }
-import ./samples { date, period, span }
+import ./sample_cases { first_year, leaver_json, refusal, statement, writer, writer_json }
+import ./samples { date, span }
 import ./school_calendar { Calendar }
 
 fn with_tool(scene: fn()) {
@@ -30,10 +27,10 @@ fn refused(message: Str) -> CommandResult {
 // Worked by hand: 24 months of 550 and 4 of 600, less a lump sum of 2,000.
 test "the curriculum writer's case" with scenarios {
   with_tool(() => {
-    statement = json.decode<Statement>(run_command("case.json --today 2027-01-08 --json").stdout)
-    expect statement.back_pay == 13_600
-    expect statement.today?.salary == 64_800
-    expect statement.placements.map(stretch => stretch.placement.step) == [3, 3, 4, 5]
+    found = json.decode<Statement>(run_command("case.json --today 2027-01-08 --json").stdout)
+    expect found.back_pay == 13_600
+    expect found.today?.salary == 64_800
+    expect found.placements.map(stretch => stretch.placement.step) == [3, 3, 4, 5]
   })
 }
 
@@ -189,6 +186,11 @@ test "a mistake in a case is named, and nothing is printed" with scenarios {
   with_tool(() => {
     expect run_changed(`"column": "Lead"`, `"column": "Head"`)
       == refused("the agreement has no column named Head")
+    expect run_changed(`"to": "2026-12-31"`, `"to": "2026-12-08"`) == refused(
+      "the pay periods 2026-12-01 to 2026-12-08 (8 days) and 2024-10-01 to 2024-10-31 (31 days) "
+        + "differ in length by more than 3 days. List the payroll's whole period, or give an odd "
+        + "period its own periods_per_year"
+    )
     expect run_changed("lump_sums_issued", "lump_sum_issued") == refused(
       `"payroll": line 51: lump_sum_issued isn't allowed here. ` + "Did you mean lump_sums_issued?"
     )
@@ -235,181 +237,27 @@ test "a year's one revision is read from JSON" with scenarios {
   })
 }
 
+test "a payroll's optional fields are read from JSON" with scenarios {
+  with_tool(() => {
+    var case = first_year()
+    case.payroll.periods.truncate(11)
+    case.payroll.periods[0].back_pay_issued = 100
+    case.payroll.periods[1].periods_per_year = 24
+    case.payroll.periods[2].is_recess = true
+    case.payroll.deferred_pay = 4000
+    written = run_command("--today 2025-09-15 --json", input: json.encode(case)).stdout
+    expect json.decode<Statement>(written) == statement(case, "2025-09-15")
+
+    case.payroll.periods[3].school_year = date("2025-09-01")
+    expect run_command("--today 2025-09-15", input: json.encode(case))
+      == refused(refusal(case, "2025-09-15"))
+  })
+}
+
 test "deferred pay below 0 is refused" with scenarios {
   with_tool(() => {
     expect run_changed(`"lump_sums_issued"`, `"deferred_pay": -0.01, "lump_sums_issued"`)
       == refused(`"payroll.deferred_pay": must be 0 to 10000000000`)
-  })
-}
-
-fn run_case(case: Case) -> CommandResult {
-  run_command("--today 2027-01-08 --json", input: json.encode(case))
-}
-
-fn statement_of(case: Case) -> Statement { json.decode<Statement>(run_case(case).stdout) }
-
-fn length_refusal(shortest: Str, longest: Str) -> CommandResult {
-  refused(
-    "the pay periods {shortest} and {longest} differ in length by more than 3 days. "
-      + "List the payroll's whole period, or give an odd period its own periods_per_year"
-  )
-}
-
-test "a last period that's cut short is refused" with scenarios {
-  with_tool(() => {
-    var case = writer()
-    case.payroll.periods.push(period("2027-01-01", "2027-01-08", 0))
-    expect run_case(case)
-      == length_refusal("2027-01-01 to 2027-01-08 (8 days)", "2024-10-01 to 2024-10-31 (31 days)")
-  })
-}
-
-test "a new hire's first period has to be whole, or give its own share" with scenarios {
-  with_tool(() => {
-    var case = writer()
-    case.history.employment[0].from = date("2024-09-16")
-    case.payroll.periods[0] = period("2024-09-16", "2024-09-30", 2000)
-    expect run_case(case)
-      == length_refusal("2024-09-16 to 2024-09-30 (15 days)", "2024-10-01 to 2024-10-31 (31 days)")
-
-    case.payroll.periods[0] = each(period("2024-09-01", "2024-09-30", 2000), Period {
-      ..period("2024-09-16", "2024-09-30", 2000),
-      periods_per_year: 24,
-    })
-
-    found = statement_of(case)
-    expect found.periods[0].proper == 2275
-    expect found.back_pay == 13_325
-  })
-}
-
-test "a period that's four days shorter than another is refused" with scenarios {
-  with_tool(() => {
-    var case = writer()
-    case.history.employment[0].from = date("2024-09-04")
-    case.payroll.periods[0] = period("2024-09-04", "2024-09-30", 3600)
-    expect run_case(case)
-      == length_refusal("2024-09-04 to 2024-09-30 (27 days)", "2024-10-01 to 2024-10-31 (31 days)")
-  })
-}
-
-test "two months in one period have to give their own share, or be a recess" with scenarios {
-  with_tool(() => {
-    var case = writer()
-    summer = period("2025-07-01", "2025-08-31", 8000)
-    _ = case.payroll.periods.remove(11)
-    case.payroll.periods[10] = summer
-    expect run_case(case)
-      == length_refusal("2025-02-01 to 2025-02-28 (28 days)", "2025-07-01 to 2025-08-31 (62 days)")
-
-    case.payroll.periods[10] = Period { ..summer, periods_per_year: 6 }
-    expect statement_of(case).back_pay == 13_600
-    case.payroll.periods[10] = Period { ..summer, paid: 0, is_recess: true }
-    expect statement_of(case).back_pay == 12_500
-  })
-}
-
-test "half months of 13 to 16 days get a statement" with scenarios {
-  with_tool(() => {
-    var case = writer()
-    case.payroll.periods_per_year = 24
-    case.payroll.lump_sums_issued = 0
-    case.payroll.periods = [
-      period("2025-01-16", "2025-01-31", 2000),
-      period("2025-02-01", "2025-02-15", 2000),
-      period("2025-02-16", "2025-02-28", 2000),
-    ]
-    expect statement_of(case).back_pay == 825
-  })
-}
-
-test "a paycheck that came late isn't owed again if it's issued back pay" with scenarios {
-  with_tool(() => {
-    var case = writer()
-    case.payroll.periods[0].paid = 0
-    case.payroll.periods[0].back_pay_issued = 4000
-    expect statement_of(case).back_pay == 13_600
-  })
-}
-
-// The warnings have to come just after the summary's last row, and JSON has to agree with them.
-fn expect_warnings(case: Case, today: Str, back_pay: Money, warnings: [Str]) {
-  printed = run_command("--today {today}", input: json.encode(case)).stdout
-  expect printed.ends_with("not employed\n" + warnings.map(line => "{line}\n").join(""))
-
-  written = run_command("--today {today} --json", input: json.encode(case)).stdout
-  expect json.decode<Statement>(written).back_pay == back_pay
-  expect written.contains(`"is_provisional":` + "{not warnings.is_empty()}")
-}
-
-test "a figure is provisional while its year has days of employment that aren't listed"
-    with scenarios {
-  with_tool(() => {
-    var case = leaver()
-    expect_warnings(case, "2025-09-15", 3600, [])
-    case.payroll.periods[0].from = date("2024-09-02")
-    expect_warnings(case, "2025-09-15", -5000, [
-      "Provisional: the year from 2024-09-01 isn't settled, because it has days of employment "
-        + "outside the listed periods.",
-    ])
-  })
-}
-
-test "a figure is provisional until its year ends, or deferred pay settles it" with scenarios {
-  with_tool(() => {
-    var case = leaver()
-    case.payroll.periods.truncate(11)
-    expect_warnings(case, "2025-08-15", -1000, [
-      "Provisional: the year from 2024-09-01 isn't settled, because it hasn't ended.",
-    ])
-    case.payroll.deferred_pay = 4000
-    expect_warnings(case, "2025-08-15", 3600, [])
-  })
-}
-
-// The leaver's last period runs two days into a second year, and belongs to the first.
-fn leaver_with_second_year() -> Case {
-  var case = leaver()
-  case.agreement.years.push(SchoolYear {
-    ..case.agreement.years[0],
-    from: date("2025-09-01"),
-    to: date("2026-08-31"),
-    calendar: Calendar { terms: [span("2025-09-01", "2026-06-30")] },
-  })
-
-  case.payroll.periods[11] = Period {
-    ..period("2025-08-01", "2025-09-02", 4000),
-    periods_per_year: 12,
-    school_year: date("2024-09-01"),
-  }
-
-  case
-}
-
-test "a year with no period of its own is provisional only if it has a day worked" with scenarios {
-  with_tool(() => {
-    var case = leaver_with_second_year()
-    expect_warnings(case, "2025-09-15", 3600, [])
-    case.history.employment[0].to = date("2025-09-02")
-    expect_warnings(case, "2025-09-15", 3600, [
-      "Provisional: the year from 2025-09-01 isn't settled, because it has no pay period of its own.",
-    ])
-  })
-}
-
-test "each provisional year has a line, by date, with the first reason that applies"
-    with scenarios {
-  with_tool(() => {
-    var case = leaver_with_second_year()
-    case.agreement.years.reverse()
-    case.history.employment[0].to = date("2025-09-10")
-    case.payroll.periods[0].from = date("2024-09-02")
-    case.payroll.periods[11].school_year = date("2025-09-01")
-    expect_warnings(case, "2025-09-15", 3609.09, [
-      "Provisional: the year from 2024-09-01 isn't settled, because it has days of employment "
-        + "outside the listed periods.",
-      "Provisional: the year from 2025-09-01 isn't settled, because it hasn't ended.",
-    ])
   })
 }
 
@@ -424,6 +272,8 @@ test "a provisional year's line follows even a protected salary" with scenarios 
       "Protected salary, to pay 70,000.00",
       "Provisional: the year from 2026-09-01 isn't settled, because it hasn't ended.",
     ]
+    expect run_command("--today 2027-01-08 --json", input: json.encode(case)).stdout
+      .contains(`"is_provisional":true`)
   })
 }
 

@@ -1,10 +1,166 @@
-// Cases that are well formed, but can't be what their writer meant.
+// Cases that are well formed, but can't be what their writer meant. Deferred pay with no paycheck
+// to come is in deferral.tests.
+import random
 import time { Date }
+import ./back_pay { correct }
 import ./money { Money }
 import ./payroll { Period, PeriodsPerYear }
-import ./sample_cases { leaver, owed, refusal, statement, writer }
-import ./samples { date, first_calendar, fortnights, span }
+import ./sample_cases {
+  autumn, first_year_day, leaver, owed, recognized, refusal, sample_day, statement, uncorrected,
+  writer,
+}
+import ./samples { date, days_after, first_calendar, fortnights, period, span }
 import ./school_calendar { Calendar }
+
+fn unlike_lengths(shortest: Str, longest: Str) -> Text {
+  "the pay periods {shortest} and {longest} differ in length by more than 3 days. List the "
+    + "payroll's whole period, or give an odd period its own periods_per_year"
+}
+
+test "a last period that's cut short is refused" {
+  var case = writer()
+  case.payroll.periods.push(period("2027-01-01", "2027-01-08", 0))
+  expect refusal(case)
+    == unlike_lengths("2027-01-01 to 2027-01-08 (8 days)", "2024-10-01 to 2024-10-31 (31 days)")
+}
+
+test "a new hire's first period has to be whole, or give its own share" {
+  var case = writer()
+  case.history.employment[0].from = date("2024-09-16")
+  case.payroll.periods[0] = period("2024-09-16", "2024-09-30", 2000)
+  expect refusal(case)
+    == unlike_lengths("2024-09-16 to 2024-09-30 (15 days)", "2024-10-01 to 2024-10-31 (31 days)")
+
+  case.payroll.periods[0] = each(period("2024-09-01", "2024-09-30", 2000), Period {
+    ..period("2024-09-16", "2024-09-30", 2000),
+    periods_per_year: 24,
+  })
+
+  found = statement(case)
+  expect found.periods[0].proper == 2275
+  expect found.back_pay == 13_325
+}
+
+test "a period that's four days shorter than another is refused" {
+  var case = writer()
+  case.history.employment[0].from = date("2024-09-04")
+  case.payroll.periods[0] = period("2024-09-04", "2024-09-30", 3600)
+  expect refusal(case)
+    == unlike_lengths("2024-09-04 to 2024-09-30 (27 days)", "2024-10-01 to 2024-10-31 (31 days)")
+}
+
+test "two months in one period have to give their own share, or be a recess" {
+  var case = writer()
+  summer = period("2025-07-01", "2025-08-31", 8000)
+  _ = case.payroll.periods.remove(11)
+  case.payroll.periods[10] = summer
+  expect refusal(case)
+    == unlike_lengths("2025-02-01 to 2025-02-28 (28 days)", "2025-07-01 to 2025-08-31 (62 days)")
+
+  case.payroll.periods[10] = Period { ..summer, periods_per_year: 6 }
+  expect owed(case) == 13_600
+  case.payroll.periods[10] = Period { ..summer, paid: 0, is_recess: true }
+  expect owed(case) == 12_500
+}
+
+test "half months of 13 to 16 days get a statement" {
+  var case = writer()
+  case.payroll.periods_per_year = 24
+  case.payroll.lump_sums_issued = 0
+  case.payroll.periods = [
+    period("2025-01-16", "2025-01-31", 2000),
+    period("2025-02-01", "2025-02-15", 2000),
+    period("2025-02-16", "2025-02-28", 2000),
+  ]
+  expect owed(case) == 825
+}
+
+// The lengths are few, so that they often tie, or differ by just three or four days.
+type Length = Int where 1 <= it <= 7
+type Kind = ordinary | recess | own_share | usual_share_given
+type DrawnPeriods = List<(Length, Kind)> where 1 <= it.size <= 8
+
+test "only ordinary periods are compared, and the earliest shortest and longest are named" (
+  drawn: DrawnPeriods,
+  seed: u64,
+) {
+  var case = recognized(), from = date("2020-09-01"), rng = random.new(seed)
+  var first_of_length = Map<Int, Text>()
+  case.payroll.periods = []
+  for (days, kind) in drawn {
+    to = days_after(from, days - 1)
+    var period = Period { from, to, paid: 4000 }
+    match kind {
+      :ordinary => if not first_of_length.has(days) { first_of_length[days] = "{from} to {to}" }
+      :recess => period.is_recess = true
+      :own_share => period.periods_per_year = 52
+      :usual_share_given => period.periods_per_year = 12
+    }
+
+    case.payroll.periods.push(period)
+    from = days_after(to, 1)
+  }
+
+  rng.shuffle(edit case.payroll.periods)
+  lengths = first_of_length.keys().sorted()
+  if lengths.first() is some(least) and lengths.last() is some(most) and most - least > 3 {
+    expect refusal(case, sample_day).starts_with(
+      "the pay periods {first_of_length[least]} ({least} {if least == 1 { "day" } else { "days" }}) "
+        + "and {first_of_length[most]} ({most} days) differ"
+    )
+  } else {
+    // The statement is the one that's given when no period is compared with any other.
+    var exempt = copy case
+    for edit period in exempt.payroll.periods {
+      period.periods_per_year = period.periods_per_year else 12
+    }
+
+    expect statement(case, sample_day) == statement(exempt, sample_day)
+  }
+}
+
+// Returns a real payroll's whole periods, for about a year that has a February of 28 or 29 days.
+fn whole_periods(periods_per_year: Int, year: Int) -> List<Period> {
+  if periods_per_year == 26 { return fortnights("{year}-09-01", 26) }
+
+  var periods = List<Period>()
+  for month in date("{year}-09-01").year_month().through(date("{year + 1}-08-01").year_month()) {
+    whole = Period { from: month.first_day(), to: month.last_day(), paid: 0 }
+    if periods_per_year == 12 {
+      periods.push(whole)
+    } else {
+      periods.push(Period { ..whole, to: days_after(whole.from, 14) })
+      periods.push(Period { ..whole, from: days_after(whole.from, 15) })
+    }
+  }
+
+  periods
+}
+
+// This is the clerk's side of the rule, so it doesn't use the rule's three days.
+test "a real payroll is accepted, but not with a week cut from a period or two periods joined" {
+  periods_per_year: PeriodsPerYear = each(12, 24, 26)
+  whole = whole_periods(periods_per_year, each(2022, 2023))
+  today = date("2024-09-01")
+  var case = recognized()
+  case.payroll.periods_per_year = periods_per_year
+  case.payroll.periods = whole
+  expect correct(case, today) succeeds
+
+  for index in 1..whole.size {
+    case.payroll.periods = whole[..index + 1]
+    case.payroll.periods[index].to = days_after(whole[index].to, -7)
+    expect correct(case, today) fails :unlike_lengths(_, _)
+
+    case.payroll.periods = whole[index - 1..]
+    case.payroll.periods[0].from = days_after(whole[index - 1].from, 7)
+    expect correct(case, today) fails :unlike_lengths(_, _)
+
+    case.payroll.periods = whole
+    case.payroll.periods[index - 1].to = case.payroll.periods.remove(index).to
+    expect correct(case, today) fails :unlike_lengths(_, _)
+  }
+}
 
 fn writer_with(periods_per_year: PeriodsPerYear) -> Case {
   var case = writer()
@@ -68,6 +224,18 @@ test "a year of periods may last 384 days, by their exact average length" {
   expect refusal(case) == "accepted"
 }
 
+// Nor does this use the rule's 384 days, or its one period to spare.
+test "no periods_per_year makes a real payroll's year pay a tenth more or less than the salary" {
+  var case = uncorrected()
+  case.payroll.periods = whole_periods(each(12, 24, 26), 2023)
+  for number in 1..=366 {
+    case.payroll.periods_per_year = number
+    found = correct(case, date("2024-08-31")) catch _ { continue }
+    salary = found.today?.placement.salary else panic("the teacher hasn't left")
+    expect 9 * salary < 10 * found.periods.sum(line => line.proper) < 11 * salary
+  }
+}
+
 fn december_leaver(calendar: Calendar) -> Case {
   var case = leaver()
   case.agreement.years[0].calendar = calendar
@@ -89,9 +257,9 @@ fn too_short(count: Int, year: Str = "2024-09-01") -> Text {
 }
 
 test "a calendar needs a third of its year's days" {
-  var autumn = first_calendar()
-  autumn.terms.truncate(1)
-  expect refusal(december_leaver(autumn)) == too_short(80)
+  var one_term = first_calendar()
+  one_term.terms.truncate(1)
+  expect refusal(december_leaver(one_term)) == too_short(80)
   expect refusal(december_leaver(terms_until("2025-03-04"))) == too_short(121)
   expect owed(december_leaver(terms_until("2025-03-05"))) == 17_836.07
 }
@@ -138,27 +306,6 @@ test "a holiday with a mistyped year never becomes a working day" {
   edit holiday = calendar.holidays[each(0..5)]
   holiday = Date { ..holiday, year: each(1025, 2015, 2024, 2026, 2052) }
   expect owed(december_leaver(calendar)) fails _
-}
-
-const no_paycheck_to_come =
-  "deferred_pay is above 0, but the year from 2024-09-01 has no paycheck to come"
-
-test "pay can't be deferred once the year's last paycheck is listed" {
-  var case = leaver()
-  case.payroll.deferred_pay = each(8000, 0.01)
-  expect refusal(case) == no_paycheck_to_come
-  case.payroll.deferred_pay = 0
-  expect owed(case) == 3600
-}
-
-test "a paycheck is still to come until the last period reaches the year's last day" {
-  var case = leaver()
-  case.payroll.deferred_pay = 100
-  case.payroll.periods[11].to = date("2025-08-30")
-  expect owed(case) == 3500
-  case.payroll.periods[11].to = date("2025-09-01")
-  case.payroll.periods[11].periods_per_year = 12
-  expect refusal(case) == no_paycheck_to_come
 }
 
 // They earned 51,600, and were paid 8,400 more.
@@ -222,4 +369,25 @@ test "a mistake is named only after any other fault, and after the mistakes befo
   expect owed(case) fails :deferred_not_earned(_, _)
   case.agreement.years[0].calendar = Calendar { ..calendar, terms: [] }
   expect owed(case) fails :no_working_day(_)
+}
+
+test "periods of unlike lengths are named only after the faults of the rates" {
+  var case = uncorrected()
+  case.payroll.periods[23].to = date("2022-08-01")
+  expect refusal(case, sample_day)
+    == unlike_lengths("2022-08-01 to 2022-08-01 (1 day)", "2020-10-01 to 2020-10-31 (31 days)")
+  case.retirement[0].from = date("2020-10-01")
+  expect statement(case, sample_day) fails :no_rates(_)
+  case.retirement[1].from = date("2020-10-01")
+  expect statement(case, sample_day) fails :repeated_rates(_)
+}
+
+test "periods of unlike lengths are named only after the faults of a year" {
+  var case = autumn()
+  case.payroll.periods[3].to = date("2024-12-20")
+  expect statement(case, first_year_day) fails :unlike_lengths(_, _)
+  case.payroll.deferred_pay = 30_000
+  expect statement(case, first_year_day) fails :deferred_not_earned(_, _)
+  case.payroll.periods[0].school_year = date("2025-09-01")
+  expect statement(case, first_year_day) fails :wrong_year(_, _)
 }

@@ -76,3 +76,5 @@ pub fn first_calendar() -> Calendar {
     ),
   }
 }
+
+pub fn times(count: Size, amount: Money) -> List<Money> { List.filled(count, amount) }
