@@ -1,7 +1,7 @@
 import ./agreement { Agreement }
 import ./history { History, Spell }
 import ./samples { date, terms }
-import ./worlds { Day, Few, World, on }
+import ./worlds { Day, Few, World, day_count, final_day, on, start_of }
 
 test "a stretch ends where the salary, the load or the employment does" {
   history = History {
@@ -30,8 +30,8 @@ test "a teacher who has left needs no later grids" {
 
 test "each day has the placement that a day-by-day model gives" (drawn: World) {
   world = each(drawn, drawn.unrevised())
-  stretches = replay(world.career(), on(23))
-  for day in 0..24 {
+  stretches = replay(world.career(), on(final_day))
+  for day in 0..day_count {
     found = stretches.filter(stretch => stretch.from <= on(day) <= stretch.to)
     expected: List<Placement> = if world.days_off.has(day) {
       []
@@ -53,7 +53,7 @@ test "more experience, or a freeze that's lifted, never lowers any day's salary"
   better.years[lifted + 1].restored_after = 0
   before = world.career()
   after = better.career()
-  for day in 0..24 {
+  for day in 0..day_count {
     placement = before.placement_on(on(day)) else continue
     expect after.placement_on(on(day)) is some(improved) and improved.salary >= placement.salary
   }
@@ -65,7 +65,7 @@ test "a revision changes no placement before its date" (world: World) {
     revision = year.revision else continue
     var without = copy world
     without.years[index].revision = none
-    day_before = on(4 * index + revision.after_days - 1)
+    day_before = on(start_of(index) + revision.after_days - 1)
     expect replay(revised, day_before) == replay(without.career(), day_before)
   }
 }
@@ -78,5 +78,5 @@ test "a revision that repeats its year's grid changes no placement at all" (draw
     revision.changes = [0; 3]
   }
 
-  expect replay(world.career(), on(23)) == replay(world.unrevised().career(), on(23))
+  expect replay(world.career(), on(final_day)) == replay(world.unrevised().career(), on(final_day))
 }

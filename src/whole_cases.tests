@@ -9,7 +9,10 @@ import ./retirement { Contributions, Rate, Rates }
 import ./school_calendar { Calendar }
 import ./school_years { Unsettled }
 import ./spans { Span }
-import ./worlds { Day, Few, World, on }
+import ./worlds {
+  Day, Few, World, all_years, day_count, day_in_year, days_in_year, days_of, end_of, final_day, on,
+  start_of, year_count, year_of,
+}
 
 // Payments differ from the proper ones by little, so that they often cancel out or tie.
 type Cents = Int where -200 <= it <= 200
@@ -24,62 +27,84 @@ data DrawnPeriod {
   chooses_later_year: Bool,
 }
 
+// A drawn period that the case lists, with its first and last days.
+data ListedPeriod { first: Int, last: Int, drawn: DrawnPeriod }
+
+fn ListedPeriod.days(self) -> Int { @last - @first + 1 }
+
+fn ListedPeriod.year(self) -> Int {
+  year_of(if @drawn.chooses_later_year { @last } else { @first })
+}
+
+fn ListedPeriod.is_recess(self) -> Bool { @drawn.is_recess == (true, true) }
+
+fn ListedPeriod.issued(self) -> Int { @drawn.issued else 0 }
+
 type SchoolDay = term | new_term | holiday | vacation
-type DrawnCalendar = [SchoolDay; 4]
+type DrawnCalendar = [SchoolDay; days_in_year]
 
 // Deferred pay is either a little, or all but a little of what was earned.
 type Deferral = held(LumpCents) | left(LumpCents)
 
+data DrawnRates { employee: Rate, employer: Rate }
+data LaterRates { from: Day, rates: DrawnRates }
+
+const days_per_load = 6
+
 data Drawn {
   world: World,
   protects_pay: Bool,
-  loads: [Load; 4],  // each for six days
+  loads: [Load; day_count / days_per_load],
   days_before_periods: Few,
   days_after_today: Day,
   periods: [DrawnPeriod; 12],
   periods_per_year: PeriodsPerYear,
   lump_sums: LumpCents,
   salary_overpaid: Cents,
-  first_rates: (Rate, Rate),
-  later_rates: [(Day, Rate, Rate); 3],
-  calendars: [DrawnCalendar?; 6],
+  first_rates: DrawnRates,
+  later_rates: [LaterRates; 3],
+  calendars: [DrawnCalendar?; year_count],
   stray_holiday: Day?,  // in each calendar but its own year's
   deferral: Deferral?,
   // Whether a settled year's last paycheck brings its total near the due, so that little is shared.
   evens_out: Bool,
 }
 
-// It's late enough for one period to have ended.
-fn Drawn.today(self) -> Int { max(23 - @days_after_today, 6) }
+// The first period has ended by then, since it starts by day 3 and has at most 3 extra days.
+const earliest_today = 3 + 3
+
+fn Drawn.today(self) -> Int { max(final_day - @days_after_today, earliest_today) }
+
+fn Drawn.load_on(self, day: Int) -> Load { @loads[day / days_per_load] }
 
 fn Drawn.is_employed(self, day: Int) -> Bool { not @world.days_off.has(day) }
 
-// Returns each period's first and last days. Periods with no day of employment are often left out.
-fn Drawn.spans(self) -> List<(Int, Int, DrawnPeriod)> {
-  var spans = List<(Int, Int, DrawnPeriod)>(), first: Int = @days_before_periods
+// Periods with no day of employment are often left out.
+fn Drawn.listed(self) -> List<ListedPeriod> {
+  var listed = List<ListedPeriod>(), first: Int = @days_before_periods
   for period in @periods {
     last = first + period.extra_days
     if last > @today() { break }
 
-    var is_listed = spans.is_empty() or period.overpaid > 0
+    var is_listed = listed.is_empty() or period.overpaid > 0
     for day in first..=last { is_listed = is_listed or @is_employed(day) }
-    if is_listed { spans.push((first, last, period)) }
+    if is_listed { listed.push(ListedPeriod { first, last, drawn: period }) }
     first = last + 1
   }
 
-  spans
+  listed
 }
 
 // The last spell has no end if it reaches the last day.
 fn Drawn.spells(self) -> List<Spell> {
   var spells = List<Spell>()
-  for day in 0..24 {
+  for day in 0..day_count {
     if not @is_employed(day) { continue }
-    if day % 6 == 0 or not @is_employed(day - 1) {
-      spells.push(Spell { from: on(day), load: @loads[day / 6] })
+    if day % days_per_load == 0 or not @is_employed(day - 1) {
+      spells.push(Spell { from: on(day), load: @load_on(day) })
     }
 
-    spells[spells.size - 1].to = if day == 23 { none } else { on(day) }
+    spells[spells.size - 1].to = if day == final_day { none } else { on(day) }
   }
 
   spells
@@ -87,12 +112,16 @@ fn Drawn.spells(self) -> List<Spell> {
 
 fn Drawn.rates_on(self, day: Int) -> Rates {
   for earlier in reverse 0..=day {
-    if @later_rates.first_where(rates => rates.0 == earlier) is some((_, employee, employer)) {
-      return Rates { from: on(earlier), employee, employer }
+    if @later_rates.first_where(later => later.from == earlier) is some(later) {
+      return Rates {
+        from: on(earlier),
+        employee: later.rates.employee,
+        employer: later.rates.employer,
+      }
     }
   }
 
-  Rates { from: on(-1), employee: @first_rates.0, employer: @first_rates.1 }
+  Rates { from: on(-1), employee: @first_rates.employee, employer: @first_rates.employer }
 }
 
 fn Drawn.current_salary(self) -> Amount {
@@ -104,7 +133,7 @@ fn Drawn.current_salary(self) -> Amount {
 fn Drawn.each_way(self) -> Drawn {
   Drawn {
     ..self,
-    calendars: each(@calendars, [none; 6]),
+    calendars: each(@calendars, [none; year_count]),
     world: each(@world, @world.unrevised()),
   }.mended()
 }
@@ -113,12 +142,14 @@ fn Drawn.each_way(self) -> Drawn {
 fn is_weekday(day: Int) -> Bool { (day + 3) % 7 < 5 }
 
 fn Drawn.is_working_day(self, day: Int) -> Bool {
-  is_weekday(day) and @calendars[day / 4] is some(days) and days[day % 4] is :term | :new_term
+  is_weekday(day)
+    and @calendars[year_of(day)] is some(days)
+    and days[day_in_year(day)] is :term | :new_term
 }
 
 // A year that was drawn with no working day gets no calendar.
 fn Drawn.working_days(self, year: Int) -> List<Int> {
-  [0, 1, 2, 3].map(day => 4 * year + day).filter(day => @is_working_day(day))
+  days_of(year).filter(day => @is_working_day(day))
 }
 
 fn Drawn.has_calendar(self, year: Int) -> Bool { not @working_days(year).is_empty() }
@@ -129,7 +160,7 @@ fn Drawn.calendar(self, year: Int) -> Calendar? {
   days = try @calendars[year]
   var calendar = Calendar { terms: [] }
   for at, kind in days {
-    day = on(4 * year + at)
+    day = on(start_of(year) + at)
     if kind == :vacation { continue }
     if kind == :holiday { calendar.holidays.push(day) }
     if at == 0 or kind == :new_term or days[at - 1] == :vacation {
@@ -139,25 +170,23 @@ fn Drawn.calendar(self, year: Int) -> Calendar? {
     calendar.terms[0].to = day
   }
 
-  if @stray_holiday is some(day) and day / 4 != year { calendar.holidays.push(on(day)) }
+  if @stray_holiday is some(day) and year_of(day) != year { calendar.holidays.push(on(day)) }
   calendar
-}
-
-fn year_of(first: Int, last: Int, period: DrawnPeriod) -> Int {
-  if period.chooses_later_year { last / 4 } else { first / 4 }
 }
 
 // Returns the positions of a year's own periods.
 fn Drawn.own(self, year: Int) -> List<Int> {
   var own = List<Int>()
-  for index, (first, last, period) in @spans() {
-    if year_of(first, last, period) == year { own.push(index) }
+  for index, period in @listed() {
+    if period.year() == year { own.push(index) }
   }
 
   own
 }
 
-fn Drawn.is_listed(self, day: Int) -> Bool { @spans().any(span => span.0 <= day <= span.1) }
+fn Drawn.is_listed(self, day: Int) -> Bool {
+  @listed().any(period => period.first <= day <= period.last)
+}
 
 fn Drawn.days_worked(self, year: Int) -> List<Int> {
   @working_days(year).filter(day => @is_employed(day) and @is_listed(day))
@@ -166,17 +195,16 @@ fn Drawn.days_worked(self, year: Int) -> List<Int> {
 // In cents.
 fn Drawn.earned(self, year: Int) -> Int {
   total =
-    @days_worked(year).sum(day => @world.model_placement(day).salary.units * @loads[day / 6].units)
+    @days_worked(year).sum(day => @world.model_placement(day).salary.units * @load_on(day).units)
   nearest(total, 10_000 * @working_days(year).size)
 }
 
 // Returns the year and the cents. None is given where its year couldn't have any, even 0.
 fn Drawn.deferred(self) -> (Int, Int)? {
   deferral = try @deferral
-  (first, last, period) = try @spans().last()
-  year = year_of(first, last, period)
+  year = (try @listed().last()).year()
   if not @has_calendar(year) { return none }
-  for day in 4 * year..@spans()[0].0 {
+  for day in start_of(year)..@listed()[0].first {
     if @is_employed(day) { return none }
   }
 
@@ -189,8 +217,8 @@ fn Drawn.deferred(self) -> (Int, Int)? {
 // In cents, or none if the year isn't settled.
 fn Drawn.due(self, year: Int) -> Int? {
   if @deferred() is some((held_in, cents)) and held_in == year { return @earned(year) - cents }
-  if not @has_calendar(year) or @own(year).is_empty() or 4 * year + 3 > @today() { return none }
-  for day in 4 * year..4 * year + 4 {
+  if not @has_calendar(year) or @own(year).is_empty() or end_of(year) > @today() { return none }
+  for day in days_of(year) {
     if @is_employed(day) and not @is_listed(day) { return none }
   }
 
@@ -199,13 +227,12 @@ fn Drawn.due(self, year: Int) -> Int? {
 
 // What each period paid, in cents.
 fn Drawn.paychecks(self) -> List<Int> {
-  spans = @spans()
-  var paid =
-    spans.map(((first, last, period)) => max(@model_pay(first, last, period) + period.overpaid, 0))
-  for year in 0..6 {
+  listed = @listed()
+  var paid = listed.map(period => max(@model_pay(period) + period.drawn.overpaid, 0))
+  for year in all_years {
     if @evens_out and @due(year) is some(due) and @own(year).last() is some(last) {
       others = @own(year).sum(index => paid[index]) - paid[last]
-      paid[last] = max(due - others + spans[last].2.overpaid, 0)
+      paid[last] = max(due - others + listed[last].drawn.overpaid, 0)
     }
   }
 
@@ -228,19 +255,20 @@ fn Drawn.case(self) -> Case {
 
   case.agreement.policy.protects_pay = @protects_pay
   case.history.employment = @spells()
-  for day in 0..24 { case.retirement.push_unique(@rates_on(day)) }
+  for day in 0..day_count { case.retirement.push_unique(@rates_on(day)) }
   for index, edit year in case.agreement.years { year.calendar = @calendar(index) }
   paychecks = @paychecks()
-  for index, (first, last, period) in @spans() {
-    has_to_choose = first / 4 != last / 4 and (@has_calendar(first / 4) or @has_calendar(last / 4))
+  for index, period in @listed() {
+    (earlier, later) = (year_of(period.first), year_of(period.last))
+    has_to_choose = earlier != later and (@has_calendar(earlier) or @has_calendar(later))
     case.payroll.periods.push(Period {
-      from: on(first),
-      to: on(last),
+      from: on(period.first),
+      to: on(period.last),
       paid: Money.units(paychecks[index]),
-      back_pay_issued: Money.units(period.issued else 0),
-      periods_per_year: period.periods_per_year,
-      is_recess: period.is_recess == (true, true),
-      school_year: if has_to_choose { on(4 * year_of(first, last, period)) } else { none },
+      back_pay_issued: Money.units(period.issued()),
+      periods_per_year: period.drawn.periods_per_year,
+      is_recess: period.is_recess(),
+      school_year: if has_to_choose { on(start_of(period.year())) } else { none },
     })
   }
 
@@ -250,22 +278,21 @@ fn Drawn.case(self) -> Case {
 // What a drawn case can be refused for, in the order in which they're named.
 type Mistake = high_number | low_number | wrong_calendar | late_deferral | large_recovery
 
-fn Drawn.ordinary_spans(self) -> List<(Int, Int, DrawnPeriod)> {
-  @spans().filter(
-    ((_, _, period)) => period.periods_per_year is none and period.is_recess != (true, true)
-  )
+fn Drawn.ordinary_periods(self) -> List<ListedPeriod> {
+  @listed().filter(period => period.drawn.periods_per_year is none and not period.is_recess())
 }
 
-// A third of four days is more than one.
-fn Drawn.is_short(self, year: Int) -> Bool { @working_days(year).size == 1 }
+fn Drawn.is_short(self, year: Int) -> Bool {
+  @has_calendar(year) and 3 * @working_days(year).size < days_in_year
+}
 
 // Returns the position in `periods` of one that has more recovered than it paid, and what it paid.
 fn Drawn.large_recovery(self) -> (Int, Int)? {
-  spans = @spans()
+  listed = @listed()
   paychecks = @paychecks()
   var first: Int = @days_before_periods
   for at, period in @periods {
-    if spans.find_where(span => span.0 == first) is some(index)
+    if listed.find_where(each => each.first == first) is some(index)
         and -(period.issued else 0) > paychecks[index] {
       return (at, paychecks[index])
     }
@@ -277,20 +304,19 @@ fn Drawn.large_recovery(self) -> (Int, Int)? {
 }
 
 fn Drawn.has(self, mistake: Mistake) -> Bool {
-  ordinary = @ordinary_spans()
+  ordinary = @ordinary_periods()
   match mistake {
-    :high_number =>
-      ordinary.sum(((first, last, _)) => (last - first + 1) * @periods_per_year - 384) > 0
-    :low_number => [0, 1, 2, 3, 4, 5].any(
-      year => ordinary.count(span => span.0 / 4 == year) - 1 > @periods_per_year
+    :high_number => ordinary.sum(period => period.days() * @periods_per_year - 384) > 0
+    :low_number => all_years.any(
+      year => ordinary.count(period => year_of(period.first) == year) - 1 > @periods_per_year
     )
-    :wrong_calendar => [0, 1, 2, 3, 4, 5].any(
+    :wrong_calendar => all_years.any(
       year => @has_calendar(year)
-        and (@is_short(year) or (@stray_holiday is some(day) and day / 4 != year))
+        and (@is_short(year) or (@stray_holiday is some(day) and year_of(day) != year))
     )
     :late_deferral => @deferred() is some((year, cents))
       and cents > 0
-      and @spans().any(span => span.1 >= 4 * year + 3)
+      and @listed().any(period => period.last >= end_of(year))
     :large_recovery => @protects_pay and @large_recovery() is not none
   }
 }
@@ -303,9 +329,11 @@ fn Drawn.mend(edit self, mistake: Mistake) {
       :low_number => @periods_per_year += 1
       :wrong_calendar => {
         @stray_holiday = none
-        for day in 0..24 {
-          if @is_short(day / 4) and is_weekday(day) and edit @calendars[day / 4] is some(days) {
-            days[day % 4] = :term
+        for day in 0..day_count {
+          if @is_short(year_of(day))
+              and is_weekday(day)
+              and edit @calendars[year_of(day)] is some(days) {
+            days[day_in_year(day)] = :term
           }
         }
       }
@@ -328,30 +356,30 @@ fn nearest(amount: Int, divisor: Int) -> Int {
 }
 
 // In cents.
-fn Drawn.model_pay(self, first: Int, last: Int, period: DrawnPeriod) -> Int {
-  if period.is_recess == (true, true) { return 0 }
+fn Drawn.model_pay(self, period: ListedPeriod) -> Int {
+  if period.is_recess() { return 0 }
 
   var total = 0
-  for day in first..=last {
+  for day in period.first..=period.last {
     if @is_employed(day) {
-      total += @world.model_placement(day).salary.units * @loads[day / 6].units
+      total += @world.model_placement(day).salary.units * @load_on(day).units
     }
   }
 
-  nearest(total, 10_000 * (last - first + 1) * (period.periods_per_year else @periods_per_year))
+  nearest(total, 10_000 * period.days() * (period.drawn.periods_per_year else @periods_per_year))
 }
 
 // Each period's pay by the grid, in cents. Each move goes to the first period that a rule names.
 fn Drawn.model_shares(self) -> List<Int> {
-  spans = @spans()
+  listed = @listed()
   paychecks = @paychecks()
-  usual = spans.map(((first, last, period)) => @model_pay(first, last, period))
+  usual = listed.map(period => @model_pay(period))
   var pay = copy usual
-  for year in 0..6 {
+  for year in all_years {
     due = @due(year) else continue
     own = @own(year)
     for at in own {
-      pay[at] = max(paychecks[at] + min(spans[at].2.issued else 0, 0), 0)
+      pay[at] = max(paychecks[at] + min(listed[at].issued(), 0), 0)
     }
 
     loop {
@@ -374,10 +402,10 @@ fn Drawn.model_lines(self) -> (List<Line>, Money) {
   var lines = List<Line>(), loose_cents: Int = @lump_sums
   shares = @model_shares()
   paychecks = @paychecks()
-  for index, (first, last, period) in @spans() {
+  for index, period in @listed() {
     proper = shares[index]
     paid = paychecks[index]
-    var issued: Int = period.issued else 0
+    var issued = period.issued()
     recovered = max(-issued, 0)
     corrected = if @protects_pay and paid - recovered > proper { paid - recovered } else { proper }
     while @protects_pay and paid + issued > corrected {
@@ -386,8 +414,8 @@ fn Drawn.model_lines(self) -> (List<Line>, Money) {
     }
 
     lines.push(Line {
-      from: on(first),
-      to: on(last),
+      from: on(period.first),
+      to: on(period.last),
       proper: Money.units(proper),
       corrected: Money.units(corrected),
       paid: Money.units(paid),
@@ -408,10 +436,10 @@ fn Drawn.model_lines(self) -> (List<Line>, Money) {
     }
   }
 
-  for index, (_, last, _) in @spans() {
+  for index, period in @listed() {
     edit line = lines[index]
     line.back_pay = line.corrected - line.paid - line.already_issued
-    rates = @rates_on(last)
+    rates = @rates_on(period.last)
     line.contributions = Contributions {
       employee: Money.units(nearest(line.back_pay.units * rates.employee.units, 1_000_000)),
       employer: Money.units(nearest(line.back_pay.units * rates.employer.units, 1_000_000)),
@@ -427,15 +455,15 @@ fn Drawn.provisional_because(self, year: Int) -> Unsettled? {
     return if @days_worked(year).is_empty() { none } else { :no_own_period }
   }
 
-  if 4 * year + 3 > @today() { :not_ended } else { :unlisted_employment }
+  if end_of(year) > @today() { :not_ended } else { :unlisted_employment }
 }
 
 fn Drawn.model_years(self, lines: [Line]) -> List<YearLine> {
-  [0, 1, 2, 3, 4, 5]
-    .filter(year => @has_calendar(year) and [0, 1, 2, 3].any(day => @is_listed(4 * year + day)))
+  all_years
+    .filter(year => @has_calendar(year) and days_of(year).any(day => @is_listed(day)))
     .map(year => YearLine {
-      from: on(4 * year),
-      to: on(4 * year + 3),
+      from: on(start_of(year)),
+      to: on(end_of(year)),
       working_days: @working_days(year).size,
       days_worked: @days_worked(year).size,
       earned: Money.units(@earned(year)),
@@ -480,16 +508,15 @@ test "a case is refused for each of its mistakes in turn, until all are mended" 
   expect drawn.refused_for() is none
 }
 
-test "a whole statement is what a model gives" (both: Drawn) {
-  drawn = both.each_way()
+test "a whole statement is what a model gives" (unmended: Drawn) {
+  drawn = unmended.each_way()
   found = drawn.statement(drawn.case())
   (lines, kept) = drawn.model_lines()
   expect found.as_of == on(drawn.today())
   expect found.today == drawn.model_today()
   expect found.periods == lines
   expect found.years == drawn.model_years(lines)
-  expect found.is_provisional
-    == [0, 1, 2, 3, 4, 5].any(year => drawn.provisional_because(year) is not none)
+  expect found.is_provisional == all_years.any(year => drawn.provisional_because(year) is not none)
   expect found.excess_kept == kept
   expect found.back_pay == lines.sum(line => line.back_pay)
   expect found.contributions.employee == lines.sum(line => line.contributions.employee)
@@ -498,7 +525,7 @@ test "a whole statement is what a model gives" (both: Drawn) {
   expect found.placements.map(stretch => stretch.from).is_sorted()
 
   var days_outside = 0
-  for day in 0..24 {
+  for day in 0..day_count {
     stretches = found.placements.filter(stretch => stretch.from <= on(day) <= stretch.to)
     if day > drawn.today() or not drawn.is_employed(day) {
       expect stretches.is_empty()
@@ -506,15 +533,15 @@ test "a whole statement is what a model gives" (both: Drawn) {
     }
 
     expect stretches.map(stretch => (stretch.placement, stretch.load))
-      == [(drawn.world.model_placement(day), drawn.loads[day / 6])]
+      == [(drawn.world.model_placement(day), drawn.load_on(day))]
     if not lines.any(line => line.from <= on(day) <= line.to) { days_outside += 1 }
   }
 
   expect found.days_outside_periods == days_outside
 }
 
-test "once a statement has been paid, the next one owes nothing" (both: Drawn) {
-  drawn = both.each_way()
+test "once a statement has been paid, the next one owes nothing" (unmended: Drawn) {
+  drawn = unmended.each_way()
   var case = drawn.case()
   first = drawn.statement(case)
   for index, line in first.periods { case.payroll.periods[index].back_pay_issued += line.back_pay }
@@ -530,12 +557,12 @@ test "a figure that isn't provisional doesn't change as time passes" (unmended: 
   drawn = unmended.mended()
   found = drawn.statement(drawn.case())
   if not found.is_provisional {
-    expect correct(drawn.case(), on(23)).periods == found.periods
+    expect correct(drawn.case(), on(final_day)).periods == found.periods
   }
 }
 
-test "the order in which a case lists things changes nothing" (both: Drawn, seed: u64) {
-  drawn = both.each_way()
+test "the order in which a case lists things changes nothing" (unmended: Drawn, seed: u64) {
+  drawn = unmended.each_way()
   var case = drawn.case(), rng = random.new(seed)
   rng.shuffle(edit case.agreement.years)
   rng.shuffle(edit case.retirement)
@@ -546,8 +573,11 @@ test "the order in which a case lists things changes nothing" (both: Drawn, seed
   expect drawn.statement(case) == drawn.statement(drawn.case())
 }
 
-test "recognizing more experience never lowers the back pay" (both: Drawn, credit: (Few, Day?)) {
-  drawn = both.each_way()
+test "recognizing more experience never lowers the back pay" (
+  unmended: Drawn,
+  credit: (Few, Day?),
+) {
+  drawn = unmended.each_way()
   var better = copy drawn.world, case = drawn.case()
   before = drawn.statement(case)
   better.credits.push(credit)
@@ -566,7 +596,7 @@ test "moving pay between a settled year's paychecks doesn't change what's owed" 
   }
 
   before = drawn.statement(case)
-  for year in 0..6 {
+  for year in all_years {
     if drawn.due(year) is none { continue }
     own = drawn.own(year)
     from = own[rng.below(own.size)]

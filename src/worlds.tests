@@ -6,13 +6,30 @@ import ./history { Credit, History, Qualification, Spell, Years }
 import ./money { Amount }
 import ./samples { date, scale }
 
-// The generated world has six school years of four days, so that changes often share a day.
-pub type Day = Int where 0 <= it < 24
+// The generated world has a few short school years, so that changes often share a day. Its years
+// and its days are numbered from 0.
+pub const year_count = 6
+pub const days_in_year = 4
+pub const day_count = year_count * days_in_year
+pub const final_day = day_count - 1
+pub const all_years: List<Int> = List.filled_by(year_count, year => year)
+
+pub fn year_of(day: Int) -> Int { day / days_in_year }
+
+pub fn day_in_year(day: Int) -> Int { day % days_in_year }
+
+pub fn start_of(year: Int) -> Int { year * days_in_year }
+
+pub fn end_of(year: Int) -> Int { start_of(year + 1) - 1 }
+
+pub fn days_of(year: Int) -> List<Int> { List.filled_by(days_in_year, day => start_of(year) + day) }
+
+pub type Day = Int where 0 <= it < day_count
 pub type Few = Int where 0 <= it <= 3
 pub type Rank = Int where 0 <= it <= 2
 pub type Rule = same | experience | back(Few) | raise(Few)
 
-pub type LaterDay = Int where 1 <= it <= 3
+pub type LaterDay = Int where 1 <= it < days_in_year
 pub type Change = Int where -2 <= it <= 2
 
 pub data DrawnRevision { after_days: LaterDay, new_steps: [Few; 3], changes: [Change; 3] }
@@ -25,7 +42,7 @@ pub data DrawnYear {
 }
 
 pub data World {
-  years: [DrawnYear; 6],
+  years: [DrawnYear; year_count],
   rules: [(Rule, Bool); 3],
   days_for_step: Few,
   max_prior_years: Few?,
@@ -41,9 +58,9 @@ pub fn on(day: Int) -> Date {
 }
 
 fn World.salaries(self, day: Int, column: Int) -> List<Amount> {
-  year = @years[day / 4]
-  var first = 40_000 + 1500 * column + 100 * (day / 4), steps = 1 + 2 * year.extra_steps[column]
-  if year.revision is some(revision) and revision.after_days <= day % 4 {
+  year = @years[year_of(day)]
+  var first = 40_000 + 1500 * column + 100 * year_of(day), steps = 1 + 2 * year.extra_steps[column]
+  if year.revision is some(revision) and revision.after_days <= day_in_year(day) {
     first += 700 * revision.changes[column]
     steps += revision.new_steps[column]
   }
@@ -80,10 +97,10 @@ pub fn World.terms(self) -> Terms {
   }
 
   for index, drawn in @years {
-    var year = SchoolYear { from: on(4 * index), to: on(4 * index + 3), grid: Map() }
-    for column, name in names { year.grid[name] = @salaries(4 * index, column) }
+    var year = SchoolYear { from: on(start_of(index)), to: on(end_of(index)), grid: Map() }
+    for column, name in names { year.grid[name] = @salaries(start_of(index), column) }
     if drawn.revision is some(drawn_revision) {
-      day = 4 * index + drawn_revision.after_days
+      day = start_of(index) + drawn_revision.after_days
       var revision = Revision { from: on(day), grid: Map() }
       for column, name in names { revision.grid[name] = @salaries(day, column) }
       year.revision = revision
@@ -91,7 +108,7 @@ pub fn World.terms(self) -> Terms {
 
     year.is_frozen = drawn.is_frozen
     if drawn.is_frozen {
-      year.restored_from = drawn.restored_after.map(days => on(4 * index + days))
+      year.restored_from = drawn.restored_after.map(days => on(start_of(index) + days))
     }
 
     written.years.push(year)
@@ -102,7 +119,7 @@ pub fn World.terms(self) -> Terms {
 
 pub fn World.history(self) -> History {
   var history = History { employment: [] }
-  for day in reverse 0..24 {
+  for day in reverse 0..day_count {
     if not @days_off.has(day) {
       history.employment.push(Spell { from: on(day), to: on(day) })
     }
@@ -140,12 +157,12 @@ pub fn World.model_placement(self, asked: Int) -> Placement {
 
   var step = min(1 + experience, @salaries(hired, column).size)
   for day in hired + 1..asked + 1 {
-    year = @years[day / 4]
-    is_restored = year.restored_after is some(days) and day - day % 4 + days <= asked
+    year = @years[year_of(day)]
+    is_restored = year.restored_after is some(days) and start_of(year_of(day)) + days <= asked
     gives_steps = is_restored or not year.is_frozen
-    if day % 4 == 0 {
+    if day_in_year(day) == 0 {
       var worked = 0
-      for earlier in day - 4..day {
+      for earlier in days_of(year_of(day) - 1) {
         if not @days_off.has(earlier) { worked += 1 }
       }
 
@@ -155,7 +172,9 @@ pub fn World.model_placement(self, asked: Int) -> Placement {
       }
 
       step = min(step, @salaries(day, column).size)
-    } else if year.revision is some(revision) and revision.after_days == day % 4 and gives_steps {
+    } else if year.revision is some(revision)
+        and revision.after_days == day_in_year(day)
+        and gives_steps {
       old_top = @salaries(day - 1, column).size
       if revision.new_steps[column] > 0 and step == old_top and experience >= old_top { step += 1 }
     }
@@ -163,7 +182,7 @@ pub fn World.model_placement(self, asked: Int) -> Placement {
     for higher in 1..3 {
       (rule, waits) = @rules[higher]
       is_qualified = @qualifications.any(((held, from)) => held == higher and from <= day)
-      if higher <= column or not is_qualified or (waits and day % 4 != 0) { continue }
+      if higher <= column or not is_qualified or (waits and day_in_year(day) != 0) { continue }
       pay = @salaries(day, column)[step - 1]
       column = higher
       step = match rule {
