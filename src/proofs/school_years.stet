@@ -116,12 +116,4 @@ proof fn deferring_is_reckoned(
   require are_reckoned(before, years, history, periods, placements, none, today)
   require deferral.is_held_back(after, before, held, periods)
   claim are_reckoned(after, years, history, periods, placements, held, today)
-
-  prove every index, found in after {
-    every calendar: Calendar {
-      if before[index].is_right(calendar, history, periods, placements, none, today) {
-        found.is_right(calendar, history, periods, placements, held, today)
-      }
-    }
-  }
 }
