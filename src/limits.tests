@@ -32,6 +32,22 @@ test "a missed paycheck is made up at the grid's rate, and not the protected one
   expect found.today?.salary == 72_000
 }
 
+test "back pay for a year with deferred pay already covers its later paychecks" {
+  var case = leaver()
+  case.agreement.policy.protects_pay = true
+  case.history.employment[0].to = none
+  case.payroll.periods.truncate(10)
+  case.payroll.deferred_pay = 8000
+  june = statement(case, "2025-06-30")
+  expect (june.back_pay, june.today?.salary) == (3600, 51_600)
+
+  // That's paid, and then July and August are paid at today's salary.
+  case.payroll = leaver().payroll
+  case.payroll.lump_sums_issued = 3600
+  for edit period in case.payroll.periods[10..] { period.paid = 4300 }
+  expect statement(case, "2025-08-31").excess_kept == 600
+}
+
 test "contributions can be due with no back pay, when the rates have changed" {
   var case = writer()
   case.agreement.policy.protects_pay = false
@@ -52,6 +68,13 @@ test "a promotion passes over a move that's still waiting for a new year" {
 
   case.history.qualifications[1].from = date("2025-08-31")
   expect (place(case), owed(case)) == ("Lead 3", 10_009.68)
+}
+
+test "a demotion is ignored" {
+  var case = writer()
+  case.history.qualifications[1].from = date("2025-09-01")
+  case.history.qualifications.push(Qualification { column: "BA+Cert", from: date("2026-09-01") })
+  expect place(case) == "Lead 5"
 }
 
 test "a step is earned by calendar days, even in a year with a calendar" {
