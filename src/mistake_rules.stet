@@ -1,6 +1,7 @@
 // What it means for a case to have no mistake. None of this runs.
 part of mistakes
 
+// The mistakes are the last list of refusals in NOTES.md.
 pub spec fn has_no_mistake(case: Case) -> Bool {
   opaque
   periods = case.payroll.periods_in_order()

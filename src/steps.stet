@@ -1,4 +1,4 @@
-// The steps of `correct` that no other module does alone, in their order.
+// The helpers of `correct`, in the order that it calls them.
 part of back_pay
 
 // Returns the periods in order. Fails if they have a fault, or if one's school year is in doubt.
